@@ -1,0 +1,23 @@
+// Small drafts that can be worked out by hand, and a way to write cloth as text.
+import ./loom { Draft, Fault }
+
+// A 2/2 twill on four shafts, which weaves this. `|` is warp on top, and `-` is weft.
+//
+//     ||--||
+//     -||--|
+//     --||--
+//     |--||-
+pub fn twill() -> Draft {
+  Draft { shafts: 4, threading: [0, 1, 2, 3, 0, 1], lifts: [0b0011, 0b0110, 0b1100, 0b1001] }
+}
+
+// The same cloth, on a loom whose fifth shaft never rises.
+pub fn twill_with_resting_shaft() -> Draft { Draft { ..twill(), shafts: 5 } }
+
+pub fn rows_of(draft: Draft, fault: Fault?) -> List<Text> {
+  List.filled_by(draft.picks(), pick => {
+    List
+      .filled_by(draft.ends(), end => if draft.face(fault, end, pick) == :warp { "|" } else { "-" })
+      .join("")
+  })
+}
