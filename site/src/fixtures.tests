@@ -1,5 +1,8 @@
 // Small drafts that can be worked out by hand, and a way to write cloth as text.
-import ./loom { Draft, Fault }
+import ./grades { Grade }
+import ./loom { Cause, Crossing, Draft, Fault }
+import ./sample { Sample }
+import ./verdict { Answer, Diagnosis }
 
 // A 2/2 twill on four shafts, which weaves this. `|` is warp on top, and `-` is weft.
 //
@@ -20,4 +23,13 @@ pub fn rows_of(draft: Draft, fault: Fault?) -> List<Text> {
       .filled_by(draft.ends(), end => if draft.face(fault, end, pick) == :warp { "|" } else { "-" })
       .join("")
   })
+}
+
+pub fn sample_of(draft: Draft, fault: Fault?, grade: Grade = 1) -> Sample {
+  flawless = Sample.flawless(:twill, :indigo, grade, draft)
+  flawless.with_fault(fault else return flawless) else panic("that fault can't be seen")
+}
+
+pub fn reject(cause: Cause, end: Size, pick: Size) -> Answer {
+  :reject(Diagnosis { cause, mark: Crossing { end, pick } })
 }
