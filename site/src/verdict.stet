@@ -56,6 +56,32 @@ proof fn no_meaning_is_left_out(diagnosis: Diagnosis, draft: Draft, fault: Fault
   }
 }
 
+// A fault that the diagnosis could mean, and that weaves exactly this flawed sample.
+fn Diagnosis.explanation(self, sample: Sample) -> Fault? {
+  require sample.fault is not none
+  claim match result {
+    some(fault) =>
+      can_mean(self, sample.draft, fault) and are_alike(sample.draft, fault, sample.fault)
+    none => not is_explained(sample, self)
+  }
+
+  for fault in @meanings(sample.draft) {
+    if sample.draft.weaves_alike(fault, sample.fault) { return fault }
+  }
+
+  prove every fault: Fault {
+    not (can_mean(self, sample.draft, fault) and are_alike(sample.draft, fault, sample.fault))
+  } by {
+    no_meaning_is_left_out(self, sample.draft, fault)
+  }
+
+  none
+}
+
+fn Diagnosis.explains(self, sample: Sample) -> Bool {
+  sample.fault is not none and @explanation(sample) is not none
+}
+
 // The fault to weave beside the sample. It's the one that matches, if the diagnosis can mean that.
 pub fn Diagnosis.woven(self, sample: Sample) -> Fault {
   claim can_mean(self, sample.draft, result)
@@ -63,26 +89,9 @@ pub fn Diagnosis.woven(self, sample: Sample) -> Fault {
     are_alike(sample.draft, result, sample.fault) == is_explained(sample, self)
   }
 
+  if sample.fault is not none and @explanation(sample) is some(fault) { return fault }
   meanings = @meanings(sample.draft)
-  prove every fault: Fault {
-    if can_mean(self, sample.draft, fault) {
-      meanings.has(fault) or are_alike(sample.draft, fault, none)
-    }
-  } by {
-    no_meaning_is_left_out(self, sample.draft, fault)
-  }
-
-  if sample.fault is not none {
-    for fault in meanings {
-      if sample.draft.weaves_alike(fault, sample.fault) { return fault }
-    }
-  }
-
   meanings.first_where(fault => sample.draft.shows(fault)) else meanings[0]
-}
-
-fn Diagnosis.explains(self, sample: Sample) -> Bool {
-  sample.draft.weaves_alike(@woven(sample), sample.fault)
 }
 
 // Every cause that could have woven this sample. There's none for a flawless one.
