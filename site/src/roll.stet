@@ -47,6 +47,9 @@ pub fn Roll.answer(edit self, answer: Answer) -> Outcome? {
 }
 
 pub fn Roll.outcomes(self) -> List<Outcome> {
+  claim result.size == @answers.size
+  claim every at, answer in @answers { result[at] == judge(@samples[at], answer) }
+
   List.filled_by(@answers.size, at => judge(@samples[at], @answers[at]))
 }
 

@@ -22,6 +22,10 @@ pub Outcome is Json
 
 pub fn Outcome.is_right(self) -> Bool { self is :passed | :caught(_) }
 
+pub fn Outcome.confuses(self, cause: Cause) -> Bool {
+  self is :wrong_cause(planted, named) and (cause == planted or cause == named)
+}
+
 spec fn can_mean(diagnosis: Diagnosis, draft: Draft, fault: Fault) -> Bool {
   fault.cause() == diagnosis.cause and fault.runs_through(diagnosis.mark) and draft.allows(fault)
 }

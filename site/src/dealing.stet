@@ -1,0 +1,104 @@
+// Deals each roll, and brings the causes that she has confused back in finer cloth.
+import random { Rng }
+import ./dyes { Dye }
+import ./grades { Grade, Level }
+import ./loom { Cause }
+import ./patterns { Pattern }
+import ./roll { Roll }
+import ./sample { Sample, weave }
+import ./verdict { Outcome }
+
+// A second look is a sample in finer cloth than her level's.
+pub fn is_second_look(roll: Roll, sample: Sample) -> Bool { sample.grade > roll.level }
+
+// Both causes of a mix-up come back, and each keeps coming back until she catches it in finer
+// cloth.
+pub fn causes_due(roll: Roll) -> List<Cause> {
+  claim every outcome in roll.outcomes() {
+    if outcome is :wrong_cause(planted, named) { result.has(planted) and result.has(named) }
+  }
+
+  outcomes = roll.outcomes()
+  Cause.all.filter(cause => {
+    outcomes.any(outcome => outcome.confuses(cause)) or is_still_owed(roll, outcomes, cause)
+  })
+}
+
+fn is_still_owed(roll: Roll, outcomes: [Outcome], cause: Cause) -> Bool {
+  for at, sample in roll.samples {
+    is_caught = outcomes.get(at) is some(:caught(_))
+    if is_second_look(roll, sample) and sample.cause() == cause and not is_caught { return true }
+  }
+
+  false
+}
+
+pub spec fn has_sample(samples: [Sample], grade: Int, cause: Cause?) -> Bool {
+  any sample in samples { sample.grade == grade and sample.cause() == cause }
+}
+
+// Seven samples at her level, and then a second look at each cause that's due. Both parts have
+// flawless samples, in numbers that vary, so neither the cloth nor counting gives an answer away.
+pub fn deal(level: Level, due: [Cause], seed: Int) -> Roll {
+  claim result.level == level and result.answers.is_empty()
+  claim every cause: Cause? { has_sample(result.samples, level, cause) }
+  claim every cause: Cause {
+    has_sample(result.samples, level + 1, cause) == due.has(cause)
+  }
+
+  claim has_sample(result.samples, level + 1, none) == not due.is_empty()
+
+  var rng = random.new(seed)
+  var ordinary: List<Cause?> = [:broken_end, :missed_pick, :misdraw, none, none]
+  for _ in 0..2 { ordinary.push(Cause.all.get(rng.below(Cause.all.size + 1))) }
+  var samples = weave_batch(level, level, ordinary, edit rng)
+
+  if not due.is_empty() {
+    var second_looks = due.map(cause => some(cause))
+    second_looks.push(none)
+    if rng.chance(0.5) { second_looks.push(none) }
+    samples.append(weave_batch(level, level + 1, second_looks, edit rng))
+  }
+
+  Roll(level, samples)
+}
+
+pub fn deal_after(roll: Roll, seed: Int) -> Roll {
+  claim result.level == roll.level_reached() and result.answers.is_empty()
+
+  // Confused causes return in finer cloth, mixed with flawless samples.
+  claim every outcome in roll.outcomes() {
+    if outcome is :wrong_cause(planted, named) {
+      has_sample(result.samples, result.level + 1, planted)
+        and has_sample(result.samples, result.level + 1, named)
+        and has_sample(result.samples, result.level + 1, none)
+    }
+  }
+
+  deal(roll.level_reached(), causes_due(roll), seed)
+}
+
+// Weaves a sample for each cause, in a random order. Its pattern and dye say nothing of its cause.
+fn weave_batch(
+  level: Level,
+  grade: Grade,
+  take causes: List<Cause?>,
+  edit rng: Rng,
+) -> List<Sample> {
+  claim is_permutation(result.map(sample => sample.cause()), causes)
+  claim every sample in result { sample.grade == grade }
+
+  var order = causes
+  var patterns = Pattern.all.filter(pattern => pattern.from_level <= level)
+  var dyes = Dye.all.map(dye => dye)
+  rng.shuffle(edit order)
+  rng.shuffle(edit patterns)
+  rng.shuffle(edit dyes)
+
+  var samples = List<Sample>()
+  for at, cause in order {
+    samples.push(weave(patterns[at % patterns.size], dyes[at % dyes.size], grade, cause, edit rng))
+  }
+
+  samples
+}

@@ -1,0 +1,47 @@
+import ./fixtures { reject, sample_of, twill }
+import ./loom { Fault }
+import ./verdict { Answer }
+
+// This has a broken end and a flawless sample, and then a second look at a missed pick.
+fn answered(answers: [Answer]) -> Roll {
+  var roll = Roll(1, [
+    sample_of(twill(), Fault.broken_end(1, 0)),
+    sample_of(twill(), none),
+    sample_of(twill(), Fault.missed_pick(2), grade: 2),
+  ])
+  for answer in answers { _ = roll.answer(answer) }
+  roll
+}
+
+const broken = reject(:broken_end, 1, 0)
+const missed = reject(:missed_pick, 0, 2)
+
+test "both causes of a mix-up are due" {
+  expect causes_due(answered([reject(:misdraw, 1, 0), :pass, missed])) == [:broken_end, :misdraw]
+}
+
+test "a miss, a wrong thread or a false alarm isn't a mix-up" {
+  first = each(Answer.pass, reject(:broken_end, 2, 0), broken)
+  expect causes_due(answered([first, each(Answer.pass, broken), missed])).is_empty()
+}
+
+test "a cause stays due until it's caught in finer cloth" {
+  last = each(Answer.pass, reject(:missed_pick, 0, 1))
+  expect causes_due(answered([broken, :pass, last])) == [:missed_pick]
+}
+
+test "a roll has seven ordinary samples, and then the second looks" (level: Level, seed: Int) {
+  samples = deal(level, [:broken_end, :misdraw], seed).samples
+  expect samples[..7].all(sample => sample.grade == level)
+  expect 2 <= samples[..7].count(sample => sample.fault is none) <= 4
+  expect samples[7..].all(sample => sample.grade == level + 1)
+  expect samples[7..].count(sample => sample.fault is not none) == 2
+  expect 1 <= samples[7..].count(sample => sample.fault is none) <= 2
+  expect samples.all(sample => sample.pattern.from_level <= level)
+}
+
+test "a sample's place in the roll doesn't give it away" {
+  rolls = List.filled_by(60, seed => deal(1, [:misdraw], seed))
+  at = each(0..9)
+  expect 10 <= rolls.count(roll => roll.samples[at].fault is none) <= 50
+}
