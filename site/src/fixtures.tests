@@ -33,3 +33,12 @@ pub fn sample_of(draft: Draft, fault: Fault?, grade: Grade = 1) -> Sample {
 pub fn reject(cause: Cause, end: Size, pick: Size) -> Answer {
   :reject(Diagnosis { cause, mark: Crossing { end, pick } })
 }
+
+pub fn right_answer(sample: Sample) -> Answer {
+  match sample.fault {
+    none => :pass
+    some(:broken_end(end, _)) => reject(:broken_end, end, 0)
+    some(:missed_pick(pick)) => reject(:missed_pick, 0, pick)
+    some(:misdraw(end, _)) => reject(:misdraw, end, 0)
+  }
+}
