@@ -7,8 +7,8 @@ pub data Rgb { red: Int, green: Int, blue: Int }
 pub table Dye | title: Str | warp: Int | weft: Int | binding: Int {
   indigo      | "indigo"   | 0x27437f  | 0xf4ecd8  | 0xf0b24a
   madder      | "madder"   | 0x8f2b2e  | 0xfbeedd  | 0xf3bd6b
-  peacock     | "peacock"  | 0x0f5c63  | 0xf1f0dc  | 0xf7b48f
-  mulberry    | "mulberry" | 0x5c2d63  | 0xf8eadf  | 0xa9d9b6
+  peacock     | "peacock"  | 0x0f5c63  | 0xf1f0dc  | 0xf3d56b
+  mulberry    | "mulberry" | 0x5c2d63  | 0xf8eadf  | 0xf9a8b4
   henna       | "henna"    | 0x3f5a26  | 0xf6f0d4  | 0xf4c04e
 }
 

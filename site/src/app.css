@@ -1,0 +1,4 @@
+.masthead { display: flex; flex-wrap: wrap; align-items: center; gap: 0.5rem 2rem; }
+
+h1 { display: flex; align-items: center; gap: 0.6rem; margin: 0; font-size: clamp(1.2rem, 4vw, 1.5rem); }
+h1 img { width: 2rem; height: 2rem; }

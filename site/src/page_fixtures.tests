@@ -1,0 +1,49 @@
+// Opens the page on a roll that a test has made, and reads cloth back from what's drawn.
+import json
+import test_tabs { BrowserTab, css, open_blank_tab }
+import ./fixtures { sample_of, twill, twill_with_resting_shaft }
+import ./grades { Level }
+import ./loom { Fault }
+import ./roll { Roll }
+import ./sample { Sample }
+
+// The samples have a broken end, no fault, a missed pick, and a misdraw that looks like a break.
+pub fn small_samples() -> List<Sample> {
+  [
+    sample_of(twill(), Fault.broken_end(1, 1)),
+    sample_of(twill(), none),
+    sample_of(twill(), Fault.missed_pick(2)),
+    sample_of(twill_with_resting_shaft(), Fault.misdraw(2, 4)),
+  ]
+}
+
+pub fn open_roll(samples: List<Sample> = small_samples(), level: Level = 1) -> BrowserTab {
+  tab = open_blank_tab()
+  tab.store(:local, "trainee", json.fill(`{"roll": ?, "record": {}}`, Roll(level, samples)))
+  tab.visit("/")
+  tab
+}
+
+// The cloth with this id, as rows of `|` for warp and `-` for weft. A crossing that no thread
+// covers is a space, and one that two cover is an `x`.
+pub fn drawn_rows(tab: BrowserTab, id: Str) -> List<Text> {
+  box = numbers_in(tab.attribute(css("#{id}"), "viewBox") else panic("there's no such cloth"))
+  var rows = List.filled(box[3] / 10, List.filled(box[2] / 10, u8(' ')))
+  for yarn in ["warp", "weft", "binding"] {
+    path = tab.attribute(css("#{id} .{yarn} .body"), "d") else ""
+    for stroke in numbers_in(path).chunks(3) {
+      for step in 0..=stroke[2] / 10 {
+        (down, across) = if yarn == "warp" { (step, 0) } else { (0, step) }
+        edit face = rows[stroke[1] / 10 + down][stroke[0] / 10 + across]
+        face = if face != ' ' { 'x' } else if yarn == "warp" { '|' } else { '-' }
+      }
+    }
+  }
+
+  rows.map(row => row.utf8_lossy())
+}
+
+pub fn numbers_in(path: Str) -> List<Int> {
+  spaced = path.bytes.map(byte => if byte.is_digit() { byte } else { ' ' }).utf8_lossy()
+  spaced.words().list().filter_map(word => word.to_int())
+}
