@@ -17,7 +17,7 @@
   --wrong: light-dark(#b02e35, #ff959a);
 }
 
-body { background: var(--paper); }
+html, body { background: var(--paper); }
 
 .page {
   display: grid;

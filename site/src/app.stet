@@ -1,16 +1,24 @@
 // A drill for towel mill inspectors: find the fault in a woven border, and name its cause.
-import ./cloth { Textures, Towel }
+import widgets/shortcuts
+import ./bench { Bench }
+import ./cloth { Textures }
+import ./keys
 import ./session
 
 view Page() {
-  <div class="page">
+  var listener = shortcuts.Listener()
+
+  <div
+    class="page"
+    on.keydown={if @listener.press(event, keys.commands) is some(shortcut) { keys.run(shortcut) }}
+  >
     <Textures/>
     <header class="masthead">
       <h1><img src="/icon.svg" alt=""/>"Reading Faults in Cloth"</h1>
     </header>
     <main>
       if session.sample is some(sample) {
-        <Towel sample={sample} fault={sample.fault} id="sample" aria-label="The sample">""</Towel>
+        <Bench sample={sample}/>
       }
     </main>
   </div>

@@ -47,3 +47,11 @@ pub fn numbers_in(path: Str) -> List<Int> {
   spaced = path.bytes.map(byte => if byte.is_digit() { byte } else { ' ' }).utf8_lossy()
   spaced.words().list().filter_map(word => word.to_int())
 }
+
+// The end and the pick of the mark on the cloth with this id.
+pub fn drawn_mark(tab: BrowserTab, id: Str = "sample") -> (Int, Int)? {
+  dot = css("#{id} .mark circle")
+  if tab.count(dot) == 0 { return none }
+  (x, y) = (try tab.attribute(dot, "cx"), try tab.attribute(dot, "cy"))
+  ((try x.to_int()) / 10, (try y.to_int()) / 10)
+}

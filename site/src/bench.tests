@@ -1,0 +1,56 @@
+import test_tabs { BrowserTab, css, wait }
+import ./page_fixtures { drawn_mark, open_roll }
+
+with test_tabs
+
+fn click_crossing(tab: BrowserTab, end: Int, pick: Int) {
+  tab.point_at(css("#sample"), F64(end * 10 + 8), F64(pick * 10 + 8))
+  tab.pointer_down()
+  tab.pointer_up()
+  wait(1s)
+}
+
+test "a click marks the crossing under the pointer, and another click moves the mark" {
+  tab = open_roll()
+  expect drawn_mark(tab) is none
+  click_crossing(tab, 4, 1)
+  expect drawn_mark(tab) == (4, 1)
+  click_crossing(tab, 0, 3)
+  expect drawn_mark(tab) == (0, 3)
+  tab.press("right")
+  expect drawn_mark(tab) == (1, 3)
+}
+
+test "a click marks the right crossing when the cloth is zoomed in, and a drag marks nothing" {
+  tab = open_roll()
+  tab.click("Zoom in")
+  wait(1s)
+  tab.point_at(css(".cloth"), 300.0, 200.0)
+  tab.pointer_down()
+  tab.point_at(css(".cloth"), 340.0, 230.0)
+  tab.pointer_up()
+  wait(1s)
+  expect drawn_mark(tab) is none
+  click_crossing(tab, 2, 1)
+  expect drawn_mark(tab) == (2, 1)
+}
+
+test "the arrow keys start a mark in the middle, and it stops at the edge" {
+  tab = open_roll()
+  tab.press("left")
+  expect drawn_mark(tab) == (3, 2)
+  for _ in 0..5 { tab.press("right") }
+  for _ in 0..5 { tab.press("up") }
+  expect drawn_mark(tab) == (5, 0)
+}
+
+test "the glass is centered on the mark, and its buttons move it" {
+  tab = open_roll()
+  tab.press("left")
+  tab.click("Move the mark left")
+  tab.click("Move the mark down")
+  expect drawn_mark(tab) == (2, 3) and drawn_mark(tab, "glass") == (2, 3)
+  expect tab.attribute(css("#glass"), "viewBox") == "-40 0 130 70"
+  expect tab.attribute(css("#glass .warp .body"), "d")
+    == tab.attribute(css("#sample .warp .body"), "d")
+}
