@@ -13,6 +13,7 @@
   --chalk: #5ff2ff;
   --flaw: #ff5c7a;
 
+  --cloth-shadow: 0 10px 24px -12px rgb(30 20 0 / 0.6);
   --right: light-dark(#1d7044, #72d6a0);
   --wrong: light-dark(#b02e35, #ff959a);
 }
@@ -27,6 +28,8 @@ html, body { background: var(--paper); }
   margin-inline: auto;
   padding: 1rem clamp(0.75rem, 3vw, 2rem) 3rem;
 }
+
+.flaw { --chalk: var(--flaw); }
 
 .sheet {
   padding: 1rem;

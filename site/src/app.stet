@@ -1,9 +1,8 @@
 // A drill for towel mill inspectors: find the fault in a woven border, and name its cause.
 import widgets/shortcuts
-import ./bench { Bench }
 import ./cloth { Textures }
+import ./drill { Drill }
 import ./keys
-import ./session
 
 view Page() {
   var listener = shortcuts.Listener()
@@ -16,10 +15,6 @@ view Page() {
     <header class="masthead">
       <h1><img src="/icon.svg" alt=""/>"Reading Faults in Cloth"</h1>
     </header>
-    <main>
-      if session.sample is some(sample) {
-        <Bench sample={sample}/>
-      }
-    </main>
+    <main><Drill/></main>
   </div>
 }

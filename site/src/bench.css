@@ -10,7 +10,7 @@
   container-type: inline-size;
   overflow: hidden;
   border-radius: 6px;
-  box-shadow: 0 10px 28px -10px rgb(30 20 0 / 0.55);
+  box-shadow: var(--cloth-shadow);
 }
 
 .cloth :global(.towel) { width: 100cqw; }
@@ -30,6 +30,20 @@ h3 { display: flex; align-items: center; gap: 0.5rem; margin: 0; font-size: 1.05
   color: var(--sheet);
   font: 600 0.8rem var(--font-sans);
 }
+
+.message {
+  margin: 0;
+  padding: 0.5rem 0.75rem;
+  border: 1px dashed var(--input);
+  border-radius: 8px;
+  font: italic 1.05rem/1.4 var(--font-heading);
+  text-align: center;
+}
+
+.message.muted { font: 0.9rem/1.47rem var(--font-sans); }
+
+.or { display: flex; align-items: center; gap: 0.75rem; color: var(--muted-foreground); font-size: 0.85rem; }
+.or::before, .or::after { content: ""; flex: 1; border-top: 1px solid var(--rule); }
 
 @media (max-width: 52rem) {
   .bench { grid-template-columns: minmax(0, 1fr); }

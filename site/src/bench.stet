@@ -1,25 +1,46 @@
 // The inspection bench: the sample, and the ticket that she fills in for the loom fixer.
+import icons { Icon }
 import extra/zoomable { Zoomable }
+import ./causes { CausePicker }
 import ./chalk { Mark }
 import ./cloth { Towel }
 import ./glass { PickGlass }
 import ./marks { crossing_at }
 import ./sample { Sample }
 import ./session
+import ./wording
 
 pub view Bench(sample: Sample) {
   <div class="bench">
     <Cloth sample={sample}/>
-    <section class="ticket sheet" aria-label="Ticket for the loom fixer">
-      <h3><span class="step">"1"</span>"Mark the flaw"</h3>
-      <PickGlass
-        sample={sample}
-        mark={session.mark}
-        cause={none}
-        on.move={session.move_mark(value)}
-      />
-    </section>
+    <Ticket sample={sample}/>
   </div>
+}
+
+view Ticket(sample: Sample) {
+  <section class="ticket sheet" aria-label="Ticket for the loom fixer">
+    <h3><span class="step">"1"</span>"Mark the flaw"</h3>
+    <PickGlass
+      sample={sample}
+      mark={session.mark}
+      cause={session.cause}
+      on.move={session.move_mark(value)}
+    />
+    <h3><span class="step">"2"</span>"Pick its cause"</h3>
+    <CausePicker chosen={session.cause} on.choose={session.choose_cause(value)}/>
+    <p class="message" class.muted={session.diagnosis is none} role="status">
+      match (session.diagnosis, session.mark) {
+        (some(diagnosis), _) => "“{wording.message(diagnosis)}”"
+        (none, some(mark)) => "End {mark.end + 1}, pick {mark.pick + 1}. Now pick a cause."
+        (none, none) => "Nothing is marked yet."
+      }
+    </p>
+    <button class="primary" disabled={session.diagnosis is none} on.click={session.reject()}>
+      <Icon name={icons.wrench}/>"Tell the loom fixer"
+    </button>
+    <span class="or">"or, if it's flawless"</span>
+    <button on.click={session.pass()}><Icon name={icons.check}/>"Pass the cloth"</button>
+  </section>
 }
 
 view Cloth(sample: Sample) {
@@ -34,7 +55,9 @@ view Cloth(sample: Sample) {
           crossing_at(sample.draft, event.x / event.width, event.y / event.height)
         )}
       >
-        if session.mark is some(mark) { <Mark draft={sample.draft} mark={mark} cause={none}/> }
+        if session.mark is some(mark) {
+          <Mark draft={sample.draft} mark={mark} cause={session.cause}/>
+        }
       </Towel>
     </Zoomable>
   </div>

@@ -1,5 +1,5 @@
 import test_tabs { BrowserTab, css, wait }
-import ./page_fixtures { drawn_mark, open_roll }
+import ./page_fixtures { drawn_mark, mark, open_roll }
 
 with test_tabs
 
@@ -50,7 +50,39 @@ test "the glass is centered on the mark, and its buttons move it" {
   tab.click("Move the mark left")
   tab.click("Move the mark down")
   expect drawn_mark(tab) == (2, 3) and drawn_mark(tab, "glass") == (2, 3)
-  expect tab.attribute(css("#glass"), "viewBox") == "-40 0 130 70"
+  expect tab.attribute(css("#glass"), "viewBox") == "-20 10 90 50"
   expect tab.attribute(css("#glass .warp .body"), "d")
     == tab.attribute(css("#sample .warp .body"), "d")
+}
+
+test "the fixer can't be told until there's both a mark and a cause" {
+  tab = open_roll()
+  tab.click("Misdrawn end")
+  tab.press("t")
+  expect tab.is_disabled("Tell the loom fixer") and tab.is_visible("Nothing is marked yet.")
+  mark(tab, 4, 1)
+  expect tab.is_enabled("Tell the loom fixer") and tab.is_visible("“End 5 is on the wrong shaft.”")
+}
+
+test "the cause says which of the mark's two threads she means" {
+  tab = open_roll()
+  outlines = [css("#sample .end-outline"), css("#sample .pick-outline")]
+  mark(tab, 4, 1)
+  expect tab.is_visible("End 5, pick 2. Now pick a cause.")
+  expect outlines.map(outline => tab.count(outline)) == [1, 1]
+  tab.press("1")
+  expect outlines.map(outline => tab.count(outline)) == [1, 0]
+  tab.press("2")
+  expect outlines.map(outline => tab.count(outline)) == [0, 1]
+  expect tab.is_visible("“Pick 2 was missed.”")
+}
+
+test "the next sample starts with an empty ticket, even after a pass with a mark left on it" {
+  tab = open_roll()
+  mark(tab, 4, 1)
+  tab.press("1")
+  tab.click("Pass the cloth")
+  tab.press("left")
+  tab.click("Next sample")
+  expect drawn_mark(tab) is none and tab.attribute("Broken end", "aria-pressed") == "false"
 }

@@ -1,30 +1,40 @@
 // What's drawn over the cloth to point things out. These go inside a cloth's <svg>.
 import ./floats { cell, middle }
-import ./loom { Cause, Crossing, Draft }
+import ./loom { Cause, Crossing, Draft, Fault }
 
 // Her mark. It outlines both of its threads until the cause says which one she means.
 pub view Mark(draft: Draft, mark: Crossing, cause: Cause?) {
-  <g class="mark">
-    if cause != Cause.missed_pick {
-      <Outline
-        class="marked-end"
-        x={mark.end * cell}
-        y={0}
-        width={cell}
-        height={draft.picks() * cell}
-      />
-    }
-    if cause is none or cause == Cause.missed_pick {
-      <Outline
-        class="marked-pick"
-        x={0}
-        y={mark.pick * cell}
-        width={draft.ends() * cell}
-        height={cell}
-      />
-    }
+  <g class="chalk mark">
+    if cause != Cause.missed_pick { <End draft={draft} end={mark.end}/> }
+    if cause is none or cause == Cause.missed_pick { <Pick draft={draft} pick={mark.pick}/> }
     <circle cx={middle(mark.end)} cy={middle(mark.pick)} r="1.8"/>
   </g>
+}
+
+// Outlines the thread that has a fault.
+pub view Thread(draft: Draft, fault: Fault, ...g) {
+  <g class="chalk" ...>
+    match fault {
+      :broken_end(end, _) | :misdraw(end, _) => <End draft={draft} end={end}/>
+      :missed_pick(pick) => <Pick draft={draft} pick={pick}/>
+    }
+  </g>
+}
+
+pub view Rings(crossings: [Crossing]) {
+  <g class="chalk rings">
+    for i, crossing in crossings key i {
+      <circle cx={middle(crossing.end)} cy={middle(crossing.pick)} r="3"/>
+    }
+  </g>
+}
+
+view End(draft: Draft, end: Int) {
+  <Outline class="end-outline" x={end * cell} y={0} width={cell} height={draft.picks() * cell}/>
+}
+
+view Pick(draft: Draft, pick: Int) {
+  <Outline class="pick-outline" x={0} y={pick * cell} width={draft.ends() * cell} height={cell}/>
 }
 
 // The dark line under the bright one keeps it visible on any yarn.

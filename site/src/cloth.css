@@ -1,4 +1,4 @@
-.towel { display: grid; }
+.towel { position: relative; display: grid; isolation: isolate; }
 .towel svg { display: block; width: 100%; height: auto; }
 .textures { position: absolute; width: 0; height: 0; }
 
@@ -11,5 +11,6 @@ path { fill: none; stroke-linecap: round; }
 .sheen { stroke: rgb(255 255 255 / 0.1); stroke-width: 3; }
 .twist { stroke-width: 8.4; }
 
-.loop-shadow { stroke: rgb(0 0 0 / 0.36); stroke-width: 1.7; }
-.loop { stroke: rgb(255 255 255 / 0.17); stroke-width: 1.1; }
+.pile { mix-blend-mode: overlay; }
+.loop-shadow { stroke: rgb(0 0 0 / 0.55); stroke-width: 1.7; }
+.loop { stroke: rgb(255 255 255 / 0.55); stroke-width: 1.1; }

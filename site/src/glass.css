@@ -1,7 +1,7 @@
 .glass {
   position: relative;
   display: grid;
-  aspect-ratio: 13 / 7;
+  aspect-ratio: 9 / 5;
   overflow: hidden;
   border: 4px solid #b8934a;
   border-radius: 12px;

@@ -7,8 +7,8 @@ import ./loom { Cause, Crossing }
 import ./marks { Direction }
 import ./sample { Sample }
 
-const view_width = 13 * cell
-const view_height = 7 * cell
+const view_width = 9 * cell
+const view_height = 5 * cell
 
 pub view PickGlass(sample: Sample, mark: Crossing?, cause: Cause?, on.move: Direction) {
   <div class="glass">

@@ -1,20 +1,44 @@
 // The drill's keyboard shortcuts.
 import widgets/shortcuts { Command }
+import ./loom { Cause }
 import ./marks { Direction }
 import ./session
+import ./wording
 
-pub type Shortcut = move(Direction)
+pub type Shortcut = move(Direction) | choose(Cause) | reject | pass | go_on
 
-pub live commands = Direction.all.map(direction => {
-  Command {
-    id: Shortcut.move(direction),
-    label: "Move the mark {direction.name}",
-    keys: direction.name,
+pub const all_commands = list_commands()
+
+fn list_commands() -> List<Command<Shortcut>> {
+  var listed = List<Command<Shortcut>>()
+  for direction in Direction.all {
+    label = "Move the mark {direction.name}"
+    listed.push(Command { id: :move(direction), label, keys: direction.name })
   }
+
+  for at, cause in Cause.all {
+    listed.push(Command { id: :choose(cause), label: wording.title(cause), keys: "{at + 1}" })
+  }
+
+  listed.push(Command { id: :reject, label: "Tell the loom fixer", keys: "t" })
+  listed.push(Command { id: :pass, label: "Pass the cloth", keys: "p" })
+  listed.push(Command { id: :go_on, label: "Go on, after a verdict", keys: "n" })
+  listed
+}
+
+// Those that apply now. The other keys are left to the browser, so that the arrows still scroll.
+pub live commands = all_commands.filter(command => match session.stage {
+  :inspecting(_) => command.id != :go_on
+  :comparing(_) => command.id == :go_on
+  :finished => false
 })
 
 pub fn run(shortcut: Shortcut) {
   match shortcut {
     :move(direction) => session.move_mark(direction)
+    :choose(cause) => session.choose_cause(cause)
+    :reject => session.reject()
+    :pass => session.pass()
+    :go_on => session.go_on()
   }
 }

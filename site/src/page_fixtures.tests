@@ -55,3 +55,22 @@ pub fn drawn_mark(tab: BrowserTab, id: Str = "sample") -> (Int, Int)? {
   (x, y) = (try tab.attribute(dot, "cx"), try tab.attribute(dot, "cy"))
   ((try x.to_int()) / 10, (try y.to_int()) / 10)
 }
+
+// Moves the mark to a crossing with the arrow keys.
+pub fn mark(tab: BrowserTab, end: Int, pick: Int) {
+  if drawn_mark(tab) is none { tab.press("left") }
+  (from_end, from_pick) = drawn_mark(tab) else panic("no mark appeared")
+  for _ in 0..(end - from_end).abs() {
+    tab.press(if end > from_end { "right" } else { "left" })
+  }
+
+  for _ in 0..(pick - from_pick).abs() {
+    tab.press(if pick > from_pick { "down" } else { "up" })
+  }
+}
+
+pub fn diagnose(tab: BrowserTab, cause: Str, end: Int, pick: Int) {
+  mark(tab, end, pick)
+  tab.click(cause)
+  tab.click("Tell the loom fixer")
+}

@@ -1,21 +1,64 @@
 // The trainee's saved progress, and what she's doing with the sample in front of her.
 import storage
-import ./loom { Crossing }
+import ./loom { Cause, Crossing }
 import ./marks { Direction, moved }
 import ./trainee { Trainee }
+import ./verdict { Answer, Diagnosis }
 
 // Everyone starts on the same roll, which opens with a fault that's easy to see.
 const newcomer = Trainee(101)
 
-live saved = storage.slot("trainee", newcomer)
+// When another tab moves on, a mark that was made here is about a sample that has gone.
+live saved = storage.slot("trainee", newcomer, on.outside_change: clear_bench())
 
 pub live roll = @saved.value.roll
-pub live sample = @roll.samples.get(@roll.answers.size)
 
 pub var mark: Crossing? = none
+pub var cause: Cause? = none
+
+// The answered sample whose verdict she's reading.
+var reviewed: Int? = none
+
+pub type Stage = inspecting(at: Int) | comparing(at: Int) | finished
+
+pub live stage: Stage = match @reviewed {
+  some(at) if at < @roll.answers.size => :comparing(at)
+  else => if @roll.is_finished() { :finished } else { :inspecting(@roll.answers.size) }
+}
+
+pub live diagnosis: Diagnosis? = match (@cause, @mark) {
+  (some(cause), some(mark)) => Diagnosis { cause, mark }
+  else => none
+}
 
 pub fn place_mark(crossing: Crossing) { @mark = crossing }
 
 pub fn move_mark(direction: Direction) {
-  if @sample is some(sample) { @mark = moved(sample.draft, @mark, direction) }
+  if @stage is :inspecting(at) { @mark = moved(@roll.samples[at].draft, @mark, direction) }
+}
+
+pub fn choose_cause(chosen: Cause) { @cause = chosen }
+
+pub fn pass() { give(:pass) }
+
+pub fn reject() {
+  if @diagnosis is some(diagnosis) { give(:reject(diagnosis)) }
+}
+
+fn give(answer: Answer) {
+  :inspecting(at) = @stage else return
+
+  // Another tab may have answered already, and then this answer isn't about the next sample.
+  seen = copy @roll
+  @saved.change(trainee => if trainee.roll == seen { trainee.answer(answer) })
+  clear_bench()
+  @reviewed = at
+}
+
+pub fn go_on() { @reviewed = none }
+
+fn clear_bench() {
+  @mark = none
+  @cause = none
+  @reviewed = none
 }

@@ -1,0 +1,24 @@
+.causes { display: grid; gap: 0.375rem; }
+
+button {
+  display: flex;
+  align-items: center;
+  justify-content: start;
+  gap: 0.7rem;
+  padding: 0.3rem;
+  border: 1px solid var(--rule);
+  border-radius: 10px;
+  text-align: start;
+}
+
+button:hover { border-color: var(--primary-text); }
+
+button[aria-pressed="true"] {
+  border-color: var(--primary-text);
+  background: color-mix(in srgb, var(--primary-text) 12%, transparent);
+  box-shadow: inset 0 0 0 1px var(--primary-text);
+}
+
+svg { flex: none; width: 3.375rem; height: 2.625rem; border-radius: 6px; }
+span { display: grid; line-height: 1.3; }
+small { color: var(--muted-foreground); font-weight: 400; }

@@ -1,0 +1,95 @@
+// The verdict on an answer, with that answer woven beside the sample.
+import icons { Icon }
+import ./chalk { Rings, Thread }
+import ./cloth { Towel }
+import ./loom { Crossing, Fault }
+import ./sample { Sample }
+import ./verdict { Answer, Outcome, judge, possible_causes }
+import ./wording
+
+pub view Comparison(sample: Sample, answer: Answer, next_step: Str, on.next) {
+  var shows_chalk = true
+
+  live outcome = judge(sample, answer)
+  live woven: Fault? = if answer is :reject(diagnosis) { diagnosis.woven(sample) } else { none }
+  live differences = sample.draft.differences(sample.fault, @woven)
+
+  <div class="comparison" class.bare={not @shows_chalk}>
+    <section class="verdict sheet" class.right={@outcome.is_right()} aria-label="Verdict">
+      <span class="stamp">
+        <Icon name={if @outcome.is_right() { icons.check } else { icons.x }}/>
+      </span>
+      <div id="verdict">
+        <h3>{wording.headline(@outcome)}</h3>
+        <Lesson sample={sample} outcome={@outcome}/>
+      </div>
+      <button class="primary" autofocus aria-describedby="verdict" on.click={on.next()}>
+        {next_step}<Icon name={icons.arrow_right}/>
+      </button>
+    </section>
+    <figure>
+      <Towel sample={sample} fault={sample.fault} id="actual" aria-label="The sample">
+        if sample.fault is some(fault) {
+          <Thread class="flaw" draft={sample.draft} fault={fault}/>
+        }
+        <Rings crossings={@differences}/>
+      </Towel>
+      <figcaption>
+        <b>"The sample"</b><span>{wording.what_happened(sample.draft, sample.fault)}</span>
+      </figcaption>
+    </figure>
+    <figure>
+      <Towel sample={sample} fault={@woven} id="woven" aria-label="Your answer, woven">
+        if @woven is some(fault) { <Thread draft={sample.draft} fault={fault}/> }
+        <Rings crossings={@differences}/>
+      </Towel>
+      <figcaption>
+        <b>"Your answer, woven"</b>
+        <span>
+          if answer is :reject(diagnosis) {
+            "“{wording.message(diagnosis)}”"
+          } else {
+            "“It's flawless.”"
+          }
+        </span>
+      </figcaption>
+    </figure>
+    <footer>
+      <p class="difference">{difference_in_words(@differences.size)}</p>
+      <label>
+        <input type="checkbox" role="switch" checked={edit @shows_chalk}/>"Show the marks"
+      </label>
+    </footer>
+  </div>
+}
+
+fn difference_in_words(crossings: Int) -> Text {
+  if crossings == 0 { return "The two cloths are the same at every crossing." }
+  "The two cloths differ at {crossings.with_noun("ringed crossing", "ringed crossings")}."
+}
+
+view Lesson(sample: Sample, outcome: Outcome) {
+  live causes = possible_causes(sample)
+
+  // A misdrawn end that looks broken has the signs of a break, which is the first in the list.
+  live sign = @causes.first().map(cause => wording.sign(cause)) else ""
+
+  <p>
+    match outcome {
+      :passed => "This cloth is flawless, and the loom keeps running."
+      :false_alarm(_) => "This cloth is flawless. The fixer would have stopped a good loom."
+      :caught(_) => "Your diagnosis weaves this very cloth. The fixer knows just where to go."
+      :wrong_thread(_) => "The fixer would have gone to a thread that's fine. {@sign}"
+      :wrong_cause(planted, named) => {
+        "It was {wording.listed([planted], "")}. {@sign} "
+        "You'll see this and {wording.listed([named], "")} again in the next roll, in finer cloth."
+      }
+      :missed(planted) => "It had {wording.listed([planted], "")}. {@sign}"
+    }
+  </p>
+  if @causes.size > 1 {
+    <p class="look-alike">
+      "Here {wording.listed(@causes, "and")} would weave identical cloth, so each is accepted."
+    </p>
+  }
+}

@@ -1,0 +1,76 @@
+import test_tabs { BrowserTab, css }
+import ./page_fixtures { diagnose, drawn_rows, open_roll, small_samples }
+
+with test_tabs
+
+const flawless_rows: List<Text> = ["||--||", "-||--|", "--||--", "|--||-"]
+
+// Opens the page with one of the small samples on the bench.
+fn open_sample(at: Int) -> BrowserTab { open_roll([small_samples()[at]] + small_samples()) }
+
+fn rings(tab: BrowserTab, id: Str) -> List<Text> {
+  List.filled_by(tab.count(css("#{id} .rings circle")), at => {
+    ring = css("#{id} .rings circle:nth-of-type({at + 1})")
+    "{tab.attribute(ring, "cx") else "?"},{tab.attribute(ring, "cy") else "?"}"
+  })
+}
+
+test "a right diagnosis weaves the same cloth, wherever on the thread she marks" {
+  tab = open_sample(0)
+  diagnose(tab, "Broken end", 1, 3)
+  expect tab.texts(css("#verdict h3")) == ["Well read"]
+  expect drawn_rows(tab, "actual") == ["||--||", "--|--|", "--||--", "|--||-"]
+  expect drawn_rows(tab, "woven") == drawn_rows(tab, "actual")
+  expect tab.texts(css("figcaption span")) == ["End 2 broke at pick 2.", "“End 2 has broken.”"]
+  expect tab.is_visible("The two cloths are the same at every crossing.")
+  expect rings(tab, "woven").is_empty() and tab.count(css(".look-alike")) == 0
+}
+
+test "a wrong cause is woven as she gave it, and the differences are ringed on both cloths" {
+  tab = open_sample(0)
+  diagnose(tab, "Missed pick", 1, 0)
+  expect tab.texts(css("#verdict h3")) == ["Wrong cause"]
+  expect tab.has_text(css("#verdict"), "It was a broken end. A dark thread stops coming up")
+  expect tab.has_text(css("#verdict"), "You'll see this and a missed pick again")
+  expect drawn_rows(tab, "woven") == ["||||||", "-||--|", "--||--", "|--||-"]
+  expect rings(tab, "actual") == ["25,5", "35,5", "15,15"]
+    and rings(tab, "woven") == rings(tab, "actual")
+  expect tab.is_visible("The two cloths differ at 3 ringed crossings.")
+  expect tab.attribute(css("#actual .end-outline .over"), "x") == "10"
+  expect tab.attribute(css("#woven .pick-outline .over"), "y") == "0"
+}
+
+test "the right cause on the next thread isn't accepted" {
+  tab = open_sample(2)
+  diagnose(tab, "Missed pick", 0, 1)
+  expect tab.texts(css("#verdict h3")) == ["Right cause, wrong thread"]
+  expect tab.texts(css("figcaption span")) == ["Pick 3 was missed.", "“Pick 2 was missed.”"]
+}
+
+test "either of two causes that weave identical cloth is accepted, and she's told so" {
+  tab = open_sample(3)
+  diagnose(tab, each("Broken end", "Misdrawn end"), 2, 0)
+  expect tab.texts(css("#verdict h3")) == ["Well read"]
+  expect tab.is_visible("End 3 was threaded on shaft 5 instead of shaft 3.")
+  expect tab.texts(css(".look-alike"))
+    == ["Here a broken end and a misdrawn end would weave identical cloth, so each is accepted."]
+}
+
+test "a fault that she passes is shown beside flawless cloth" {
+  tab = open_sample(0)
+  tab.click("Pass the cloth")
+  expect tab.texts(css("#verdict h3")) == ["A fault got past you"]
+  expect drawn_rows(tab, "woven") == flawless_rows
+  expect tab.is_visible("The two cloths differ at 1 ringed crossing.")
+  expect tab.is_visible(css("#actual .rings"))
+  tab.click("Show the marks")
+  expect not tab.is_visible(css("#actual .rings"))
+}
+
+test "a false alarm shows the fault that she imagined" {
+  tab = open_sample(1)
+  diagnose(tab, "Broken end", 0, 2)
+  expect tab.texts(css("#verdict h3")) == ["False alarm"]
+  expect drawn_rows(tab, "actual") == flawless_rows
+  expect drawn_rows(tab, "woven") == ["-|--||", "-||--|", "--||--", "---||-"]
+}
