@@ -2,3 +2,8 @@
 
 h1 { display: flex; align-items: center; gap: 0.6rem; margin: 0; font-size: clamp(1.2rem, 4vw, 1.5rem); }
 h1 img { width: 2rem; height: 2rem; }
+
+.level { display: flex; align-items: center; gap: 0.6rem; margin: 0 0 0 auto; font-weight: 600; }
+.rungs { display: flex; gap: 3px; }
+.rungs i { width: 7px; height: 1.4rem; border-radius: 4px; background: var(--rule); }
+.rungs .reached { background: var(--primary-text); }

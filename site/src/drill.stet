@@ -1,20 +1,78 @@
-// The drill itself, which shows a sample, and then the verdict on it.
+// The drill itself, which shows each sample, the verdict on it, and then the report on the roll.
+import icons { Icon }
 import ./bench { Bench }
 import ./comparison { Comparison }
+import ./dealing { is_second_look }
+import ./report { Report }
+import ./roll { Roll }
 import ./session
+import ./wording
 
 pub view Drill() {
   live roll = session.roll
-
-  match session.stage {
-    :inspecting(at) => <Bench key={at} sample={@roll.samples[at]}/>
-    :comparing(at) => <Comparison
-      key={at}
-      sample={@roll.samples[at]}
-      answer={@roll.answers[at]}
-      next_step="Next sample"
-      on.next={session.go_on()}
-    />
-    :finished => <p>"The roll is finished."</p>
+  live shown: Int? = match session.stage {
+    :inspecting(at) | :comparing(at) => at
+    :finished => none
   }
+
+  <div class="drill">
+    <header>
+      <Heading roll={@roll} shown={@shown}/>
+      <Progress roll={@roll} shown={@shown}/>
+    </header>
+    match session.stage {
+      :inspecting(at) => <Bench key={at} sample={@roll.samples[at]}/>
+      :comparing(at) => <Comparison
+        key={at}
+        sample={@roll.samples[at]}
+        answer={@roll.answers[at]}
+        next_step={if @roll.is_finished() { "See the report" } else { "Next sample" }}
+        on.next={session.go_on()}
+      />
+      :finished => <Report
+        roll={@roll}
+        on.review={session.review(value)}
+        on.next={session.go_on()}
+      />
+    }
+  </div>
+}
+
+view Heading(roll: Roll, shown: Int?) {
+  <hgroup>
+    if shown is some(at) {
+      sample = roll.samples[at]
+      <h2>"Sample {at + 1} of {roll.samples.size}"</h2>
+      if is_second_look(roll, sample) {
+        <span class="badge warning">"Second look, in finer cloth"</span>
+      }
+      <p>"{sample.pattern.title} in {sample.dye.title}, {sample.draft.ends()} threads wide"</p>
+    } else {
+      <h2>"The end of the roll"</h2>
+    }
+  </hgroup>
+}
+
+// A tag for each sample. One that she has answered opens its verdict again.
+view Progress(roll: Roll, shown: Int?) {
+  live outcomes = roll.outcomes()
+
+  <ol class="progress" aria-label="This roll">
+    for at, sample in roll.samples key at {
+      <li class.finer={is_second_look(roll, sample)} aria-current={if shown == at { "step" }}>
+        if @outcomes.get(at) is some(outcome) {
+          <button
+            class="plain"
+            class.right={outcome.is_right()}
+            aria-label="Sample {at + 1}: {wording.headline(outcome)}"
+            on.click={session.review(at)}
+          >
+            <Icon name={if outcome.is_right() { icons.check } else { icons.x }}/>
+          </button>
+        } else {
+          "{at + 1}"
+        }
+      </li>
+    }
+  </ol>
 }

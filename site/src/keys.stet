@@ -1,5 +1,5 @@
 // The drill's keyboard shortcuts.
-import widgets/shortcuts { Command }
+import widgets/shortcuts { Command, Listener }
 import ./loom { Cause }
 import ./marks { Direction }
 import ./session
@@ -22,18 +22,24 @@ fn list_commands() -> List<Command<Shortcut>> {
 
   listed.push(Command { id: :reject, label: "Tell the loom fixer", keys: "t" })
   listed.push(Command { id: :pass, label: "Pass the cloth", keys: "p" })
-  listed.push(Command { id: :go_on, label: "Go on, after a verdict", keys: "n" })
+  listed.push(Command { id: :go_on, label: "Go on, after a verdict or a report", keys: "n" })
   listed
 }
 
 // Those that apply now. The other keys are left to the browser, so that the arrows still scroll.
-pub live commands = all_commands.filter(command => match session.stage {
-  :inspecting(_) => command.id != :go_on
-  :comparing(_) => command.id == :go_on
-  :finished => false
+live commands = all_commands.filter(command => {
+  if session.stage is :inspecting(_) { command.id != :go_on } else { command.id == :go_on }
 })
 
-pub fn run(shortcut: Shortcut) {
+var listener = Listener()
+
+pub fn press(event: KeyEvent) {
+  // A key that's held down would otherwise race through the verdict and the report.
+  if event.repeat and event.key is "Enter" | "n" { return event.prevent_default() }
+  if @listener.press(event, @commands) is some(shortcut) { run(shortcut) }
+}
+
+fn run(shortcut: Shortcut) {
   match shortcut {
     :move(direction) => session.move_mark(direction)
     :choose(cause) => session.choose_cause(cause)

@@ -74,3 +74,23 @@ pub fn diagnose(tab: BrowserTab, cause: Str, end: Int, pick: Int) {
   tab.click(cause)
   tab.click("Tell the loom fixer")
 }
+
+// The figures under "Well read", "Misread", "Misses", "Rightly passed" and "False alarms".
+pub fn tallies(tab: BrowserTab) -> List<Int> {
+  expect tab.texts(css(".tallies dt"))
+    == ["Well read", "Misread", "Misses", "Rightly passed", "False alarms"]
+  tab.texts(css(".tallies dd")).filter_map(figure => figure.to_int())
+}
+
+// Answers each sample in turn, and leaves its verdict. None stands for a pass.
+pub fn play(tab: BrowserTab, answers: [(Str, Int, Int)?]) {
+  for answer in answers {
+    if answer is some((cause, end, pick)) {
+      diagnose(tab, cause, end, pick)
+    } else {
+      tab.click("Pass the cloth")
+    }
+
+    tab.click(css(".verdict button"))
+  }
+}

@@ -9,6 +9,12 @@ pub Record is Json
 
 pub fn Record.new() -> Record { Record {} }
 
+pub fn Record.of(outcomes: [Outcome]) -> Record {
+  var record = Record()
+  for outcome in outcomes { record.add(outcome) }
+  record
+}
+
 pub fn Record.times(self, outcome: Outcome) -> Int { @counts.get(outcome) else 0 }
 
 pub fn Record.add(edit self, outcome: Outcome) {

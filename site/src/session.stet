@@ -11,6 +11,7 @@ const newcomer = Trainee(101)
 // When another tab moves on, a mark that was made here is about a sample that has gone.
 live saved = storage.slot("trainee", newcomer, on.outside_change: clear_bench())
 
+pub live level = @saved.value.level()
 pub live roll = @saved.value.roll
 
 pub var mark: Crossing? = none
@@ -55,7 +56,19 @@ fn give(answer: Answer) {
   @reviewed = at
 }
 
-pub fn go_on() { @reviewed = none }
+pub fn review(at: Int) { @reviewed = at }
+
+// Leaves a verdict for the bench or the report, or the report for a new roll.
+pub fn go_on() {
+  if @stage == :finished {
+    seed = new_seed()
+    @saved.change(trainee => trainee.start_next_roll(seed))
+  }
+
+  @reviewed = none
+}
+
+fn new_seed() -> Int { Random.below(1 << 30) }
 
 fn clear_bench() {
   @mark = none

@@ -1,0 +1,131 @@
+import test_tabs { BrowserTab, css, open_tab }
+import ./page_fixtures {
+  diagnose, drawn_mark, drawn_rows, mark, numbers_in, open_roll, play, tallies,
+}
+
+with test_tabs
+
+fn play_perfectly(tab: BrowserTab) {
+  play(tab, [("Broken end", 1, 0), none, ("Missed pick", 0, 2), ("Misdrawn end", 2, 0)])
+}
+
+fn heading(tab: BrowserTab) -> Text { tab.texts(css("h2")).join("") }
+fn level(tab: BrowserTab) -> Text { tab.texts(css("#level")).join("") }
+
+test "a cleared roll leads to finer cloth" {
+  tab = open_roll()
+  play_perfectly(tab)
+  expect tab.is_visible("You move up to level 2") and level(tab) == "Level 2 of 6"
+  expect tallies(tab) == [3, 0, 0, 1, 0] and tab.count(css(".due")) == 0
+  tab.click("Start the next roll")
+  expect heading(tab) == "Sample 1 of 7" and level(tab) == "Level 2 of 6"
+  expect drawn_rows(tab, "sample")[0].size == 30
+}
+
+test "the top level can be cleared, and played again" {
+  tab = open_roll(level: 6)
+  play_perfectly(tab)
+  expect tab.is_visible("You've cleared the top level")
+  tab.press("n")
+  expect heading(tab) == "Sample 1 of 7" and level(tab) == "Level 6 of 6"
+}
+
+test "rejecting every sample doesn't raise her level, though she catches every fault" {
+  tab = open_roll()
+  play(tab, [
+    ("Broken end", 1, 0), ("Broken end", 1, 0), ("Missed pick", 0, 2), ("Broken end", 2, 0),
+  ])
+  expect tab.is_visible("You stay at level 1") and level(tab) == "Level 1 of 6"
+  expect tab.has_text(css("#summary"), "You raised 1 false alarm, and missed or misread 0 faults.")
+  expect tallies(tab) == [3, 0, 0, 0, 1]
+}
+
+test "the report lists each sample, and counts misses apart from misreadings" {
+  tab = open_roll()
+  play(tab, [none, none, ("Missed pick", 0, 3), none])
+  expect tallies(tab) == [0, 1, 2, 1, 0]
+  expect tab.texts(css(".tallies h3")) == ["3 flawed samples", "1 flawless sample"]
+  expect tab.has_text(css("#summary"), "You raised 0 false alarms, and missed or misread 3 faults.")
+  expect tab.texts(css(".samples b")) == ["Broken end", "Flawless", "Missed pick", "Misdrawn end"]
+  expect tab.texts(css(".samples .right small")) == ["Rightly passed"]
+
+  tab.click(css(".samples li:nth-child(3) button"))
+  expect heading(tab) == "Sample 3 of 4" and tab.is_visible("“Pick 4 was missed.”")
+  tab.click("See the report")
+  expect heading(tab) == "The end of the roll"
+}
+
+test "confused causes return in finer, fainter cloth, with flawless samples among them" {
+  tab = open_roll()
+  play(tab, [("Missed pick", 1, 0), none, none, none])
+  expect tab.texts(css(".due"))
+    == ["The next roll ends with a second look at a broken end and a missed pick, in finer cloth."]
+
+  tab.click("Start the next roll")
+  second_look = "Second look, in finer cloth"
+  for _ in 0..7 {
+    expect not tab.is_visible(second_look) and drawn_rows(tab, "sample")[0].size == 25
+    expect brightest_channel(tab) > 235
+    play(tab, [none])
+  }
+
+  while heading(tab) != "The end of the roll" {
+    expect tab.is_visible(second_look) and drawn_rows(tab, "sample")[0].size == 30
+    expect brightest_channel(tab) < 225
+    play(tab, [none])
+  }
+
+  expect Set.of(tab.texts(css(".samples b"))[7..])
+    == Set.of<Text>(["Broken end", "Missed pick", "Flawless"])
+}
+
+fn brightest_channel(tab: BrowserTab) -> Int {
+  numbers_in(tab.attribute(css("#sample .weft"), "stroke") else "").max() else panic("no color")
+}
+
+test "she can look back at a verdict without losing her mark, or answering twice" {
+  tab = open_roll()
+  play(tab, [none])
+  mark(tab, 4, 1)
+  tab.click("Sample 1: A fault got past you")
+  tab.press("p")
+  expect heading(tab) == "Sample 1 of 4"
+  tab.press("n")
+  expect heading(tab) == "Sample 2 of 4" and drawn_mark(tab) == (4, 1)
+}
+
+test "a reload neither takes an answer back nor deals a new roll" {
+  tab = open_roll()
+  tab.click("Pass the cloth")
+  tab.reload()
+  expect heading(tab) == "Sample 2 of 4" and tab.is_visible("Sample 1: A fault got past you")
+}
+
+test "an answer in another tab clears the mark that was made for that sample" {
+  tab = open_roll()
+  mark(tab, 1, 0)
+  tab.click("Broken end")
+  other = open_tab("/")
+  diagnose(other, "Broken end", 1, 0)
+  expect heading(tab) == "Sample 2 of 4" and drawn_mark(tab) is none
+  expect tab.is_disabled("Tell the loom fixer")
+}
+
+test "holding a key down doesn't skip the report" {
+  tab = open_roll()
+  play(tab, [none, none, none])
+  tab.press("p")
+  key = each("n", "enter")
+  tab.key_down(key)
+  tab.key_repeat(key)
+  expect heading(tab) == "The end of the roll"
+}
+
+test "a double click doesn't skip the report" {
+  tab = open_roll()
+  play(tab, [none, none, none])
+  tab.press("p")
+  _ = tab.bounding_box("See the report")  // Where the second click lands depends on the layout.
+  tab.double_click("See the report")
+  expect heading(tab) == "The end of the roll"
+}
