@@ -1,6 +1,7 @@
 .bench {
   display: grid;
   grid-template-columns: minmax(0, 1fr) 21rem;
+  grid-template-rows: auto 1fr;
   align-items: start;
   gap: 1rem 1.5rem;
 }
@@ -16,7 +17,7 @@
 .cloth :global(.towel) { width: 100cqw; }
 .cloth :global(#sample) { cursor: crosshair; pointer-events: auto; }
 
-.ticket { display: grid; gap: 0.6rem; }
+.ticket { grid-row: span 2; display: grid; gap: 0.6rem; }
 
 h3 { display: flex; align-items: center; gap: 0.5rem; margin: 0; font-size: 1.05rem; }
 
@@ -46,5 +47,6 @@ h3 { display: flex; align-items: center; gap: 0.5rem; margin: 0; font-size: 1.05
 .or::before, .or::after { content: ""; flex: 1; border-top: 1px solid var(--rule); }
 
 @media (max-width: 52rem) {
-  .bench { grid-template-columns: minmax(0, 1fr); }
+  .bench { grid-template: none / minmax(0, 1fr); }
+  .ticket { grid-row: auto; }
 }

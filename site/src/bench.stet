@@ -1,6 +1,7 @@
 // The inspection bench: the sample, and the ticket that she fills in for the loom fixer.
 import icons { Icon }
 import extra/zoomable { Zoomable }
+import ./card { PatternCard }
 import ./causes { CausePicker }
 import ./chalk { Mark }
 import ./cloth { Towel }
@@ -14,6 +15,7 @@ pub view Bench(sample: Sample) {
   <div class="bench">
     <Cloth sample={sample}/>
     <Ticket sample={sample}/>
+    <PatternCard sample={sample}/>
   </div>
 }
 

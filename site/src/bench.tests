@@ -1,5 +1,5 @@
 import test_tabs { BrowserTab, css, wait }
-import ./page_fixtures { drawn_mark, mark, open_roll }
+import ./page_fixtures { dots, drawn_mark, drawn_rows, mark, open_roll }
 
 with test_tabs
 
@@ -85,4 +85,13 @@ test "the next sample starts with an empty ticket, even after a pass with a mark
   tab.press("left")
   tab.click("Next sample")
   expect drawn_mark(tab) is none and tab.attribute("Broken end", "aria-pressed") == "false"
+}
+
+test "the pattern card shows the draft and the flawless cloth, and gives nothing away" {
+  tab = open_roll()
+  expect dots(tab, "#card .threading") == [(0, 0), (1, 1), (2, 2), (3, 3), (4, 0), (5, 1)]
+  expect dots(tab, "#card .lifting")
+    == [(0, 0), (1, 0), (1, 1), (2, 1), (2, 2), (3, 2), (0, 3), (3, 3)]
+  expect dots(tab, "#card .threading", ".gone").is_empty()
+  expect drawn_rows(tab, "card") == ["||--||", "-||--|", "--||--", "|--||-"]
 }

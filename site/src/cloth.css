@@ -11,6 +11,6 @@ path { fill: none; stroke-linecap: round; }
 .sheen { stroke: rgb(255 255 255 / 0.1); stroke-width: 3; }
 .twist { stroke-width: 8.4; }
 
-.pile { mix-blend-mode: overlay; }
+.pile { mix-blend-mode: overlay; opacity: 0.8; }
 .loop-shadow { stroke: rgb(0 0 0 / 0.55); stroke-width: 1.7; }
 .loop { stroke: rgb(255 255 255 / 0.55); stroke-width: 1.1; }

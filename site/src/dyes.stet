@@ -9,7 +9,7 @@ pub table Dye | title: Str | warp: Int | weft: Int | binding: Int {
   madder      | "madder"   | 0x8f2b2e  | 0xfbeedd  | 0xf3bd6b
   peacock     | "peacock"  | 0x0f5c63  | 0xf1f0dc  | 0xf3d56b
   mulberry    | "mulberry" | 0x5c2d63  | 0xf8eadf  | 0xf9a8b4
-  henna       | "henna"    | 0x3f5a26  | 0xf6f0d4  | 0xf4c04e
+  henna       | "henna"    | 0x74401b  | 0xfaf0d8  | 0x9fe0d2
 }
 
 pub Dye is Json

@@ -27,8 +27,10 @@ pub fn open_roll(samples: List<Sample> = small_samples(), level: Level = 1) -> B
 // The cloth with this id, as rows of `|` for warp and `-` for weft. A crossing that no thread
 // covers is a space, and one that two cover is an `x`.
 pub fn drawn_rows(tab: BrowserTab, id: Str) -> List<Text> {
-  box = numbers_in(tab.attribute(css("#{id}"), "viewBox") else panic("there's no such cloth"))
-  var rows = List.filled(box[3] / 10, List.filled(box[2] / 10, u8(' ')))
+  ground = css("#{id} .weave > rect")
+  size =
+    numbers_in("{tab.attribute(ground, "width") else ""} {tab.attribute(ground, "height") else ""}")
+  var rows = List.filled(size[1] / 10, List.filled(size[0] / 10, u8(' ')))
   for yarn in ["warp", "weft", "binding"] {
     path = tab.attribute(css("#{id} .{yarn} .body"), "d") else ""
     for stroke in numbers_in(path).chunks(3) {
@@ -93,4 +95,17 @@ pub fn play(tab: BrowserTab, answers: [(Str, Int, Int)?]) {
 
     tab.click(css(".verdict button"))
   }
+}
+
+// The column and the row of each dot in one of a plan's grids, such as "#card .threading".
+pub fn dots(tab: BrowserTab, grid: Str, kind: Str = "circle") -> List<(Int, Int)> {
+  var found = List<(Int, Int)>()
+  for at in 1..=tab.count(css("{grid} circle")) {
+    dot = css("{grid} {kind}:nth-of-type({at})")
+    if tab.count(dot) == 0 { continue }
+    place = numbers_in("{tab.attribute(dot, "cx") else ""} {tab.attribute(dot, "cy") else ""}")
+    found.push((place[0] / 10, place[1] / 10))
+  }
+
+  found
 }

@@ -11,7 +11,7 @@ p { margin: 0.25rem 0 0; }
 
 .samples {
   display: grid;
-  grid-template-columns: repeat(auto-fill, minmax(9rem, 1fr));
+  grid-template-columns: repeat(auto-fill, minmax(clamp(9rem, 20vw, 14rem), 1fr));
   gap: 1rem;
   margin: 0;
   padding: 0;

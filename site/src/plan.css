@@ -1,0 +1,6 @@
+.plan { display: block; width: 100%; height: auto; overflow: visible; }
+.lines { fill: none; stroke: var(--rule); vector-effect: non-scaling-stroke; }
+
+circle { fill: var(--primary-text); }
+.gone { fill: none; stroke: var(--wrong); stroke-width: 1.2; }
+.astray { fill: var(--wrong); }
