@@ -1,15 +1,36 @@
 // A drill for towel mill inspectors: find the fault in a woven border, and name its cause.
+import widgets/tabs { Panel, Tabs }
 import ./cloth { Textures }
 import ./drill { Drill }
 import ./grades { top_level }
 import ./keys
+import ./practice { PracticeLoom }
 import ./session
 
+table Screen | label: Str {
+  drill      | "Inspect"
+  practice   | "Practice loom"
+}
+
+var screen = Screen.drill
+
 view Page() {
-  <div class="page" on.keydown={keys.press(event)}>
+  <div class="page" on.keydown={if @screen == :drill { keys.press(event) }}>
     <Textures/>
     <header class="masthead">
       <h1><img src="/icon.svg" alt=""/>"Reading Faults in Cloth"</h1>
+      // The arrow keys change tabs here, so they mustn't move the mark as well.
+      <nav on.keydown={if event.key is "ArrowLeft" | "ArrowRight" { event.stop_propagation() }}>
+        <Tabs
+          id="screens"
+          aria-label="Screens"
+          items={Screen.all}
+          selected={@screen}
+          on.select={@screen = value}
+        >
+          view label(screen) { {screen.label} }
+        </Tabs>
+      </nav>
       <p class="level">
         <span id="level">"Level {session.level} of {top_level}"</span>
         <span class="rungs" aria-hidden="true">
@@ -17,6 +38,13 @@ view Page() {
         </span>
       </p>
     </header>
-    <main><Drill/></main>
+    <main>
+      <Panel id="screens">
+        match @screen {
+          :drill => <Drill/>
+          :practice => <PracticeLoom/>
+        }
+      </Panel>
+    </main>
   </div>
 }

@@ -12,3 +12,11 @@ test "a newcomer's first sample has a broken end" {
   expect rows.size == 15 and rows.all(row => row.size == 25)
   expect rows[3..].all(row => row[18] == '-')
 }
+
+test "the arrow keys change tabs without moving the mark" {
+  tab = open_roll()
+  tab.press_in("Inspect", "right")
+  expect tab.is_visible("Make a fault yourself")
+  tab.press("left")
+  expect tab.is_visible("Nothing is marked yet.")
+}

@@ -88,8 +88,6 @@ view Lesson(sample: Sample, outcome: Outcome) {
     }
   </p>
   if @causes.size > 1 {
-    <p class="look-alike">
-      "Here {wording.listed(@causes, "and")} would weave identical cloth, so each is accepted."
-    </p>
+    <p class="look-alike">{wording.look_alikes(@causes)}</p>
   }
 }

@@ -28,6 +28,10 @@ pub fn listed(causes: [Cause], last_word: Str) -> Text {
   "{names[..names.size - 1].join(", ")} {last_word} {names[names.size - 1]}"
 }
 
+pub fn look_alikes(causes: [Cause]) -> Text {
+  "Here {listed(causes, "and")} would weave identical cloth, so each is accepted."
+}
+
 pub fn message(diagnosis: Diagnosis) -> Text {
   match diagnosis.cause {
     :broken_end => "End {diagnosis.mark.end + 1} has broken."

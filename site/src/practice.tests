@@ -1,0 +1,77 @@
+import test_tabs { BrowserTab, css, open_tab }
+import ./page_fixtures { dots, drawn_rows }
+
+with test_tabs
+
+fn open_loom() -> BrowserTab {
+  tab = open_tab("/")
+  tab.click("Practice loom")
+  tab.type("Pattern", "Twill")
+  tab
+}
+
+// The first end of this twill is on shaft 1, and is flawless as `|-||--||--||--|`, from the top.
+fn first_end(tab: BrowserTab) -> Text {
+  drawn_rows(tab, "practice").map(row => row.first_bytes(1)).join("")
+}
+
+fn effect(tab: BrowserTab) -> Text { tab.texts(css(".effect > *")).join(" ") }
+
+test "a break is woven from the chosen pick down" {
+  tab = open_loom()
+  tab.type("End", "1")
+  tab.type("Pick", "8")
+  expect first_end(tab) == "|-||--|--------"
+  expect effect(tab).starts_with("End 1 broke at pick 8. It changes 4 crossings.")
+  expect dots(tab, "#practice .threading", ".gone") == [(0, 0)]
+}
+
+test "a missed pick takes its lifts out of the plan" {
+  tab = open_loom()
+  tab.click("Missed pick")
+  tab.type("Pick", "8")
+  expect drawn_rows(tab, "practice")[7] == "|".repeat(25)
+  expect effect(tab).starts_with("Pick 8 was missed. It changes 12 crossings.")
+  expect dots(tab, "#practice .lifting", ".gone") == [(0, 7), (1, 7)]
+}
+
+test "an end on its own shaft changes nothing, and on a resting one it looks broken" {
+  tab = open_loom()
+  tab.type("Pattern", "Chevron")
+  tab.click("Misdrawn end")
+  tab.type("End", "1")
+  expect effect(tab).starts_with("This changes no crossing.")
+  tab.type("Shaft", "5")
+  expect first_end(tab) == "-".repeat(15)
+  expect effect(tab)
+    .ends_with("a broken end and a misdrawn end would weave identical cloth, so each is accepted.")
+  expect dots(tab, "#practice .threading", ".astray") == [(0, 4)]
+}
+
+test "a fault comes back inside the cloth when that gets smaller" {
+  tab = open_loom()
+  tab.type("Pattern", "Star")
+  tab.type("Fineness", "7")
+  tab.click("Misdrawn end")
+  tab.type("End", "55")
+  tab.type("Shaft", "8")
+  tab.type("Fineness", "1")
+  tab.type("Pattern", "Twill")
+  expect effect(tab).starts_with("End 25 was threaded on shaft 4 instead of shaft 1.")
+  expect tab.value("End") == "25"
+}
+
+test "a click puts the fault under the pointer" {
+  tab = open_loom()
+  tab.point_at(css("#practice"), 38.0, 42.0)
+  tab.pointer_down()
+  tab.pointer_up()
+  expect effect(tab).starts_with("End 4 broke at pick 5.")
+}
+
+test "the drill's keys do nothing here" {
+  tab = open_loom()
+  tab.press_in("Missed pick", "p")
+  tab.click("Inspect")
+  expect tab.is_visible("Pass the cloth") and tab.is_visible("Sample 1 of 7")
+}
