@@ -32,6 +32,7 @@ html, body { background: var(--paper); }
 .flaw { --chalk: var(--flaw); }
 
 .sheet {
+  --background: var(--sheet);
   padding: 1rem;
   border: 1px solid var(--rule);
   border-radius: 14px;

@@ -1,8 +1,10 @@
 // A drill for towel mill inspectors: find the fault in a woven border, and name its cause.
+import widgets/dialog { ConfirmDialog }
 import widgets/tabs { Panel, Tabs }
 import ./cloth { Textures }
 import ./drill { Drill }
 import ./grades { top_level }
+import ./history { History }
 import ./keys
 import ./practice { PracticeLoom }
 import ./session
@@ -10,6 +12,7 @@ import ./session
 table Screen | label: Str {
   drill      | "Inspect"
   practice   | "Practice loom"
+  history    | "Record"
 }
 
 var screen = Screen.drill
@@ -43,8 +46,10 @@ view Page() {
         match @screen {
           :drill => <Drill/>
           :practice => <PracticeLoom/>
+          :history => <History/>
         }
       </Panel>
     </main>
+    <ConfirmDialog/>
   </div>
 }

@@ -12,6 +12,7 @@ const newcomer = Trainee(101)
 live saved = storage.slot("trainee", newcomer, on.outside_change: clear_bench())
 
 pub live level = @saved.value.level()
+pub live record = @saved.value.record
 pub live roll = @saved.value.roll
 
 pub var mark: Crossing? = none
@@ -66,6 +67,11 @@ pub fn go_on() {
   }
 
   @reviewed = none
+}
+
+pub fn start_over() {
+  @saved.set(Trainee(new_seed()))
+  clear_bench()
 }
 
 fn new_seed() -> Int { Random.below(1 << 30) }

@@ -1,0 +1,48 @@
+import test_tabs { BrowserTab, css, open_tab }
+import ./page_fixtures { open_roll, play, small_samples, tallies }
+
+with test_tabs
+
+fn rows(tab: BrowserTab) -> List<Text> {
+  tab.texts(css("tbody td, tbody th")).chunks(6).map(cells => cells.join(" | "))
+}
+
+test "a newcomer's record is empty" {
+  tab = open_tab("/")
+  tab.click("Record")
+  expect tab.has_text(css(".history"), "There's nothing here yet.")
+  expect tab.texts(css(".ladder small"))
+    == [25, 30, 35, 40, 45, 50].map(ends => "{ends} threads wide")
+}
+
+test "the record shows how each cause has been read, and lasts through a reload" {
+  tab = open_roll(small_samples() + small_samples() + small_samples(), level: 3)
+  play(tab, [("Missed pick", 1, 0), ("Misdrawn end", 0, 0), ("Missed pick", 0, 2), none])
+  play(tab, [
+    ("Missed pick", 1, 0), ("Misdrawn end", 0, 0), ("Missed pick", 0, 1), ("Broken end", 2, 0),
+  ])
+  play(tab, [("Misdrawn end", 1, 0), none, ("Missed pick", 0, 2)])
+  tab.reload()
+  tab.click("Record")
+  expect tallies(tab) == [3, 4, 1, 1, 2]
+  expect rows(tab) == [
+    "Broken end | Missed pick ×2, Misdrawn end ×1 | 0 | 0 | 0 | 0",
+    "Missed pick | Nothing | 2 | 1 | 0 | 0",
+    "Misdrawn end | Nothing | 1 | 0 | 1 | 2",
+  ]
+  expect tab.has_text(css(".ladder [aria-current] b"), "Level 3")
+}
+
+test "starting over asks first" {
+  tab = open_roll(level: 4)
+  tab.click("Pass the cloth")
+  tab.click("Record")
+  tab.click("Start over")
+  tab.click("Cancel")
+  expect tab.is_visible("Level 4 of 6") and tallies(tab) == [0, 0, 1, 0, 0]
+  tab.click("Start over")
+  tab.click("Erase my record")
+  expect tab.is_visible("Level 1 of 6") and tab.count(css(".tallies")) == 0
+  tab.click("Inspect")
+  expect tab.is_visible("Sample 1 of 7") and tab.is_visible("Pass the cloth")
+}
