@@ -51,6 +51,7 @@ view Cloth(sample: Sample) {
       <Towel
         sample={sample}
         fault={sample.fault}
+        is_on_loom={true}
         id="sample"
         aria-label="The sample"
         on.click={session.place_mark(

@@ -36,22 +36,32 @@ view Yarn(path: Str, color: Rgb, ...g) {
 }
 
 // A border between two strips of terry pile. The children are drawn over it, in its own units.
-pub view Towel(sample: Sample, fault: Fault?, children: view(), ...svg) {
+pub view Towel(sample: Sample, fault: Fault?, children: view(), is_on_loom: Bool = false, ...svg) {
   live warp = sample.dye.yarns(sample.grade).warp
   live (ends, picks) = (sample.draft.ends(), sample.draft.picks())
 
   <div class="towel" style.background-color="rgb({@warp.red} {@warp.green} {@warp.blue})">
     <Pile/>
-    <svg class="border" viewBox="0 0 {@ends * cell} {@picks * cell}" role="img" ...>
-      <Weave sample={sample} fault={fault}/>
-      children()
-    </svg>
+    <div class="band">
+      <svg class="border" viewBox="0 0 {@ends * cell} {@picks * cell}" role="img" ...>
+        <Weave sample={sample} fault={fault}/>
+        children()
+      </svg>
+      if is_on_loom { <BareWarp ends={@ends} picks={@picks}/> }
+    </div>
     <Pile/>
   </div>
 }
 
+// This covers the border at first, and draws back a pick at a time as the shuttle crosses.
+view BareWarp(ends: Int, picks: Int) {
+  <div class="bare-warp" style.--ends={ends} style.--picks={picks}>
+    <span class="shuttle"></span>
+  </div>
+}
+
 view Pile() {
-  <svg class="pile" viewBox="0 0 360 22" aria-hidden="true">
+  <svg class="pile" viewBox="0 0 360 22" preserveAspectRatio="xMidYMid slice" aria-hidden="true">
     <rect width="360" height="22" fill="url(#pile)"/>
   </svg>
 }

@@ -39,7 +39,13 @@ pub view Comparison(sample: Sample, answer: Answer, next_step: Str, on.next) {
       </figcaption>
     </figure>
     <figure>
-      <Towel sample={sample} fault={@woven} id="woven" aria-label="Your answer, woven">
+      <Towel
+        sample={sample}
+        fault={@woven}
+        is_on_loom={true}
+        id="woven"
+        aria-label="Your answer, woven"
+      >
         if @woven is some(fault) { <Thread draft={sample.draft} fault={fault}/> }
         <Rings crossings={@differences}/>
       </Towel>
