@@ -7,3 +7,10 @@ h1 img { width: 2rem; height: 2rem; }
 .rungs { display: flex; gap: 3px; }
 .rungs i { width: 7px; height: 1.4rem; border-radius: 4px; background: var(--rule); }
 .rungs .reached { background: var(--primary-text); }
+
+@media (max-width: 32rem) {
+  .masthead { gap: 0 0.5rem; }
+  h1 { flex: 1 0 100%; }
+  h1 img { width: 1.6rem; height: 1.6rem; }
+  .rungs { display: none; }
+}

@@ -15,7 +15,9 @@
 }
 
 .cloth :global(.towel) { width: 100cqw; }
-.cloth :global(#sample) { cursor: crosshair; pointer-events: auto; }
+
+/* The zoom buttons sit on the pile, so that they hide no crossing. */
+.cloth :global(.pile:last-child) { min-height: 3rem; }
 
 .ticket { grid-row: span 2; display: grid; gap: 0.6rem; }
 
@@ -49,4 +51,9 @@ h3 { display: flex; align-items: center; gap: 0.5rem; margin: 0; font-size: 1.05
 @media (max-width: 52rem) {
   .bench { grid-template: none / minmax(0, 1fr); }
   .ticket { grid-row: auto; }
+}
+
+@media (max-width: 52rem), (max-height: 46rem) {
+  .ticket { gap: 0.45rem; padding: 0.75rem; }
+  .or { display: none; }
 }

@@ -3,10 +3,9 @@ import icons { Icon }
 import extra/zoomable { Zoomable }
 import ./card { PatternCard }
 import ./causes { CausePicker }
-import ./chalk { Mark }
+import ./chalk { Mark, Target }
 import ./cloth { Towel }
 import ./glass { PickGlass }
-import ./marks { crossing_at }
 import ./sample { Sample }
 import ./session
 import ./wording
@@ -54,10 +53,8 @@ view Cloth(sample: Sample) {
         is_on_loom={true}
         id="sample"
         aria-label="The sample"
-        on.click={session.place_mark(
-          crossing_at(sample.draft, event.x / event.width, event.y / event.height)
-        )}
       >
+        <Target draft={sample.draft} on.point={session.place_mark(value)}/>
         if session.mark is some(mark) {
           <Mark draft={sample.draft} mark={mark} cause={session.cause}/>
         }

@@ -1,6 +1,18 @@
 // What's drawn over the cloth to point things out. These go inside a cloth's <svg>.
 import ./floats { cell, middle }
 import ./loom { Cause, Crossing, Draft, Fault }
+import ./marks { crossing_at }
+
+// Covers the cloth, and says which crossing is clicked. Each screen has a way to do that by keys.
+pub view Target(draft: Draft, on.point: Crossing) {
+  <rect
+    class="target"
+    role="presentation"
+    width={draft.ends() * cell}
+    height={draft.picks() * cell}
+    on.click={on.point(crossing_at(draft, event.x / event.width, event.y / event.height))}
+  />
+}
 
 // Her mark. It outlines both of its threads until the cause says which one she means.
 pub view Mark(draft: Draft, mark: Crossing, cause: Cause?) {

@@ -25,6 +25,7 @@ path { fill: none; stroke-linecap: round; }
   background-image: linear-gradient(90deg, #000a 15%, #0002 30%, #fff2 50%, #0002 70%, #000a 85%);
   background-size: calc(100% / var(--ends)) 100%;
   translate: 0 100%;
+  opacity: 0;
   pointer-events: none;
   animation: weave 0.9s steps(var(--picks));
 }
@@ -39,7 +40,7 @@ path { fill: none; stroke-linecap: round; }
   animation: fly 0.18s linear 5 alternate;
 }
 
-@keyframes weave { from { translate: 0 0; } }
+@keyframes weave { from { translate: 0 0; opacity: 1; } to { opacity: 1; } }
 @keyframes fly { from { translate: -100% 0; } to { translate: 500% 0; } }
 
 @media (prefers-reduced-motion: reduce) {

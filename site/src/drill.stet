@@ -15,8 +15,16 @@ pub view Drill() {
     :finished => none
   }
 
+  // On a phone the ticket is a long way down, and what follows it starts at the top.
+  task return_to_top {
+    restart on session.stage
+
+    await next_draw()
+    Window.scroll_into_view("drill-header")
+  }
+
   <div class="drill">
-    <header>
+    <header id="drill-header">
       <Heading roll={@roll} shown={@shown}/>
       <Progress roll={@roll} shown={@shown}/>
     </header>

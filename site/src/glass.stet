@@ -17,6 +17,7 @@ pub view PickGlass(sample: Sample, mark: Crossing?, cause: Cause?, on.move: Dire
       <svg
         id="glass"
         viewBox="{left} {top} {view_width} {view_height}"
+        preserveAspectRatio="xMidYMid slice"
         role="img"
         aria-label="The mark, magnified"
       >

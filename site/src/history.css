@@ -4,7 +4,7 @@ p { margin: 0; color: var(--muted-foreground); }
 
 .ladder {
   display: grid;
-  grid-template-columns: repeat(auto-fit, minmax(9rem, 1fr));
+  grid-template-columns: repeat(auto-fit, minmax(clamp(6.5rem, 14vw, 9rem), 1fr));
   gap: 1rem;
   margin: 0.25rem 0 1rem;
   padding: 0;

@@ -11,10 +11,9 @@ header p { margin: 0; color: var(--muted-foreground); }
 
 figure { margin: 0; }
 figcaption { margin-top: 0.75rem; }
-#practice-target { fill: transparent; cursor: crosshair; }
 
 .controls { display: grid; gap: 0.75rem; }
-.setting { grid-template-columns: 4.25rem minmax(0, 1fr); align-items: center; }
+.setting { display: grid; grid-template-columns: 4.25rem minmax(0, 1fr); align-items: center; }
 
 /* The height is fixed, so that the controls below stay still while the words change. */
 .effect { min-height: 9.5rem; padding-block: 0.75rem; border-block: 1px solid var(--rule); }

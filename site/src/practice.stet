@@ -1,10 +1,8 @@
 // A loom to play with. She plants a fault of her own, and sees what it does to the cloth.
 import ./causes { CausePicker }
-import ./chalk { Thread }
-import ./floats { cell }
+import ./chalk { Target, Thread }
 import ./grades { Grade, top_level }
 import ./loom { Cause, Crossing, Fault }
-import ./marks { crossing_at }
 import ./patterns { Pattern }
 import ./plan { Plan }
 import ./sample { Sample }
@@ -30,8 +28,7 @@ live fault: Fault = match @cause {
   :misdraw => :misdraw(@spot.end, min(@shaft, @draft.shafts) - 1)
 }
 
-fn move_fault(event: PointerEvent) {
-  crossing = crossing_at(@draft, event.x / event.width, event.y / event.height)
+fn move_fault(crossing: Crossing) {
   @end = crossing.end + 1
   @pick = crossing.pick + 1
 }
@@ -51,13 +48,8 @@ pub view PracticeLoom() {
         ends={@draft.ends()}
         picks={@draft.picks()}
       >
-        <Thread class="flaw" draft={@draft} fault={@fault}/>
-        <rect
-          id="practice-target"
-          width={@draft.ends() * cell}
-          height={@draft.picks() * cell}
-          on.click={move_fault(event)}
-        />
+        <Thread draft={@draft} fault={@fault}/>
+        <Target draft={@draft} on.point={move_fault(value)}/>
       </Plan>
       <figcaption>
         "Above the cloth, a dot shows each end's shaft. Beside it, the dots show which shafts are "
