@@ -1,5 +1,5 @@
 import test_tabs { css, open_blank_tab, open_tab, wait }
-import ./page_fixtures { drawn_mark, drawn_rows, open_roll }
+import ./page_fixtures { diagnose, drawn_mark, drawn_rows, open_roll }
 
 with test_tabs
 
@@ -56,4 +56,48 @@ test "on a phone, a finger makes the mark, and the verdict is brought into view"
   wait(1s)
   expect tab.texts(css("#verdict h3")) == ["Well read"]
   expect 0.0 <= tab.bounding_box(css("#verdict h3")).y < 300.0
+}
+
+test "a newcomer is told what to do, until her first answer" {
+  tab = open_tab("/")
+  expect tab.has_text(css("main"), "You're the new inspector")
+  diagnose(tab, "Broken end", 18, 7)
+  expect not tab.has_text(css("main"), "You're the new inspector")
+}
+
+test "the keys are listed, and the mark can be moved by them after a change of tab" {
+  tab = open_roll()
+  tab.click("Keyboard shortcuts")
+  expect tab.has_text(css("details"), "Tell the loom fixer")
+  tab.click("Inspect")
+  tab.point_at(css("#sample"), 15.0, 15.0)
+  tab.pointer_down()
+  tab.pointer_up()
+  tab.press("right")
+  expect drawn_mark(tab) == (2, 1)
+}
+
+test "a save that can't be read is reported, and the drill starts afresh" {
+  tab = open_blank_tab()
+  tab.store(:local, "trainee", each("\{", `{"roll": {"level": 6, "samples": []}, "record": {}}`))
+  tab.visit("/")
+  expect tab.has_text(css("main"), "couldn't be read") and tab.is_visible("Level 1 of 6")
+  tab.click("Pass the cloth")
+  expect tab.is_visible("A fault got past you")
+    and not tab.has_text(css("main"), "couldn't be read")
+}
+
+test "the drill goes on when nothing can be saved" {
+  tab = open_roll()
+  tab.set_storage_full(true)
+  tab.click("Pass the cloth")
+  expect tab.is_visible("A fault got past you")
+  tab.click("Next sample")
+  tab.click("Pass the cloth")
+  expect tab.is_visible("Rightly passed")
+}
+
+test "clicking and typing at random breaks nothing" {
+  set_time_limit(120s)
+  open_roll().run_random_steps(150)
 }

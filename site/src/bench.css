@@ -19,7 +19,10 @@
 /* The zoom buttons sit on the pile, so that they hide no crossing. */
 .cloth :global(.pile:last-child) { min-height: 3rem; }
 
-.ticket { grid-row: span 2; display: grid; gap: 0.6rem; }
+.beside { grid-row: span 2; display: grid; gap: 0.5rem; }
+details { padding-inline: 1rem; border: 0; }
+
+.ticket { display: grid; gap: 0.6rem; }
 
 h3 { display: flex; align-items: center; gap: 0.5rem; margin: 0; font-size: 1.05rem; }
 
@@ -50,7 +53,7 @@ h3 { display: flex; align-items: center; gap: 0.5rem; margin: 0; font-size: 1.05
 
 @media (max-width: 52rem) {
   .bench { grid-template: none / minmax(0, 1fr); }
-  .ticket { grid-row: auto; }
+  .beside { grid-row: auto; }
 }
 
 @media (max-width: 52rem), (max-height: 46rem) {

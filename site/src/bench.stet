@@ -1,11 +1,13 @@
 // The inspection bench: the sample, and the ticket that she fills in for the loom fixer.
 import icons { Icon }
 import extra/zoomable { Zoomable }
+import widgets/shortcuts
 import ./card { PatternCard }
 import ./causes { CausePicker }
 import ./chalk { Mark, Target }
 import ./cloth { Towel }
 import ./glass { PickGlass }
+import ./keys
 import ./sample { Sample }
 import ./session
 import ./wording
@@ -13,7 +15,13 @@ import ./wording
 pub view Bench(sample: Sample) {
   <div class="bench">
     <Cloth sample={sample}/>
-    <Ticket sample={sample}/>
+    <div class="beside">
+      <Ticket sample={sample}/>
+      <details class="wide-only">
+        <summary>"Keyboard shortcuts"</summary>
+        <shortcuts.Sheet commands={keys.all_commands}/>
+      </details>
+    </div>
     <PatternCard sample={sample}/>
   </div>
 }

@@ -3,7 +3,10 @@
 header { display: flex; flex-wrap: wrap; align-items: center; justify-content: space-between; gap: 0.5rem 1rem; }
 hgroup { display: flex; flex-wrap: wrap; align-items: baseline; gap: 0 0.75rem; }
 h2 { margin: 0; font: 700 1.25rem var(--font-heading); }
-p { margin: 0; color: var(--muted-foreground); }
+p { margin: 0; }
+hgroup p { color: var(--muted-foreground); }
+
+.welcome { padding: 0.5rem 0.9rem; border-radius: 10px; background: color-mix(in srgb, #f0b24a 24%, var(--paper)); color: var(--foreground); }
 
 .progress { display: flex; flex-wrap: wrap; gap: 0.3rem; margin: 0; padding: 0; list-style: none; }
 

@@ -24,6 +24,15 @@ pub view Drill() {
   }
 
   <div class="drill">
+    if session.is_save_unreadable {
+      <p class="alert warning">"Your saved record couldn't be read, so you're starting again."</p>
+    } else if session.record.is_empty() {
+      <p class="welcome">
+        <b>"You're the new inspector at a towel mill. "</b>
+        "Look over each border as it leaves the loom, and tell the fixer where it went wrong and why. "
+        "Some are flawless."
+      </p>
+    }
     <header id="drill-header">
       <Heading roll={@roll} shown={@shown}/>
       <Progress roll={@roll} shown={@shown}/>

@@ -24,7 +24,7 @@ pub view History() {
     </p>
     <Ladder reached={session.level}/>
     <h2>"All that you've inspected"</h2>
-    if @record.flawed_samples() + @record.flawless_samples() == 0 {
+    if @record.is_empty() {
       <p class="sheet">"There's nothing here yet. Inspect a sample, and your record will begin."</p>
     } else {
       <Tallies record={@record}/>

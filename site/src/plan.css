@@ -4,3 +4,5 @@
 circle { fill: var(--primary-text); }
 .gone { fill: none; stroke: var(--wrong); stroke-width: 1.2; }
 .astray { fill: var(--wrong); }
+
+text { fill: var(--muted-foreground); font-size: 7px; text-anchor: middle; dominant-baseline: central; }

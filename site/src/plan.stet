@@ -21,6 +21,7 @@ pub view Plan(sample: Sample, fault: Fault?, ends: Size, picks: Size, children: 
     <Threading draft={sample.draft} fault={fault} ends={ends}/>
     <g transform="translate({@width + gap} 0)">
       <Lifting draft={sample.draft} fault={fault} picks={picks}/>
+      <ShaftNumbers shafts={sample.draft.shafts}/>
     </g>
     <svg width={@width} height={@height}><Weave sample={sample} fault={fault}/></svg>
     children()
@@ -58,6 +59,13 @@ view Lifting(draft: Draft, fault: Fault?, picks: Size) {
       }
     }
   </g>
+}
+
+// Each number is level with its shaft's row of the threading, and above its column of the lifting.
+view ShaftNumbers(shafts: Int) {
+  for shaft in 0..shafts {
+    <text x={middle(shaft)} y={-gap - middle(shaft)}>"{shaft + 1}"</text>
+  }
 }
 
 view Grid(columns: Int, rows: Int) {

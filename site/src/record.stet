@@ -51,6 +51,8 @@ pub fn Record.samples_with(self, planted: Cause) -> Int {
 pub fn Record.flawed_samples(self) -> Int { for_each_cause(planted => @samples_with(planted)) }
 pub fn Record.flawless_samples(self) -> Int { @times(:passed) + @false_alarms() }
 
+pub fn Record.is_empty(self) -> Bool { @flawed_samples() + @flawless_samples() == 0 }
+
 // The faults that she rejected, but with the wrong thread or the wrong cause.
 pub fn Record.misreadings(self) -> Int { @flawed_samples() - @catches() - @misses() }
 

@@ -15,6 +15,8 @@ pub live level = @saved.value.level()
 pub live record = @saved.value.record
 pub live roll = @saved.value.roll
 
+pub live is_save_unreadable = @saved.is_unreadable
+
 pub var mark: Crossing? = none
 pub var cause: Cause? = none
 
