@@ -29,6 +29,11 @@ html, body { background: var(--paper); }
   padding: 1rem clamp(0.75rem, 3vw, 2rem) 3rem;
 }
 
+/* A narrower page has a shorter cloth, which a laptop can show whole. */
+@media (max-height: 46rem) {
+  .page { max-width: 67rem; }
+}
+
 .flaw { --chalk: var(--flaw); }
 
 .sheet {

@@ -10,6 +10,7 @@
   position: relative;
   container-type: inline-size;
   overflow: hidden;
+  outline: none;
   border-radius: 6px;
   box-shadow: var(--cloth-shadow);
 }

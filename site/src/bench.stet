@@ -8,6 +8,7 @@ import ./chalk { Mark, Target }
 import ./cloth { Towel }
 import ./glass { PickGlass }
 import ./keys
+import ./loom { Crossing }
 import ./sample { Sample }
 import ./session
 import ./wording
@@ -53,7 +54,13 @@ view Ticket(sample: Sample) {
 }
 
 view Cloth(sample: Sample) {
-  <div class="cloth">
+  // The zoom frame takes the arrow keys for panning while it has the focus.
+  fn place_mark(crossing: Crossing) {
+    session.place_mark(crossing)
+    Window.focus("cloth")
+  }
+
+  <div class="cloth" id="cloth" tabindex="-1">
     <Zoomable label="Zoom in on the sample" most={4.0}>
       <Towel
         sample={sample}
@@ -62,7 +69,7 @@ view Cloth(sample: Sample) {
         id="sample"
         aria-label="The sample"
       >
-        <Target draft={sample.draft} on.point={session.place_mark(value)}/>
+        <Target draft={sample.draft} on.point={place_mark(value)}/>
         if session.mark is some(mark) {
           <Mark draft={sample.draft} mark={mark} cause={session.cause}/>
         }

@@ -95,3 +95,12 @@ test "the pattern card shows the draft and the flawless cloth, and gives nothing
   expect dots(tab, "#card .threading", ".gone").is_empty()
   expect drawn_rows(tab, "card") == ["||--||", "-||--|", "--||--", "|--||-"]
 }
+
+test "the arrow keys still move the mark when the cloth is zoomed in" {
+  tab = open_roll()
+  tab.click("Zoom in")
+  wait(1s)
+  click_crossing(tab, 2, 1)
+  tab.press("right")
+  expect drawn_mark(tab) == (3, 1)
+}

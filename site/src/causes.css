@@ -20,5 +20,7 @@ button[aria-pressed="true"] {
 }
 
 svg { flex: none; width: 3.375rem; height: 2.625rem; border-radius: 6px; }
+svg :global(.under) { display: none; }
+svg :global(.chalk .over) { stroke-width: 1; }
 span { display: grid; line-height: 1.3; }
 small { color: var(--muted-foreground); font-weight: 400; }

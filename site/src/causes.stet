@@ -1,4 +1,5 @@
 // The three causes to choose from, each with a scrap of cloth that shows it.
+import ./chalk { Thread }
 import ./cloth { Weave }
 import ./loom { Cause, Fault }
 import ./patterns { Pattern }
@@ -24,6 +25,7 @@ pub view CausePicker(chosen: Cause?, on.choose: Cause) {
       >
         <svg viewBox="80 40 90 70" aria-hidden="true">
           <Weave sample={swatch} fault={example(cause)}/>
+          <Thread draft={swatch.draft} fault={example(cause)}/>
         </svg>
         <span><b>{wording.title(cause)}</b><small>{wording.meaning(cause)}</small></span>
       </button>

@@ -13,7 +13,6 @@ figure { margin: 0; }
 figcaption { margin-top: 0.75rem; }
 
 .controls { display: grid; gap: 0.75rem; }
-.setting { display: grid; grid-template-columns: 4.25rem minmax(0, 1fr); align-items: center; }
 
 /* The height is fixed, so that the controls below stay still while the words change. */
 .effect { min-height: 9.5rem; padding-block: 0.75rem; border-block: 1px solid var(--rule); }

@@ -60,13 +60,13 @@ pub view PracticeLoom() {
       <CausePicker chosen={@cause} on.choose={@cause = value}/>
       <Sliders/>
       <Effect/>
-      <label class="setting">
+      <label>
         "Pattern"
         <select value={edit @pattern}>
           for choice in Pattern.all { <option value={choice.name}>{choice.title}</option> }
         </select>
       </label>
-      <label class="setting">
+      <label>
         "Fineness" <input type="range" min="1" max={top_level + 1} value={edit @grade}/>
       </label>
     </section>
@@ -85,7 +85,7 @@ view Sliders() {
 }
 
 view Slider(label: Str, most: Int, edit number: Int) {
-  <label class="setting">
+  <label>
     {label} <input
       type="range"
       min="1"
