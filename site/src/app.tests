@@ -8,7 +8,9 @@ test "the sample is drawn with its fault" {
 }
 
 test "a newcomer's first sample has a broken end" {
-  rows = drawn_rows(open_tab("/"), "sample")
+  tab = open_tab("/")
+  expect tab.is_visible("Bulbul chashm in indigo, 25 threads wide")
+  rows = drawn_rows(tab, "sample")
   expect rows.size == 15 and rows.all(row => row.size == 25)
   expect rows[3..].all(row => row[18] == '-')
 }

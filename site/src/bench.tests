@@ -1,5 +1,5 @@
 import test_tabs { BrowserTab, css, wait }
-import ./page_fixtures { dots, drawn_mark, drawn_rows, mark, open_roll }
+import ./page_fixtures { dots, drawn_mark, drawn_rows, mark, open_roll, rows_in }
 
 with test_tabs
 
@@ -103,4 +103,13 @@ test "the arrow keys still move the mark when the cloth is zoomed in" {
   click_crossing(tab, 2, 1)
   tab.press("right")
   expect drawn_mark(tab) == (3, 1)
+}
+
+test "the scrap beside each cause shows that cause" {
+  tab = open_roll()
+  scraps = [1, 2, 3].map(at => rows_in(tab, ".causes button:nth-child({at})"))
+  has_end = scraps.map(rows => rows.any(row => row[12] == '|'))
+  has_pick = scraps.map(rows => rows[7].has('-'))
+  expect has_end == [false, true, true] and has_pick == [true, false, true]
+  expect scraps[2][7] == "||--||--||---|--||--||--|"
 }

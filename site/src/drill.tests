@@ -1,6 +1,6 @@
 import test_tabs { BrowserTab, css, open_tab }
 import ./page_fixtures {
-  diagnose, drawn_mark, drawn_rows, mark, numbers_in, open_roll, play, tallies,
+  diagnose, drawn_mark, drawn_rows, mark, numbers_in, open_roll, play, rows_in, tallies,
 }
 
 with test_tabs
@@ -48,6 +48,9 @@ test "the report lists each sample, and counts misses apart from misreadings" {
   expect tab.has_text(css("#summary"), "You raised 0 false alarms, and missed or misread 3 faults.")
   expect tab.texts(css(".samples b")) == ["Broken end", "Flawless", "Missed pick", "Misdrawn end"]
   expect tab.texts(css(".samples .right small")) == ["Rightly passed"]
+  expect rows_in(tab, ".samples li:nth-child(3)") == ["||--||", "-||--|", "||||||", "|--||-"]
+  expect tab.count(css(".progress .right")) == 1
+  expect tab.attribute(css(".progress .right"), "aria-label") == "Sample 2: Rightly passed"
 
   tab.click(css(".samples li:nth-child(3) button"))
   expect heading(tab) == "Sample 3 of 4" and tab.is_visible("“Pick 4 was missed.”")

@@ -1,5 +1,5 @@
 import test_tabs { BrowserTab, css, open_tab }
-import ./page_fixtures { open_roll, play, small_samples, tallies }
+import ./page_fixtures { open_roll, play, rows_in, small_samples, tallies }
 
 with test_tabs
 
@@ -13,6 +13,9 @@ test "a newcomer's record is empty" {
   expect tab.has_text(css(".history"), "There's nothing here yet.")
   expect tab.texts(css(".ladder small"))
     == [25, 30, 35, 40, 45, 50].map(ends => "{ends} threads wide")
+  for level in 1..=6 {
+    expect rows_in(tab, ".ladder li:nth-child({level})")[0].size == 20 + 5 * level
+  }
 }
 
 test "the record shows how each cause has been read, and lasts through a reload" {

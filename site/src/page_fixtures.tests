@@ -24,15 +24,17 @@ pub fn open_roll(samples: List<Sample> = small_samples(), level: Level = 1) -> B
   tab
 }
 
-// The cloth with this id, as rows of `|` for warp and `-` for weft. A crossing that no thread
+pub fn drawn_rows(tab: BrowserTab, id: Str) -> List<Text> { rows_in(tab, "#{id}") }
+
+// The cloth inside a selector, as rows of `|` for warp and `-` for weft. A crossing that no thread
 // covers is a space, and one that two cover is an `x`.
-pub fn drawn_rows(tab: BrowserTab, id: Str) -> List<Text> {
-  ground = css("#{id} .weave > rect")
+pub fn rows_in(tab: BrowserTab, place: Str) -> List<Text> {
+  ground = css("{place} .weave > rect")
   size =
     numbers_in("{tab.attribute(ground, "width") else ""} {tab.attribute(ground, "height") else ""}")
   var rows = List.filled(size[1] / 10, List.filled(size[0] / 10, u8(' ')))
   for yarn in ["warp", "weft", "binding"] {
-    path = tab.attribute(css("#{id} .{yarn} .body"), "d") else ""
+    path = tab.attribute(css("{place} .{yarn} .body"), "d") else ""
     for stroke in numbers_in(path).chunks(3) {
       for step in 0..=stroke[2] / 10 {
         (down, across) = if yarn == "warp" { (step, 0) } else { (0, step) }
