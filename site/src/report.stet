@@ -56,7 +56,7 @@ fn headline(roll: Roll) -> Text {
 
 fn reason(roll: Roll) -> Text {
   if roll.is_cleared() {
-    if roll.level == top_level { return "That was the mill's finest cloth. Keep your eye in." }
+    if roll.level == top_level { return "Keep your eye in with another roll." }
     return "The cloth gets finer from here, and its colors closer."
   }
 
