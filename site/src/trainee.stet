@@ -31,7 +31,11 @@ pub fn Trainee.answer(edit self, answer: Answer) {
 // She can't leave a roll that's going badly for a fresh one.
 pub fn Trainee.start_next_roll(edit self, seed: Int) {
   claim @level() == old @level() and identical(@record, old @record)
-  claim if old @roll.is_finished() { @roll.answers.is_empty() } else { identical(self, old self) }
+  claim if old @roll.is_finished() {
+    @roll == deal_after(old @roll, seed)
+  } else {
+    identical(self, old self)
+  }
 
   if @roll.is_finished() { @roll = deal_after(@roll, seed) }
 }

@@ -117,6 +117,7 @@ pub fn judge(sample: Sample, answer: Answer) -> Outcome {
   claim (result is :missed(_)) == (sample.fault is not none and answer is :pass)
   claim if answer is :reject(diagnosis) and sample.cause() is some(planted) {
     (result == :caught(planted)) == is_explained(sample, diagnosis)
+      and result.is_right() == is_explained(sample, diagnosis)
       and (result == :wrong_cause(planted, diagnosis.cause))
         == not possible_causes(sample).has(diagnosis.cause)
   }
