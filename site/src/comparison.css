@@ -41,7 +41,7 @@ footer {
 }
 
 .difference { margin: 0; color: var(--muted-foreground); }
-.bare :global(.chalk) { display: none; }
+.bare :global(.chalk) { visibility: hidden; }
 
 @media (max-width: 44rem) {
   .comparison { grid-template-columns: 1fr; }
