@@ -132,3 +132,19 @@ test "a double click doesn't skip the report" {
   tab.double_click("See the report")
   expect heading(tab) == "The end of the roll"
 }
+
+test "a false alarm on a second look isn't a miss, in the report or on her record" {
+  tab = open_roll()
+  play(tab, [("Missed pick", 1, 0), none, ("Missed pick", 0, 2), ("Broken end", 2, 0)])
+  tab.click("Start the next roll")
+  while heading(tab) != "The end of the roll" {
+    for key in ["left", "2", "t", "n"] { tab.press(key) }
+  }
+
+  causes = tab.texts(css(".samples b"))
+  flawless = causes.count(cause => cause == "Flawless")
+  expect causes[7..].has("Flawless") and level(tab) == "Level 2 of 6"
+  expect tallies(tab)[2..] == [0, 0, flawless]
+  tab.click("Record")
+  expect tallies(tab)[2..] == [0, 1, flawless]
+}

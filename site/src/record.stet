@@ -10,6 +10,13 @@ pub Record is Json
 pub fn Record.new() -> Record { Record {} }
 
 pub fn Record.of(outcomes: [Outcome]) -> Record {
+  claim every counted: Outcome {
+    result.times(counted) == outcomes.count(outcome => outcome == counted)
+  }
+
+  claim result.false_alarms() == outcomes.count(outcome => outcome is :false_alarm(_))
+  claim result.misses() == outcomes.count(outcome => outcome is :missed(_))
+
   var record = Record()
   for outcome in outcomes { record.add(outcome) }
   record

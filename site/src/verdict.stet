@@ -115,6 +115,13 @@ pub fn judge(sample: Sample, answer: Answer) -> Outcome {
   claim (result is :passed) == (sample.fault is none and answer is :pass)
   claim (result is :false_alarm(_)) == (sample.fault is none and answer is :reject(_))
   claim (result is :missed(_)) == (sample.fault is not none and answer is :pass)
+  claim if result is :false_alarm(named) {
+    answer is :reject(diagnosis) and diagnosis.cause == named
+  }
+
+  claim if result is :missed(planted) | :wrong_thread(planted) { sample.cause() == planted }
+  claim if answer is :pass { result.is_right() == (sample.fault is none) }
+  claim if answer is :reject(_) and sample.fault is none { not result.is_right() }
   claim if answer is :reject(diagnosis) and sample.cause() is some(planted) {
     (result == :caught(planted)) == is_explained(sample, diagnosis)
       and result.is_right() == is_explained(sample, diagnosis)
