@@ -60,7 +60,17 @@ pub fn Roll.slips(self) -> Int {
   @outcomes().count(outcome => outcome is :missed(_) | :wrong_thread(_) | :wrong_cause(_, _))
 }
 
+// The bar for moving up, in terms of what she did: she passed every flawless sample, and no two
+// samples went wrong.
+pub spec fn meets_the_bar(roll: Roll) -> Bool {
+  roll.answers.size == roll.samples.size
+    and (every at, sample in roll.samples { sample.fault is not none or roll.answers[at] is :pass })
+    and roll.outcomes().count(outcome => not outcome.is_right()) <= 1
+}
+
 pub fn Roll.is_cleared(self) -> Bool {
+  claim result == meets_the_bar(self)
+
   @is_finished() and @false_alarms() == 0 and @slips() <= slips_allowed
 }
 

@@ -1,12 +1,32 @@
 // All that's saved about a trainee. Her level isn't stored, since it follows from her roll.
 import json { Json }
 import ./dealing { deal, deal_after }
-import ./grades { Level }
+import ./grades { Level, top_level }
 import ./record { Record }
-import ./roll { Roll }
+import ./roll { Roll, meets_the_bar }
 import ./verdict { Answer, Outcome, judge }
 
 pub type Trainee { pub readonly roll: Roll, pub readonly record: Record }
+  // Whatever she does, her level only changes by a step up, for finishing the roll that she's on.
+  claim every method {
+    @level() == old @level()
+      or (@level() == old @level() + 1
+        and not old @roll.is_finished()
+        and @roll.samples == old @roll.samples
+        and meets_the_bar(@roll))
+  }
+  // So rejecting every sample never raises it, in this roll or in any that follows.
+  claim every method {
+    if has_only_rejected(self) { @level() == old @level() }
+  }
+  // No answer is taken back while its roll lasts, and nothing comes off her record.
+  claim every method {
+    old @roll.is_finished()
+      or (@roll.samples == old @roll.samples and @roll.answers.starts_with(old @roll.answers))
+  }
+  claim every method {
+    every outcome: Outcome { @record.times(outcome) >= old @record.times(outcome) }
+  }
 
 pub Trainee is Json
 
@@ -22,6 +42,9 @@ pub fn Trainee.level(self) -> Level { @roll.level_reached() }
 pub fn Trainee.answer(edit self, answer: Answer) {
   claim old @level() <= @level() <= old @level() + 1
   claim if old @roll.is_finished() { identical(self, old self) }
+  claim if not old @roll.is_finished() and old @level() < top_level {
+    (@level() > old @level()) == meets_the_bar(@roll)
+  }
 
   // The roll takes her answer, and its outcome is the only one that's counted.
   claim @roll.level == old @roll.level and @roll.samples == old @roll.samples
@@ -55,4 +78,8 @@ pub fn Trainee.start_next_roll(edit self, seed: Int) {
   }
 
   if @roll.is_finished() { @roll = deal_after(@roll, seed) }
+}
+
+spec fn has_only_rejected(trainee: Trainee) -> Bool {
+  every answer in trainee.roll.answers { answer is :reject(_) }
 }

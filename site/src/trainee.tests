@@ -1,4 +1,4 @@
-import ./fixtures { right_answer }
+import ./fixtures { reject, right_answer }
 import ./grades { top_level }
 import ./loom { Cause, Crossing }
 import ./sample { Sample }
@@ -42,4 +42,54 @@ test "a trainee is saved and read back in the middle of a roll" {
   trainee.answer(:pass)
   trainee.answer(right_answer(trainee.roll.samples[1]))
   expect json.try_decode<Trainee>(json.encode(trainee)) == trainee
+}
+
+type Place = Int where 0 <= it < 9
+type Mistake = pass | reject_another_thread
+type Mistakes = List<(Place, Mistake)> where it.size <= 4
+
+data Model { level: Int = 1, false_alarms: Int = 0, misses: Int = 0, misreadings: Int = 0 }
+
+fn another_thread(sample: Sample) -> Answer {
+  match sample.fault {
+    none => reject(:misdraw, 0, 0)
+    some(:broken_end(end, _)) => reject(:broken_end, (end + 1) % sample.draft.ends(), 0)
+    some(:missed_pick(pick)) => reject(:missed_pick, 0, (pick + 1) % sample.draft.picks())
+    some(:misdraw(end, _)) => reject(:misdraw, (end + 1) % sample.draft.ends(), 0)
+  }
+}
+
+test "her level and her totals agree with a plain count of her mistakes" (
+  seed: Int,
+  rolls: [Mistakes; 3],
+) {
+  var trainee = Trainee { roll: deal(1, Cause.all, seed), record: Record() }, model = Model {}
+  for mistakes in rolls {
+    before = copy model
+    for at, sample in copy trainee.roll.samples {
+      expect trainee.level() == model.level
+      is_flawless = sample.fault is none
+      match mistakes.first_where(((place, _)) => place == at) {
+        none => trainee.answer(right_answer(sample))
+        some((_, :pass)) => {
+          trainee.answer(:pass)
+          if not is_flawless { model.misses += 1 }
+        }
+        some((_, :reject_another_thread)) => {
+          trainee.answer(another_thread(sample))
+          if is_flawless { model.false_alarms += 1 } else { model.misreadings += 1 }
+        }
+      }
+    }
+
+    slips = model.misses + model.misreadings - before.misses - before.misreadings
+    if model.false_alarms == before.false_alarms and slips <= 1 { model.level += 1 }
+    trainee.start_next_roll(seed)
+    expect model == Model {
+      level: trainee.level(),
+      false_alarms: trainee.record.false_alarms(),
+      misses: trainee.record.misses(),
+      misreadings: trainee.record.misreadings(),
+    }
+  }
 }
