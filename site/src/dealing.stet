@@ -1,11 +1,11 @@
 // Deals each roll, and brings the causes that she has confused back in finer cloth.
 import random { Rng }
 import ./dyes { Dye }
-import ./grades { Grade, Level }
+import ./grades { Grade, Level, contrast_percent }
 import ./loom { Cause }
 import ./patterns { Pattern }
 import ./roll { Roll }
-import ./sample { Sample, weave }
+import ./sample { Sample, is_true_to_grade, weave }
 import ./verdict { Outcome }
 
 // A second look is a sample in finer cloth than her level's.
@@ -13,10 +13,20 @@ pub fn is_second_look(roll: Roll, sample: Sample) -> Bool { sample.grade > roll.
 
 // Both causes of a mix-up come back, and each keeps coming back until she catches it in finer
 // cloth.
+pub spec fn is_due(roll: Roll, cause: Cause) -> Bool {
+  any at, sample in roll.samples {
+    outcome = roll.outcomes().get(at)
+    (outcome is some(:wrong_cause(planted, named)) and (cause == planted or cause == named))
+      or (sample.grade > roll.level and sample.cause() == cause and outcome != :caught(cause))
+  }
+}
+
 pub fn causes_due(roll: Roll) -> List<Cause> {
   claim every outcome in roll.outcomes() {
     if outcome is :wrong_cause(planted, named) { result.has(planted) and result.has(named) }
   }
+
+  claim every cause: Cause { result.has(cause) == is_due(roll, cause) }
 
   outcomes = roll.outcomes()
   Cause.all.filter(cause => {
@@ -47,6 +57,9 @@ pub fn deal(level: Level, due: [Cause], seed: Int) -> Roll {
   }
 
   claim has_sample(result.samples, level + 1, none) == not due.is_empty()
+  claim every sample in result.samples {
+    is_true_to_grade(sample) and level <= sample.grade <= level + 1
+  }
 
   var rng = random.new(seed)
   var ordinary: List<Cause?> = [:broken_end, :missed_pick, :misdraw, none, none]
@@ -75,7 +88,33 @@ pub fn deal_after(roll: Roll, seed: Int) -> Roll {
     }
   }
 
+  claim every cause: Cause {
+    has_sample(result.samples, result.level + 1, cause) == is_due(roll, cause)
+  }
+
+  // Unless it was a second look already, that's finer than the very sample that confused her.
+  claim every sample in result.samples { is_true_to_grade(sample) }
+  claim every at, outcome in roll.outcomes() {
+    seen = roll.samples[at]
+    if outcome is :wrong_cause(planted, named)
+        and seen.grade == roll.level
+        and is_true_to_grade(seen) {
+      has_finer(result.samples, seen, planted)
+        and has_finer(result.samples, seen, named)
+        and has_finer(result.samples, seen, none)
+    }
+  }
+
   deal(roll.level_reached(), causes_due(roll), seed)
+}
+
+spec fn has_finer(samples: [Sample], than: Sample, cause: Cause?) -> Bool {
+  any sample in samples {
+    sample.cause() == cause
+      and sample.draft.ends() > than.draft.ends()
+      and sample.draft.picks() > than.draft.picks()
+      and contrast_percent(sample.grade) < contrast_percent(than.grade)
+  }
 }
 
 // Weaves a sample for each cause, in a random order. Its pattern and dye say nothing of its cause.
@@ -86,7 +125,7 @@ fn weave_batch(
   edit rng: Rng,
 ) -> List<Sample> {
   claim is_permutation(result.map(sample => sample.cause()), causes)
-  claim every sample in result { sample.grade == grade }
+  claim every sample in result { sample.grade == grade and is_true_to_grade(sample) }
 
   var order = causes
   var patterns = Pattern.all.filter(pattern => pattern.from_level <= level)

@@ -39,6 +39,12 @@ pub fn Sample.with_fault(self, fault: Fault) -> Sample? {
 
 pub fn Sample.cause(self) -> Cause? { @fault?.cause() }
 
+// Whether its draft really has the threads of its grade. That isn't a claim of the type, since a
+// saved sample has to stay readable if the grades change.
+pub spec fn is_true_to_grade(sample: Sample) -> Bool {
+  sample.draft.ends() == ends_in(sample.grade) and sample.draft.picks() == picks_in(sample.grade)
+}
+
 // Weaves a sample with a fault of this cause, or a flawless one if there's no cause.
 pub fn weave(pattern: Pattern, dye: Dye, grade: Grade, cause: Cause?, edit rng: Rng) -> Sample {
   claim result.cause() == cause and result.grade == grade

@@ -4,6 +4,7 @@ import ./dealing { deal, deal_after }
 import ./grades { Level, top_level }
 import ./record { Record }
 import ./roll { Roll, meets_the_bar }
+import ./sample { is_true_to_grade }
 import ./verdict { Answer, Outcome, judge }
 
 pub type Trainee { pub readonly roll: Roll, pub readonly record: Record }
@@ -32,6 +33,7 @@ pub Trainee is Json
 
 pub fn Trainee.new(seed: Int) -> Trainee {
   claim result.level() == 1 and result.roll.answers.is_empty()
+  claim every sample in result.roll.samples { sample.grade == 1 and is_true_to_grade(sample) }
   claim every outcome: Outcome { result.record.times(outcome) == 0 }
 
   Trainee { roll: deal(1, [], seed), record: Record() }
