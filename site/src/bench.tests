@@ -1,5 +1,7 @@
 import test_tabs { BrowserTab, css, wait }
-import ./page_fixtures { dots, drawn_mark, drawn_rows, mark, open_roll, rows_in }
+import ./fixtures { sample_of, twill }
+import ./loom { Fault }
+import ./page_fixtures { dots, drawn_mark, drawn_rows, mark, open_roll, rows_in, small_samples }
 
 with test_tabs
 
@@ -112,4 +114,22 @@ test "the scrap beside each cause shows that cause" {
   has_pick = scraps.map(rows => rows[7].has('-'))
   expect has_end == [false, true, true] and has_pick == [true, false, true]
   expect scraps[2][7] == "||--||--||---|--||--||--|"
+}
+
+// All that the bench shows of a sample, apart from which threads are on top.
+fn all_but_the_cloth(fault: Fault?) -> List<Text> {
+  tab = open_roll([sample_of(twill(), fault)] + small_samples())
+  mark(tab, 1, 2)
+  colors = ["warp", "weft", "binding"].map(yarn => {
+    tab.attribute(css("#sample .{yarn}"), "stroke") else panic("no color")
+  })
+
+  shown = [tab.screen(), "{tab.count(css("main *"))} elements"] + colors + drawn_rows(tab, "card")
+  tab.close()
+  shown
+}
+
+test "nothing but the cloth tells a flawed sample from a flawless one" {
+  fault = each(Fault.broken_end(1, 1), Fault.missed_pick(2), Fault.misdraw(1, 3))
+  expect all_but_the_cloth(fault) == all_but_the_cloth(none)
 }

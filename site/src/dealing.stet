@@ -48,7 +48,7 @@ pub spec fn has_sample(samples: [Sample], grade: Int, cause: Cause?) -> Bool {
 }
 
 // Seven samples at her level, and then a second look at each cause that's due. Both parts have
-// flawless samples, in numbers that vary, so neither the cloth nor counting gives an answer away.
+// flawless samples, so the fineness of a cloth doesn't give its answer away.
 pub fn deal(level: Level, due: [Cause], seed: Int) -> Roll {
   claim result.level == level and result.answers.is_empty()
   claim every cause: Cause? { has_sample(result.samples, level, cause) }
@@ -117,7 +117,7 @@ spec fn has_finer(samples: [Sample], than: Sample, cause: Cause?) -> Bool {
   }
 }
 
-// Weaves a sample for each cause, in a random order. Its pattern and dye say nothing of its cause.
+// Weaves a sample for each cause, in a random order.
 fn weave_batch(
   level: Level,
   grade: Grade,
@@ -127,17 +127,35 @@ fn weave_batch(
   claim is_permutation(result.map(sample => sample.cause()), causes)
   claim every sample in result { sample.grade == grade and is_true_to_grade(sample) }
 
+  // A sample's pattern and dye say nothing of its cause, since what chooses them is never told it.
+  claim choose_styles.calls.size == 1
+  claim any choose_styles returned styles {
+    result.map(sample => Style { pattern: sample.pattern, dye: sample.dye }) == styles
+  }
+
   var order = causes
-  var patterns = Pattern.all.filter(pattern => pattern.from_level <= level)
-  var dyes = Dye.all.map(dye => dye)
   rng.shuffle(edit order)
-  rng.shuffle(edit patterns)
-  rng.shuffle(edit dyes)
+  styles = choose_styles(level, order.size, edit rng)
 
   var samples = List<Sample>()
   for at, cause in order {
-    samples.push(weave(patterns[at % patterns.size], dyes[at % dyes.size], grade, cause, edit rng))
+    samples.push(weave(styles[at].pattern, styles[at].dye, grade, cause, edit rng))
   }
 
   samples
+}
+
+data Style { pattern: Pattern, dye: Dye }
+
+fn choose_styles(level: Level, count: Size, edit rng: Rng) -> List<Style> {
+  claim result.size == count
+
+  var patterns = Pattern.all.filter(pattern => pattern.from_level <= level)
+  var dyes = Dye.all.map(dye => dye)
+  rng.shuffle(edit patterns)
+  rng.shuffle(edit dyes)
+  List.filled_by(count, at => Style {
+    pattern: patterns[at % patterns.size],
+    dye: dyes[at % dyes.size],
+  })
 }

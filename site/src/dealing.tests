@@ -45,3 +45,33 @@ test "a sample's place in the roll doesn't give it away" {
   at = each(0..9)
   expect 10 <= rolls.count(roll => roll.samples[at].fault is none) <= 50
 }
+
+fn share_with(samples: [Sample], cause: Cause?) -> F64 {
+  F64(samples.count(sample => sample.cause() == cause)) / F64(samples.size)
+}
+
+// Each cause is about as common in the group as it is among all the samples, and so is no fault.
+fn is_typical(group: [Sample], samples: [Sample]) -> Bool {
+  causes: List<Cause?> = [none, :broken_end, :missed_pick, :misdraw]
+  causes.all(cause => (share_with(group, cause) - share_with(samples, cause)).abs() < 0.08)
+}
+
+test "neither pattern, dye nor place says what a sample's cause is, or whether it has one" {
+  level = each(1, 6)
+  rolls = List.filled_by(1000, seed => deal(level, Cause.all, seed))
+  for (first, last) in [(0, 6), (7, 10)] {
+    grade = rolls[0].samples[first].grade
+    samples = rolls.flat_map(roll => roll.samples.filter(sample => sample.grade == grade))
+    for dye in Dye.all {
+      expect is_typical(samples.filter(sample => sample.dye == dye), samples)
+    }
+
+    for pattern in Pattern.all.filter(pattern => pattern.from_level <= level) {
+      expect is_typical(samples.filter(sample => sample.pattern == pattern), samples)
+    }
+
+    for at in first..=last {
+      expect is_typical(rolls.map(roll => roll.samples[at]), samples)
+    }
+  }
+}

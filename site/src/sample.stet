@@ -48,6 +48,7 @@ pub spec fn is_true_to_grade(sample: Sample) -> Bool {
 // Weaves a sample with a fault of this cause, or a flawless one if there's no cause.
 pub fn weave(pattern: Pattern, dye: Dye, grade: Grade, cause: Cause?, edit rng: Rng) -> Sample {
   claim result.cause() == cause and result.grade == grade
+  claim result.pattern == pattern and result.dye == dye and result.draft == pattern.border(grade)
   claim result.draft.ends() == ends_in(grade) and result.draft.picks() == picks_in(grade)
 
   flawless = Sample.flawless(pattern, dye, grade, pattern.border(grade))
