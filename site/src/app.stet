@@ -8,6 +8,20 @@ import ./history { History }
 import ./keys
 import ./practice { PracticeLoom }
 import ./session
+import ./trainee { Trainee }
+
+// What's saved only changes by an answer, by the next roll, or by starting over once she has
+// agreed.
+claim never uses Storage.set except [
+  session.save_answer,
+  session.save_next_roll,
+  session.start_over,
+]
+
+claim never uses session.save_answer except [session.pass, session.reject]
+claim never uses Trainee.answer except [session.save_answer]
+claim never uses Trainee.new except [session.start_over]
+claim before session.start_over() { dialog.confirm returned true }
 
 table Screen | label: Str {
   drill      | "Inspect"

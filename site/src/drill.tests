@@ -148,3 +148,45 @@ test "a false alarm on a second look isn't a miss, in the report or on her recor
   tab.click("Record")
   expect tallies(tab)[2..] == [0, 1, flawless]
 }
+
+fn saved(tab: BrowserTab) -> Text { tab.stored(:local, "trainee") else panic("nothing is saved") }
+
+// What would be saved after these answers to the small roll.
+fn saved_after(answers: [(Str, Int, Int)?], starts_next_roll: Bool = false) -> Text {
+  tab = open_roll()
+  play(tab, answers)
+  if starts_next_roll { tab.click("Start the next roll") }
+  progress = saved(tab)
+  tab.close()
+  progress
+}
+
+test "a tab that hasn't heard of another's answer doesn't answer the next sample unseen" {
+  elsewhere = saved_after([("Broken end", 1, 0)])
+  tab = open_roll()
+  tab.store(:local, "trainee", elsewhere, is_heard: false)
+  diagnose(tab, "Missed pick", 1, 0)
+  expect saved(tab) == elsewhere
+  tab.click("Record")
+  expect tallies(tab) == [1, 0, 0, 0, 0]
+}
+
+test "a tab that hasn't heard of another's new roll doesn't deal over it" {
+  elsewhere = saved_after([none, none, none, none], starts_next_roll: true)
+  tab = open_roll()
+  play_perfectly(tab)
+  tab.store(:local, "trainee", elsewhere, is_heard: false)
+  tab.click("Start the next roll")
+  expect saved(tab) == elsewhere
+  expect heading(tab) == "Sample 1 of 7" and level(tab) == "Level 1 of 6"
+}
+
+test "her record is kept when the next roll starts, and looking around changes nothing" {
+  tab = open_roll()
+  play(tab, [none, ("Broken end", 1, 0), ("Missed pick", 0, 2), none])
+  tab.click("Start the next roll")
+  before = saved(tab)
+  mark(tab, 3, 3)
+  for control in ["Missed pick", "Practice loom", "Misdrawn end", "Record"] { tab.click(control) }
+  expect tallies(tab) == [1, 0, 2, 0, 1] and saved(tab) == before
+}

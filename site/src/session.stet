@@ -2,6 +2,7 @@
 import storage
 import ./loom { Cause, Crossing }
 import ./marks { Direction, moved }
+import ./roll { Roll }
 import ./trainee { Trainee }
 import ./verdict { Answer, Diagnosis }
 
@@ -52,24 +53,25 @@ pub fn reject() {
 fn give(answer: Answer) {
   :inspecting(at) = @stage else return
 
-  // Another tab may have answered already, and then this answer isn't about the next sample.
-  seen = copy @roll
-  @saved.change(trainee => if trainee.roll == seen { trainee.answer(answer) })
+  save_answer(copy @roll, answer)
   clear_bench()
   @reviewed = at
+}
+
+// Another tab may have answered already, and then this answer isn't about the next sample.
+fn save_answer(seen: Roll, answer: Answer) {
+  @saved.change(trainee => if trainee.roll == seen { trainee.answer(answer) })
 }
 
 pub fn review(at: Int) { @reviewed = at }
 
 // Leaves a verdict for the bench or the report, or the report for a new roll.
 pub fn go_on() {
-  if @stage == :finished {
-    seed = new_seed()
-    @saved.change(trainee => trainee.start_next_roll(seed))
-  }
-
+  if @stage == :finished { save_next_roll(new_seed()) }
   @reviewed = none
 }
+
+fn save_next_roll(seed: Int) { @saved.change(trainee => trainee.start_next_roll(seed)) }
 
 pub fn start_over() {
   @saved.set(Trainee(new_seed()))
