@@ -1,11 +1,4 @@
-// This is WCAG's measure, where 1 means that two colors are equally light.
-fn contrast(light: Rgb, dark: Rgb) -> F64 { (luminance(light) + 0.05) / (luminance(dark) + 0.05) }
-
-fn luminance(color: Rgb) -> F64 {
-  0.2126 * linear(color.red) + 0.7152 * linear(color.green) + 0.0722 * linear(color.blue)
-}
-
-fn linear(channel: Int) -> F64 { ((F64(channel) / 255.0 + 0.055) / 1.055).pow(2.4) }
+import ./fixtures { contrast }
 
 test "each grade has less contrast than the one before" {
   dye = each(Dye.all)

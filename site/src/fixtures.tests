@@ -1,4 +1,5 @@
-// Small drafts that can be worked out by hand, and a way to write cloth as text.
+// Small drafts that can be worked out by hand, a way to write cloth as text, and a measure of contrast.
+import ./dyes { Rgb }
 import ./grades { Grade }
 import ./loom { Cause, Crossing, Draft, Fault }
 import ./sample { Sample }
@@ -42,3 +43,12 @@ pub fn right_answer(sample: Sample) -> Answer {
     some(:misdraw(end, _)) => reject(:misdraw, end, 0)
   }
 }
+
+// This is WCAG's measure, where 1 means that two colors are equally light.
+pub fn contrast(light: Rgb, dark: Rgb) -> F64 { (luminance(light) + 0.05) / (luminance(dark) + 0.05) }
+
+fn luminance(color: Rgb) -> F64 {
+  0.2126 * linear(color.red) + 0.7152 * linear(color.green) + 0.0722 * linear(color.blue)
+}
+
+fn linear(channel: Int) -> F64 { ((F64(channel) / 255.0 + 0.055) / 1.055).pow(2.4) }
