@@ -1,4 +1,5 @@
-// Small drafts that can be worked out by hand, a way to write cloth as text, and a measure of contrast.
+// Small drafts that can be worked out by hand, a way to write cloth as text, and a measure of
+// contrast.
 import ./dyes { Rgb }
 import ./grades { Grade }
 import ./loom { Cause, Crossing, Draft, Fault }
@@ -45,7 +46,9 @@ pub fn right_answer(sample: Sample) -> Answer {
 }
 
 // This is WCAG's measure, where 1 means that two colors are equally light.
-pub fn contrast(light: Rgb, dark: Rgb) -> F64 { (luminance(light) + 0.05) / (luminance(dark) + 0.05) }
+pub fn contrast(light: Rgb, dark: Rgb) -> F64 {
+  (luminance(light) + 0.05) / (luminance(dark) + 0.05)
+}
 
 fn luminance(color: Rgb) -> F64 {
   0.2126 * linear(color.red) + 0.7152 * linear(color.green) + 0.0722 * linear(color.blue)

@@ -1,0 +1,128 @@
+// Serves the built site on the loopback address, and drives Chromium through its debugging pipe.
+import { spawn } from "node:child_process";
+import { once } from "node:events";
+import { mkdtemp, readFile, rm } from "node:fs/promises";
+import { createServer } from "node:http";
+import { tmpdir } from "node:os";
+import { extname, join } from "node:path";
+
+const timeLimit = 180_000;
+
+const contentTypes = {
+  ".html": "text/html",
+  ".css": "text/css",
+  ".js": "text/javascript",
+  ".svg": "image/svg+xml",
+};
+
+export async function openSite(steps) {
+  const server = createServer(serveFile).listen(0, "127.0.0.1");
+  await once(server, "listening");
+  const profile = await mkdtemp(join(tmpdir(), "eye-"));
+  const flags = ["--headless", "--remote-debugging-pipe", "--force-color-profile=srgb", "--hide-scrollbars"];
+  if (process.getuid() === 0) flags.push("--no-sandbox"); // Chromium has none for root.
+  const chromium = spawn(process.env.CHROME_PATH ?? "chromium", [...flags, `--user-data-dir=${profile}`], {
+    stdio: ["ignore", "ignore", "ignore", "pipe", "pipe"],
+    timeout: timeLimit,
+  });
+  const exit = once(chromium, "exit");
+  const ended = exit.then(() => Promise.reject(new Error("Chromium stopped, or ran out of time")));
+
+  try {
+    const address = `http://127.0.0.1:${server.address().port}`;
+    await Promise.race([openPage(chromium, address).then(steps), ended]);
+  } finally {
+    server.close();
+    chromium.kill();
+    await exit;
+    await rm(profile, { recursive: true, force: true, maxRetries: 10 });
+  }
+}
+
+async function serveFile(request, reply) {
+  const { pathname } = new URL(request.url, "http://127.0.0.1");
+  const file = join(process.env.SITE, pathname === "/" ? "index.html" : pathname);
+  const body = await readFile(file).catch(() => null);
+  reply.writeHead(body ? 200 : 404, { "content-type": contentTypes[extname(file)] ?? "text/plain" });
+  reply.end(body);
+}
+
+// Each message is JSON, and ends with a zero byte.
+function connect(chromium) {
+  const waiting = new Map();
+  let [sent, unread] = [0, ""];
+  chromium.stdio[4].setEncoding("utf8").on("data", (text) => {
+    const messages = (unread + text).split("\0");
+    unread = messages.pop();
+    for (const message of messages.map((json) => JSON.parse(json))) {
+      waiting.get(message.id ?? message.method)?.(message);
+    }
+  });
+
+  const next = (idOrEvent) => new Promise((resolve) => waiting.set(idOrEvent, resolve));
+  async function send(method, params, sessionId) {
+    chromium.stdio[3].write(JSON.stringify({ id: ++sent, method, params, sessionId }) + "\0");
+    const { result, error } = await next(sent);
+    if (error) throw new Error(`${method}: ${error.message}`);
+    return result;
+  }
+
+  return { send, next };
+}
+
+// This runs in the page.
+async function find(selector) {
+  for (let tries = 0; tries < 500; tries++) {
+    const element = document.querySelector(selector);
+    if (element) return element;
+    await new Promise((resolve) => setTimeout(resolve, 20));
+  }
+  throw new Error(`nothing matches ${selector}`);
+}
+
+async function openPage(chromium, address) {
+  const browser = connect(chromium);
+  const { targetId } = await browser.send("Target.createTarget", { url: "about:blank" });
+  const { sessionId } = await browser.send("Target.attachToTarget", { targetId, flatten: true });
+  const send = (method, params) => browser.send(method, params, sessionId);
+
+  async function visit() {
+    await Promise.all([browser.next("Page.loadEventFired"), send("Page.navigate", { url: address })]);
+  }
+
+  // Runs a function in the page, where it can call `find`.
+  async function run(code, ...args) {
+    const expression = `{ const find = ${find}; (${code})(...${JSON.stringify(args)}) }`;
+    const reply = await send("Runtime.evaluate", { expression, awaitPromise: true, returnByValue: true });
+    if (reply.exceptionDetails) throw new Error(reply.result.description);
+    return reply.result.value;
+  }
+
+  await send("Page.enable");
+  await visit();
+  return {
+    run,
+    click: (selector) => run(async (selector) => (await find(selector)).click(), selector),
+    picture: async () => (await send("Page.captureScreenshot", { optimizeForSpeed: true })).data,
+
+    async visitWith(key, saved) {
+      await run((key, text) => localStorage.setItem(key, text), key, JSON.stringify(saved));
+      await visit();
+    },
+
+    async setDevice({ width, height, pixelRatio, scheme }) {
+      await send("Emulation.setDeviceMetricsOverride", { width, height, deviceScaleFactor: pixelRatio, mobile: false });
+      await send("Emulation.setEmulatedMedia", { features: [{ name: "prefers-color-scheme", value: scheme }] });
+    },
+
+    // Skips to the end of the page's animations, and says where the element then is in the window.
+    bringIntoView: (selector) =>
+      run(async (selector) => {
+        const element = await find(selector);
+        await new Promise((resolve) => requestAnimationFrame(() => requestAnimationFrame(resolve)));
+        for (const animation of document.getAnimations()) animation.finish();
+        element.scrollIntoView({ block: "center", behavior: "instant" });
+        return element.getBoundingClientRect().toJSON();
+      }, selector),
+  };
+}

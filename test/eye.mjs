@@ -1,0 +1,117 @@
+#!/usr/bin/env node
+// Looks at the built page as a trainee does: it takes pictures of the cloth in Chromium, and reads
+// each crossing from the pixels. A page test can't see what a style sheet does to the drawing.
+import assert from "node:assert/strict";
+import { openSite } from "./browser.mjs";
+
+const dyes = ["indigo", "madder", "peacock", "mulberry", "henna"];
+const grades = [1, 2, 3, 4, 5, 6, 7];
+
+// The darkest crossing with weft on top has to be this much lighter than the lightest with warp on
+// top, by WCAG's measure, where 1 means that they're equally light.
+const leastContrast = 1.2;
+
+// A 2/2 twill. The breaks and the misdraws reach the binding, and one missed pick is in it.
+function sampleOf(dye, grade) {
+  const [ends, picks] = [20 + 5 * grade, 12 + 3 * grade];
+  const draft = {
+    shafts: 4,
+    threading: Array.from({ length: ends }, (_, end) => end % 4),
+    lifts: Array.from({ length: picks }, (_, pick) => [0b0011, 0b0110, 0b1100, 0b1001][pick % 4]),
+  };
+  const faults = [
+    { broken_end: [0, 0] },
+    null,
+    { missed_pick: picks - 1 },
+    { misdraw: [ends - 1, (ends + 1) % 4] },
+    { missed_pick: 7 },
+    { broken_end: [ends - 1, 5] },
+    { misdraw: [9, 0] },
+  ];
+  return { pattern: "twill", dye, grade, draft, fault: faults[grade - 1] };
+}
+
+// This is worked out apart from the page's own `Draft.face`.
+function isWarpOnTop({ draft, fault }, end, pick) {
+  if (fault?.broken_end?.[0] === end && pick >= fault.broken_end[1]) return false;
+  if (fault?.missed_pick === pick) return true;
+  const shaft = fault?.misdraw?.[0] === end ? fault.misdraw[1] : draft.threading[end];
+  return (draft.lifts[pick] >> shaft) % 2 === 1;
+}
+
+// This runs in the page. It gives the luminance of the middle of each crossing, row by row.
+async function luminances(png, box, ends, picks) {
+  const bytes = Uint8Array.from(atob(png), (letter) => letter.charCodeAt(0));
+  const picture = await createImageBitmap(new Blob([bytes]));
+  const canvas = new OffscreenCanvas(picture.width, picture.height);
+  const context = canvas.getContext("2d", { willReadFrequently: true });
+  context.drawImage(picture, 0, 0);
+
+  const cell = (box.width / ends) * devicePixelRatio;
+  const linear = (channel) => ((channel / 255 + 0.055) / 1.055) ** 2.4;
+  const middle = (start, thread) => Math.round(start * devicePixelRatio + (thread + 0.3) * cell);
+  const side = Math.round(0.4 * cell);
+  return Array.from({ length: picks }, (_, pick) =>
+    Array.from({ length: ends }, (_, end) => {
+      const { data } = context.getImageData(middle(box.x, end), middle(box.y, pick), side, side);
+      let sum = 0;
+      for (let at = 0; at < data.length; at += 4) {
+        sum += 0.2126 * linear(data[at]) + 0.7152 * linear(data[at + 1]) + 0.0722 * linear(data[at + 2]);
+      }
+      return sum / side ** 2;
+    }),
+  );
+}
+
+// Checks that each crossing of the cloth with this id shows the right thread, and returns the
+// contrast between its two yarns.
+async function look(page, id, sample, where) {
+  const box = await page.bringIntoView(`#${id} .weave > rect`);
+  const { threading, lifts } = sample.draft;
+  const rows = await page.run(luminances, await page.picture(), box, threading.length, lifts.length);
+  const [warp, weft] = [[], []];
+  rows.forEach((row, pick) =>
+    row.forEach((light, end) => (isWarpOnTop(sample, end, pick) ? warp : weft).push(light)),
+  );
+
+  const contrast = (light, dark) => (light + 0.05) / (dark + 0.05);
+  const mean = (lights) => lights.reduce((sum, light) => sum + light) / lights.length;
+  const least = contrast(Math.min(...weft), Math.max(...warp));
+  const name = `#${id} in ${sample.dye}, grade ${sample.grade}, ${where}`;
+  assert(least >= leastContrast, `${name}: some crossings have a contrast of only ${least.toFixed(2)}`);
+  return contrast(mean(weft), mean(warp));
+}
+
+async function openRoll(page, samples, answered) {
+  const answers = Array(answered).fill("pass");
+  const saved = samples.map(({ draft, ...rest }) => ({
+    ...rest,
+    draft: { ...draft, lifts: Buffer.from(draft.lifts).toString("base64") },
+  }));
+  await page.visitWith("trainee", { roll: { level: 1, samples: saved, answers }, record: {} });
+}
+
+await openSite(async (page) => {
+  for (const dye of dyes) {
+    const samples = grades.map((grade) => sampleOf(dye, grade));
+
+    await page.setDevice({ width: 1280, height: 800, pixelRatio: 1, scheme: "light" });
+    let coarser = Infinity;
+    for (const [at, sample] of samples.entries()) {
+      await openRoll(page, samples, at);
+      const contrast = await look(page, "sample", sample, "on a laptop");
+      assert(contrast < coarser * 0.95, `${dye} in grade ${sample.grade} is no fainter than the last`);
+      coarser = contrast;
+    }
+
+    // The hardest to see is the finest cloth on a small screen.
+    const finest = samples.at(-1);
+    await page.setDevice({ width: 360, height: 640, pixelRatio: 2, scheme: "dark" });
+    await openRoll(page, samples, samples.length - 1);
+    await look(page, "sample", finest, "on a phone");
+    await page.click(".ticket > button:last-child");
+    await page.click(".comparison [role=switch]");
+    await look(page, "actual", finest, "on a phone");
+    await look(page, "woven", { ...finest, fault: null }, "on a phone");
+  }
+});
