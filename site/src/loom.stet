@@ -86,6 +86,22 @@ pub proof fn a_fault_stays_on_its_thread(draft: Draft, fault: Fault, end: Size, 
     or draft.face(fault, end, pick) == draft.face(none, end, pick)
 }
 
+// Every other proof rests on `Draft.face`, so this says what each fault does to its own thread.
+pub proof fn each_fault_has_its_look(
+  draft: Draft,
+  end: Size,
+  pick: Size,
+  from: Size,
+  shaft: Shaft,
+) {
+  require end < draft.ends() and pick < draft.picks()
+  claim (draft.face(none, end, pick) == :warp) == draft.is_lifted(draft.threading[end], pick)
+  claim draft.face(Fault.broken_end(end, from), end, pick)
+    == if pick < from { draft.face(none, end, pick) } else { Face.weft }
+  claim draft.face(Fault.missed_pick(pick), end, pick) == :warp
+  claim (draft.face(Fault.misdraw(end, shaft), end, pick) == :warp) == draft.is_lifted(shaft, pick)
+}
+
 // Whether two faults, either of which may be none at all, weave the same cloth.
 pub spec fn are_alike(draft: Draft, one: Fault?, other: Fault?) -> Bool {
   every pick in 0..draft.picks() {
@@ -95,6 +111,13 @@ pub spec fn are_alike(draft: Draft, one: Fault?, other: Fault?) -> Bool {
 
 // The crossings at which two weavings of the draft look different, row by row.
 pub fn Draft.differences(self, one: Fault?, other: Fault?) -> List<Crossing> {
+  claim every at: Crossing {
+    result.has(at)
+      == (at.end < @ends()
+        and at.pick < @picks()
+        and @face(one, at.end, at.pick) != @face(other, at.end, at.pick))
+  }
+
   var found = List<Crossing>()
   for pick in 0..@picks() {
     for end in 0..@ends() {
