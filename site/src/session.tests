@@ -1,0 +1,53 @@
+// No proof says that the page hands the rules just what she did, so this follows a whole career.
+import json
+import test_tabs { BrowserTab, css, open_tab }
+import ./fixtures { right_answer }
+import ./grades { top_level }
+import ./page_fixtures { mark, tallies }
+
+with test_tabs
+
+fn saved_in(tab: BrowserTab) -> Trainee {
+  json.try_decode<Trainee>(tab.stored(:local, "trainee") else "") else panic("nothing was saved")
+}
+
+fn enter(tab: BrowserTab, answer: Answer) {
+  :reject(given) = answer else return tab.press("p")
+  mark(tab, given.mark.end, given.mark.pick)
+  tab.press("{Int(given.cause) + 1}")
+  tab.press("t")
+}
+
+// In each roll she takes one faulty end for a missed pick, and reads the other samples right.
+fn answer_for(roll: Roll, at: Int) -> Answer {
+  mix_up = roll.samples.find_where(sample => sample.cause() is some(:broken_end | :misdraw))
+  if at != mix_up { return right_answer(roll.samples[at]) }
+  draft = roll.samples[at].draft
+  corner = Crossing { end: draft.ends() - 1, pick: draft.picks() - 1 }
+  :reject(Diagnosis { cause: :missed_pick, mark: corner })
+}
+
+test "from the first level to the last, what's saved is what the rules make of her answers" {
+  set_time_limit(120s)
+  tab = open_tab("/")
+  var trainee = newcomer
+  for reached in 1..=top_level {
+    expect tab.texts(css("#level")) == ["Level {reached} of 6"]
+    expect (trainee.roll.samples.size > 7) == (reached > 1)
+    for at in 0..trainee.roll.samples.size {
+      answer = answer_for(trainee.roll, at)
+      enter(tab, answer)
+      trainee.answer(answer)
+      expect saved_in(tab) == trainee
+      tab.press("n")
+    }
+
+    tab.press("n")
+    next = saved_in(tab)
+    expect next.record == trainee.record and next.roll.answers.is_empty()
+    trainee = next
+  }
+
+  tab.click("Record")
+  expect tallies(tab) == [trainee.record.catches(), top_level, 0, trainee.record.times(:passed), 0]
+}
