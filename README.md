@@ -14,47 +14,78 @@ It has no server, and keeps your progress in the browser. It's written in Stet, 
 experimental, and it has only been tried in Chromium.
 
     stet run --watch    # serves it at http://127.0.0.1:8080 (needs Node 22.15 or later)
-    stet test
+    stet test --scripts # test/eye.mjs needs chromium on the PATH, or in CHROME_PATH
     stet prove
     stet release        # writes the site to site/dist
 
 ## The rules, and how they're checked
 
-**Every planted fault changes at least one visible crossing.** It's proved that no sample can hold a
-fault that leaves the same thread on top everywhere. Planting passes over such faults, and would
-stop with an error if none were left. A test shows that this never happens, for every pattern, cause
-and grade of cloth. That the two yarns always differ enough in color is only tested.
+**Every planted fault changes at least one visible crossing.**
+- Proved: no sample can hold a fault that leaves the same thread on top everywhere. A saved sample
+  is checked for this each time that it's read.
+- Tested: planting always finds such a fault, for every pattern, cause and grade. It would stop with
+  an error if it didn't. Every pattern is drawn crossing for crossing, in every grade.
+- Tested on pictures from Chromium: in each dye and grade, every crossing with weft on top is lighter
+  than every one with warp on top, by a contrast of at least 1.2. The pictures are of a twill, on a
+  laptop, and in the finest grade on a phone in dark mode too. Nobody has tried that limit on people.
 
-**Causes that would produce identical cloth are all accepted.** It's proved that a diagnosis of a
-flawed sample is right exactly when some fault of that cause, on the marked thread, weaves the same
-cloth, and that the fault chosen to weave beside it matches in just those cases. So the true answer
-is never refused, and a mark is never accepted unless its thread runs through every changed
-crossing. This really comes up: some looms have a shaft that rests during the border, and an end
-that's threaded on it looks broken.
+**Causes that would produce identical cloth are all accepted.**
+- Proved: a diagnosis of a flawed sample is right exactly when some fault of that cause, on the
+  marked thread, weaves the same cloth, and the fault chosen to weave beside it matches in just those
+  cases. So the true answer is never refused, and a mark is never accepted unless its thread runs
+  through every changed crossing. This really comes up: some looms have a shaft that rests during the
+  border, and an end that's threaded on it looks broken.
+- Proved: the crossings listed as different are just those that differ. Ringing them is only tested.
 
-**False alarms are tracked apart from misses.** It's proved that each answer gets the right one of
-those names, and that recording one never changes the count of the other.
+**False alarms are tracked apart from misses.**
+- Proved: an answer goes into her roll, adds one to the count of its own outcome, and changes no
+  other count. Her false alarms go up just when she rejects a flawless sample, and her misses just
+  when she passes a flawed one.
+- Tested: the other totals, and the figures that the report and the record show.
 
-**Rejecting every sample never raises her level.** It's proved that a roll in which she rejects
-everything leaves her level alone, as does one in which she passes everything, and that a perfect
-roll raises it unless she's at the top. The exact bar, which is no false alarm and at most one fault
-missed or misread, is tested.
+**Rejecting every sample never raises her level.**
+- Proved: below the top level, an answer moves her up exactly when it finishes a roll in which she
+  passed every flawless sample, and missed or misread at most one fault. Every roll has a flawless
+  sample and two flawed ones, so neither rejecting nor passing them all will do.
+- Proved of every method that changes a `Trainee`, even one that's added later: her level moves in no
+  other way, no answer is taken back while its roll lasts, and no count goes down.
 
-**Confused causes return in finer, lower-contrast cloth, mixed with flawless samples.** It's proved
-that when she names a wrong cause, the next roll has both that cause and the true one, and a
-flawless sample, all one grade above her level. It's also proved that a higher grade has more
-threads, and keeps less of the weft's color. That this lowers the measured contrast, and that a cause
-keeps returning until she catches it there, are only tested.
+**Confused causes return in finer, lower-contrast cloth, mixed with flawless samples.**
+- Proved: when she names a wrong cause, the next roll has both that cause and the true one, and a
+  flawless sample, all one grade above her level. A cause keeps returning until she catches it
+  there, and no other cause gets a second look.
+- Proved: every sample that's dealt has its grade's number of threads. So each of those three has
+  more threads both ways than the sample that confused her, and a grade that keeps less of the weft's
+  color, unless that sample was a second look already. A saved sample's threads aren't checked
+  against its grade, so that old records stay readable if the grades change.
+- Proved: the samples in each part of a roll get the patterns and dyes that were chosen for them by a
+  function that isn't given their causes.
+- Tested: over 2,000 rolls, neither pattern, dye nor place in the roll says much about a sample's
+  cause, or whether it has one. The bench's words, colors and pattern card don't either. Each grade
+  has less measured contrast than the last, in its yarns, in the drawing and in the pictures.
 
-The proofs share one definition of which thread is on top (`Draft.face`), which is tested against
-cloth worked out by hand. Nothing on the screen is proved. Page tests read the cloth back from its
-drawing, along with the marks, the words and the totals. They also try touch, zoom, reloads, two tabs,
-and storage that's full or damaged.
+**Only her answers change her level and her record, unless she chooses to start over.**
+- Checked by the compiler, for every handler: the page saves only to give an answer, to start the
+  next roll or to start over, and only the bench and the keys can ask `session` to give an answer.
+- Proved: it only starts over after a yes in a dialog.
+- Tested: the few lines in `session` that save hand the rules her answer as she gave it, and do
+  nothing else. One test compares every saved answer with the rules, from the first level to the
+  last. Others have a tab that has missed another's save. The browser has no lock, so if two tabs
+  save within a few milliseconds, one answer may be lost. If a save can't be read, she's told so and
+  starts again.
+
+**Where the proofs stop.** They share one definition of which thread is on top (`Draft.face`). What
+each fault does to it is proved, and it's tested against cloth worked out by hand. The claims about
+dealing are about calls that return, and two claims assume that `Pattern.border` and `deal_after` do,
+which is tested. The claims about handlers rest on Stet's experimental model of a page. Nothing on
+the screen is proved. Page tests read back the cloth, the marks, the words and the totals, and also
+try touch, zoom, reloads, and storage that's full or damaged.
 
 ## What the brief left open
 
 - A roll has seven samples, with each cause at least once and at least two flawless ones. Second
-  looks come after those, and count like any other sample.
+  looks come after those, and count like any other sample. She's told which causes are due and how
+  long the roll is, so she could work out how many of the second looks are flawless.
 - There are six levels, and a level is never lost. A second look is one grade finer than her level,
   so a cause that she confuses again there doesn't get finer still until she moves up.
 - The mark has to be on the faulty thread, anywhere along it. She isn't asked where an end broke, or
