@@ -1,6 +1,9 @@
 import test_tabs { BrowserTab, css, open_tab }
+import ./fixtures { sample_of, twill }
+import ./loom { Fault }
 import ./page_fixtures {
-  diagnose, drawn_mark, drawn_rows, mark, numbers_in, open_roll, play, rows_in, tallies,
+  diagnose, drawn_mark, drawn_rows, mark, numbers_in, open_roll, play, rows_in, small_samples,
+  tallies,
 }
 
 with test_tabs
@@ -80,6 +83,23 @@ test "confused causes return in finer, fainter cloth, with flawless samples amon
 
   expect Set.of(tab.texts(css(".samples b"))[7..])
     == Set.of<Text>(["Broken end", "Missed pick", "Flawless"])
+}
+
+test "causes that she confuses in a second look return in cloth that's finer still" {
+  tab = open_roll([sample_of(twill(), Fault.broken_end(1, 1), grade: 2)] + small_samples())
+  diagnose(tab, "Misdrawn end", 1, 0)
+  expect tab.has_text(css("#verdict"), "again in the next roll, in finer cloth.")
+  tab.press("n")
+  play(tab, [none, none, none, none])
+  tab.click("Start the next roll")
+  play(tab, List.filled(7, none))
+  expect level(tab) == "Level 1 of 6" and drawn_rows(tab, "sample")[0].size == 35
+}
+
+test "she isn't promised finer cloth when there's none" {
+  tab = open_roll([sample_of(twill(), Fault.broken_end(1, 1), grade: 7)] + small_samples())
+  diagnose(tab, "Misdrawn end", 1, 0)
+  expect tab.has_text(css("#verdict"), "again in the next roll, in cloth as fine as this.")
 }
 
 fn brightest_channel(tab: BrowserTab) -> Int {
