@@ -1,7 +1,7 @@
 // Deals each roll, and brings the causes that she has confused back in finer cloth.
 import random { Rng }
 import ./dyes { Dye }
-import ./grades { Grade, Level, contrast_percent }
+import ./grades { Grade, Level, contrast_percent, finest_grade }
 import ./loom { Cause }
 import ./patterns { Pattern }
 import ./roll { Roll }
@@ -92,12 +92,12 @@ pub fn deal_after(roll: Roll, seed: Int) -> Roll {
     has_sample(result.samples, result.level + 1, cause) == is_due(roll, cause)
   }
 
-  // Unless it was a second look already, that's finer than the very sample that confused her.
+  // That's finer than the very sample that confused her, if any cloth is.
   claim every sample in result.samples { is_true_to_grade(sample) }
   claim every at, outcome in roll.outcomes() {
     seen = roll.samples[at]
     if outcome is :wrong_cause(planted, named)
-        and seen.grade == roll.level
+        and seen.grade < finest_grade
         and is_true_to_grade(seen) {
       has_finer(result.samples, seen, planted)
         and has_finer(result.samples, seen, named)

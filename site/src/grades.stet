@@ -2,9 +2,10 @@
 // that has her level's number, and the causes that she confuses come back in the next one.
 
 pub const top_level = 6
+pub const finest_grade = top_level + 1
 
 pub type Level = Int where 1 <= it <= top_level
-pub type Grade = Int where 1 <= it <= top_level + 1
+pub type Grade = Int where 1 <= it <= finest_grade
 
 // Every sample is the same size, so more threads make finer cloth.
 pub fn ends_in(grade: Grade) -> Size { 20 + 5 * grade }
