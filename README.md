@@ -52,11 +52,12 @@ experimental, and it has only been tried in Chromium.
 
 **Confused causes return in finer, lower-contrast cloth, mixed with flawless samples.**
 - Proved: when she names a wrong cause, the next roll has both that cause and the true one, and a
-  flawless sample, all one grade above her level. A cause keeps returning until she catches it
-  there, and no other cause gets a second look.
+  flawless sample. They're all one grade finer than her level, or than the finest sample that
+  confused her in the last roll if that's finer, up to the seventh and finest grade. A cause keeps
+  returning until she catches it in a second look, and no other cause gets one.
 - Proved: every sample that's dealt has its grade's number of threads. So each of those three has
   more threads both ways than the sample that confused her, and a grade that keeps less of the weft's
-  color, unless that sample was a second look already. A saved sample's threads aren't checked
+  color, unless that sample was in the finest grade. A saved sample's threads aren't checked
   against its grade, so that old records stay readable if the grades change.
 - Proved: the samples in each part of a roll get the patterns and dyes that were chosen for them by a
   function that isn't given their causes.
@@ -86,8 +87,8 @@ try touch, zoom, reloads, and storage that's full or damaged.
 - A roll has seven samples, with each cause at least once and at least two flawless ones. Second
   looks come after those, and count like any other sample. She's told which causes are due and how
   long the roll is, so she could work out how many of the second looks are flawless.
-- There are six levels, and a level is never lost. A second look is one grade finer than her level,
-  so a cause that she confuses again there doesn't get finer still until she moves up.
+- There are six levels, and a level is never lost. Second looks get finer for as long as she goes on
+  confusing causes in them, and go back to one grade above her level once she stops.
 - The mark has to be on the faulty thread, anywhere along it. She isn't asked where an end broke, or
   which shaft it's on.
 - Only the face of the cloth counts. A real broken end would also leave a gap, which isn't drawn.

@@ -2,6 +2,7 @@
 import icons { Icon }
 import ./chalk { Rings, Thread }
 import ./cloth { Towel }
+import ./grades { finest_grade }
 import ./loom { Crossing, Fault }
 import ./sample { Sample }
 import ./verdict { Answer, Outcome, judge, possible_causes }
@@ -88,7 +89,8 @@ view Lesson(sample: Sample, outcome: Outcome) {
       :wrong_thread(_) => "The fixer would have gone to a thread that's fine. {@sign}"
       :wrong_cause(planted, named) => {
         "It was {wording.listed([planted], "")}. {@sign} "
-        "You'll see this and {wording.listed([named], "")} again in the next roll, in finer cloth."
+        "You'll see this and {wording.listed([named], "")} again in the next roll, "
+        if sample.grade < finest_grade { "in finer cloth." } else { "in cloth as fine as this." }
       }
       :missed(planted) => "It had {wording.listed([planted], "")}. {@sign}"
     }

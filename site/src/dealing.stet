@@ -43,22 +43,42 @@ fn is_still_owed(roll: Roll, outcomes: [Outcome], cause: Cause) -> Bool {
   false
 }
 
+// The next roll's second looks are a step finer than her level, and than any cloth that confused
+// her in this roll. They share one grade, so that a grade doesn't say which cause it's for.
+fn second_look_grade(roll: Roll) -> Grade {
+  claim result > roll.level_reached()
+  claim every at, outcome in roll.outcomes() {
+    if outcome is :wrong_cause(_, _) { result > roll.samples[at].grade or result == finest_grade }
+  }
+
+  // They're never finer than that, so the cloth eases once she stops mixing causes up.
+  claim result == roll.level_reached() + 1 or any at, outcome in roll.outcomes() {
+    outcome is :wrong_cause(_, _) and result <= roll.samples[at].grade + 1
+  }
+
+  var finest_seen: Grade = roll.level_reached()
+  for at, outcome in roll.outcomes() {
+    if outcome is :wrong_cause(_, _) { finest_seen = max(finest_seen, roll.samples[at].grade) }
+  }
+
+  min(finest_seen + 1, finest_grade)
+}
+
 pub spec fn has_sample(samples: [Sample], grade: Int, cause: Cause?) -> Bool {
   any sample in samples { sample.grade == grade and sample.cause() == cause }
 }
 
-// Seven samples at her level, and then a second look at each cause that's due. Both parts have
-// flawless samples, so the fineness of a cloth doesn't give its answer away.
-pub fn deal(level: Level, due: [Cause], seed: Int) -> Roll {
+// Seven samples at her level, and then a second look at each cause that's due, in the `finer`
+// grade. Both parts have flawless samples, so the fineness of a cloth doesn't give its answer away.
+pub fn deal(level: Level, due: [Cause], finer: Grade, seed: Int) -> Roll {
+  proved require finer > level
   claim result.level == level and result.answers.is_empty()
   claim every cause: Cause? { has_sample(result.samples, level, cause) }
-  claim every cause: Cause {
-    has_sample(result.samples, level + 1, cause) == due.has(cause)
-  }
+  claim every cause: Cause { has_sample(result.samples, finer, cause) == due.has(cause) }
 
-  claim has_sample(result.samples, level + 1, none) == not due.is_empty()
+  claim has_sample(result.samples, finer, none) == not due.is_empty()
   claim every sample in result.samples {
-    is_true_to_grade(sample) and level <= sample.grade <= level + 1
+    is_true_to_grade(sample) and (sample.grade == level or sample.grade == finer)
   }
 
   var rng = random.new(seed)
@@ -70,26 +90,27 @@ pub fn deal(level: Level, due: [Cause], seed: Int) -> Roll {
     var second_looks = due.map(cause => some(cause))
     second_looks.push(none)
     if rng.chance(0.5) { second_looks.push(none) }
-    samples.append(weave_batch(level, level + 1, second_looks, edit rng))
+    samples.append(weave_batch(level, finer, second_looks, edit rng))
   }
 
   Roll(level, samples)
 }
 
 pub fn deal_after(roll: Roll, seed: Int) -> Roll {
+  spec finer = second_look_grade(roll)
   claim result.level == roll.level_reached() and result.answers.is_empty()
 
   // Confused causes return in finer cloth, mixed with flawless samples.
   claim every outcome in roll.outcomes() {
     if outcome is :wrong_cause(planted, named) {
-      has_sample(result.samples, result.level + 1, planted)
-        and has_sample(result.samples, result.level + 1, named)
-        and has_sample(result.samples, result.level + 1, none)
+      has_sample(result.samples, finer, planted)
+        and has_sample(result.samples, finer, named)
+        and has_sample(result.samples, finer, none)
     }
   }
 
   claim every cause: Cause {
-    has_sample(result.samples, result.level + 1, cause) == is_due(roll, cause)
+    has_sample(result.samples, finer, cause) == is_due(roll, cause)
   }
 
   // That's finer than the very sample that confused her, if any cloth is.
@@ -105,7 +126,7 @@ pub fn deal_after(roll: Roll, seed: Int) -> Roll {
     }
   }
 
-  deal(roll.level_reached(), causes_due(roll), seed)
+  deal(roll.level_reached(), causes_due(roll), second_look_grade(roll), seed)
 }
 
 spec fn has_finer(samples: [Sample], than: Sample, cause: Cause?) -> Bool {

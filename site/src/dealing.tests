@@ -30,8 +30,30 @@ test "a cause stays due until it's caught in finer cloth" {
   expect causes_due(answered([broken, :pass, last])) == [:missed_pick]
 }
 
+// The grade of the second looks in each roll, if she answers them all in these ways. She mixes up
+// two causes in the first roll, and misses every ordinary fault after that, so she stays at
+// level 1.
+fn grades_after(answers: [Answer]) -> List<Grade> {
+  var roll = deal_after(answered([reject(:missed_pick, 1, 0), :pass, :pass]), 0)
+  var grades = List<Grade>()
+  for seed, answer in answers {
+    for sample in copy roll.samples {
+      _ = roll.answer(if is_second_look(roll, sample) { answer } else { :pass })
+    }
+
+    roll = deal_after(roll, seed)
+    grades.push(roll.samples[7].grade)
+  }
+
+  grades
+}
+
+test "second looks get finer while she mixes causes up, and ease once she only misses them" {
+  expect grades_after(List.filled(6, missed) + [Answer.pass]) == [3, 4, 5, 6, 7, 7, 2]
+}
+
 test "a roll has seven ordinary samples, and then the second looks" (level: Level, seed: Int) {
-  samples = deal(level, [:broken_end, :misdraw], seed).samples
+  samples = deal(level, [:broken_end, :misdraw], level + 1, seed).samples
   expect samples[..7].all(sample => sample.grade == level)
   expect 2 <= samples[..7].count(sample => sample.fault is none) <= 4
   expect samples[7..].all(sample => sample.grade == level + 1)
@@ -41,7 +63,7 @@ test "a roll has seven ordinary samples, and then the second looks" (level: Leve
 }
 
 test "a sample's place in the roll doesn't give it away" {
-  rolls = List.filled_by(60, seed => deal(1, [:misdraw], seed))
+  rolls = List.filled_by(60, seed => deal(1, [:misdraw], 2, seed))
   at = each(0..9)
   expect 10 <= rolls.count(roll => roll.samples[at].fault is none) <= 50
 }
@@ -58,7 +80,7 @@ fn is_typical(group: [Sample], samples: [Sample]) -> Bool {
 
 test "neither pattern, dye nor place says what a sample's cause is, or whether it has one" {
   level = each(1, 6)
-  rolls = List.filled_by(1000, seed => deal(level, Cause.all, seed))
+  rolls = List.filled_by(1000, seed => deal(level, Cause.all, level + 1, seed))
   for (first, last) in [(0, 6), (7, 10)] {
     grade = rolls[0].samples[first].grade
     samples = rolls.flat_map(roll => roll.samples.filter(sample => sample.grade == grade))

@@ -1,7 +1,7 @@
 // A loom to play with. She plants a fault of her own, and sees what it does to the cloth.
 import ./causes { CausePicker }
 import ./chalk { Target, Thread }
-import ./grades { Grade, top_level }
+import ./grades { Grade, finest_grade }
 import ./loom { Cause, Crossing, Fault }
 import ./patterns { Pattern }
 import ./plan { Plan }
@@ -67,7 +67,7 @@ pub view PracticeLoom() {
         </select>
       </label>
       <label>
-        "Fineness" <input type="range" min="1" max={top_level + 1} value={edit @grade}/>
+        "Fineness" <input type="range" min="1" max={finest_grade} value={edit @grade}/>
       </label>
     </section>
   </div>

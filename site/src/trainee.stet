@@ -36,7 +36,7 @@ pub fn Trainee.new(seed: Int) -> Trainee {
   claim every sample in result.roll.samples { sample.grade == 1 and is_true_to_grade(sample) }
   claim every outcome: Outcome { result.record.times(outcome) == 0 }
 
-  Trainee { roll: deal(1, [], seed), record: Record() }
+  Trainee { roll: deal(1, [], 2, seed), record: Record() }
 }
 
 pub fn Trainee.level(self) -> Level { @roll.level_reached() }

@@ -63,7 +63,7 @@ test "her level and her totals agree with a plain count of her mistakes" (
   seed: Int,
   rolls: [Mistakes; 3],
 ) {
-  var trainee = Trainee { roll: deal(1, Cause.all, seed), record: Record() }, model = Model {}
+  var trainee = Trainee { roll: deal(1, Cause.all, 2, seed), record: Record() }, model = Model {}
   for mistakes in rolls {
     before = copy model
     for at, sample in copy trainee.roll.samples {
