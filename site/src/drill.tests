@@ -144,6 +144,16 @@ test "holding a key down doesn't skip the report" {
   expect heading(tab) == "The end of the roll"
 }
 
+test "holding N down with Caps Lock on doesn't skip the report" {
+  tab = open_roll()
+  play(tab, [none, none, none])
+  tab.press("p")
+  tab.key_down("N")
+  expect heading(tab) == "The end of the roll"
+  tab.key_repeat("N")
+  expect heading(tab) == "The end of the roll"
+}
+
 test "a double click doesn't skip the report" {
   tab = open_roll()
   play(tab, [none, none, none])
