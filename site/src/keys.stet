@@ -35,8 +35,9 @@ var listener = Listener()
 
 pub fn press(event: KeyEvent) {
   // A key that's held down would otherwise race through the verdict and the report.
-  if event.repeat and event.key is "Enter" | "n" { return event.prevent_default() }
-  if @listener.press(event, @commands) is some(shortcut) { run(shortcut) }
+  if event.repeat and event.key == "Enter" { return event.prevent_default() }
+  shortcut = @listener.press(event, @commands) else return
+  if shortcut is :move(_) or not event.repeat { run(shortcut) }
 }
 
 fn run(shortcut: Shortcut) {
