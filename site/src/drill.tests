@@ -201,6 +201,14 @@ test "a tab that hasn't heard of another's answer doesn't answer the next sample
   expect tallies(tab) == [1, 0, 0, 0, 0]
 }
 
+test "a tab that hasn't heard of another's answer doesn't show that one's verdict as hers" {
+  elsewhere = saved_after([("Broken end", 1, 0)])
+  tab = open_roll()
+  tab.store(:local, "trainee", elsewhere, is_heard: false)
+  diagnose(tab, "Missed pick", 1, 0)
+  expect tab.texts(css("#verdict h3")) == [] and heading(tab) == "Sample 2 of 4"
+}
+
 test "a tab that hasn't heard of another's new roll doesn't deal over it" {
   elsewhere = saved_after([none, none, none, none], starts_next_roll: true)
   tab = open_roll()
