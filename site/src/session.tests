@@ -1,6 +1,6 @@
 // No proof says that the page hands the rules just what she did, so this follows a whole career.
 import json
-import test_tabs { BrowserTab, css, open_tab }
+import test_tabs { BrowserTab, css, open_blank_tab, open_tab }
 import ./fixtures { right_answer }
 import ./grades { top_level }
 import ./page_fixtures { mark, tallies }
@@ -50,4 +50,36 @@ test "from the first level to the last, what's saved is what the rules make of h
 
   tab.click("Record")
   expect tallies(tab) == [trainee.record.catches(), top_level, 0, trainee.record.times(:passed), 0]
+}
+
+// What's saved at the start, in the middle and at the end of each of two rolls.
+fn moments() -> List<Text> {
+  var trainee = newcomer, found = List<Text>()
+  for seed in 0..2 {
+    found.push(json.encode(trainee))
+    for at, sample in copy trainee.roll.samples {
+      trainee.answer(right_answer(sample))
+      if at == 2 or trainee.roll.is_finished() { found.push(json.encode(trainee)) }
+    }
+
+    trainee.start_next_roll(seed)
+  }
+
+  found
+}
+
+test "whatever a tab has missed, its next step only brings it up to date" {
+  saves = moments()
+  (here, elsewhere) = (saves[each(0..6)], saves[each(0..6)])
+  if here == elsewhere { return }
+
+  tab = open_blank_tab()
+  tab.store(:local, "trainee", here)
+  tab.visit("/")
+  tab.store(:local, "trainee", elsewhere, is_heard: false)
+  tab.press(if tab.is_visible("Pass the cloth") { "p" } else { "n" })
+  expect tab.stored(:local, "trainee") == elsewhere
+  shown = tab.screen()
+  tab.reload()
+  expect shown == tab.screen()
 }
