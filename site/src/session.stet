@@ -53,25 +53,32 @@ pub fn reject() {
 fn give(answer: Answer) {
   :inspecting(at) = @stage else return
 
-  save_answer(copy @roll, answer)
+  is_taken = save_answer(copy @roll, answer)
   clear_bench()
-  @reviewed = at
+  if is_taken { @reviewed = at }
 }
 
 // Another tab may have answered already, and then this answer isn't about the next sample.
-fn save_answer(seen: Roll, answer: Answer) {
-  @saved.change(trainee => if trainee.roll == seen { trainee.answer(answer) })
+fn save_answer(seen: Roll, answer: Answer) -> Bool {
+  @saved.change(trainee => {
+    is_current = trainee.roll == seen
+    if is_current { trainee.answer(answer) }
+    is_current
+  })
 }
 
 pub fn review(at: Int) { @reviewed = at }
 
 // Leaves a verdict for the bench or the report, or the report for a new roll.
 pub fn go_on() {
-  if @stage == :finished { save_next_roll(new_seed()) }
+  if @stage == :finished { save_next_roll(copy @roll, new_seed()) }
   @reviewed = none
 }
 
-fn save_next_roll(seed: Int) { @saved.change(trainee => trainee.start_next_roll(seed)) }
+// Another tab may have finished a later roll, whose report she hasn't seen here.
+fn save_next_roll(seen: Roll, seed: Int) {
+  @saved.change(trainee => if trainee.roll == seen { trainee.start_next_roll(seed) })
+}
 
 pub fn start_over() {
   @saved.set(Trainee(new_seed()))
