@@ -15,27 +15,36 @@ const contentTypes = {
   ".svg": "image/svg+xml",
 };
 
-export async function openSite(steps) {
+// Each visit is a function that's given the page, in a new Chromium with the same profile.
+export async function openSite(...visits) {
   const server = createServer(serveFile).listen(0, "127.0.0.1");
   await once(server, "listening");
-  const profile = await mkdtemp(join(tmpdir(), "eye-"));
+  const profile = await mkdtemp(join(tmpdir(), "cloth-"));
+  try {
+    for (const steps of visits) await runChromium(profile, `http://127.0.0.1:${server.address().port}`, steps);
+  } finally {
+    server.close();
+    await rm(profile, { recursive: true, force: true, maxRetries: 10 });
+  }
+}
+
+// When the steps are over, it's killed with no chance to save anything.
+async function runChromium(profile, address, steps) {
   const flags = ["--headless", "--remote-debugging-pipe", "--force-color-profile=srgb", "--hide-scrollbars"];
   if (process.getuid() === 0) flags.push("--no-sandbox"); // Chromium has none for root.
   const chromium = spawn(process.env.CHROME_PATH ?? "chromium", [...flags, `--user-data-dir=${profile}`], {
     stdio: ["ignore", "ignore", "ignore", "pipe", "pipe"],
     timeout: timeLimit,
+    detached: true, // This puts it and its helpers in a process group of their own.
   });
   const exit = once(chromium, "exit");
   const ended = exit.then(() => Promise.reject(new Error("Chromium stopped, or ran out of time")));
 
   try {
-    const address = `http://127.0.0.1:${server.address().port}`;
     await Promise.race([openPage(chromium, address).then(steps), ended]);
   } finally {
-    server.close();
-    chromium.kill();
+    if (chromium.pid && chromium.exitCode === null && !chromium.signalCode) process.kill(-chromium.pid, "SIGKILL");
     await exit;
-    await rm(profile, { recursive: true, force: true, maxRetries: 10 });
   }
 }
 
