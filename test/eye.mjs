@@ -7,6 +7,9 @@ import { openSite } from "./browser.mjs";
 const dyes = ["indigo", "madder", "peacock", "mulberry", "henna"];
 const grades = [1, 2, 3, 4, 5, 6, 7];
 
+// Where Stet keeps the slot "trainee" of the area `:unsent`.
+const saveKey = "stet-account/:unsent/trainee";
+
 // The darkest crossing with weft on top has to be this much lighter than the lightest with warp on
 // top, by WCAG's measure, where 1 means that they're equally light.
 const leastContrast = 1.2;
@@ -88,7 +91,7 @@ async function openRoll(page, samples, answered) {
     ...rest,
     draft: { ...draft, lifts: Buffer.from(draft.lifts).toString("base64") },
   }));
-  await page.visitWith("trainee", { roll: { level: 1, samples: saved, answers }, record: {} });
+  await page.visitWith(saveKey, { roll: { level: 1, samples: saved, answers }, record: {} });
 }
 
 await openSite(async (page) => {

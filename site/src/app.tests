@@ -1,5 +1,5 @@
-import test_tabs { css, open_blank_tab, open_tab, wait }
-import ./page_fixtures { diagnose, drawn_mark, drawn_rows, open_roll }
+import test_tabs { TabStorageArea, css, open_blank_tab, open_tab, wait }
+import ./page_fixtures { diagnose, drawn_mark, drawn_rows, open_roll, open_saved }
 
 with test_tabs
 
@@ -80,9 +80,8 @@ test "the keys are listed, and the mark can be moved by them after a change of t
 }
 
 test "a save that can't be read is reported, and the drill starts afresh" {
-  tab = open_blank_tab()
-  tab.store(:local, "trainee", each("\{", `{"roll": {"level": 6, "samples": []}, "record": {}}`))
-  tab.visit("/")
+  damaged = each("\{", `{"roll": {"level": 6, "samples": []}, "record": {}}`)
+  tab = open_saved(damaged, area: each(TabStorageArea.unsent, TabStorageArea.local))
   expect tab.has_text(css("main"), "couldn't be read") and tab.is_visible("Level 1 of 6")
   tab.click("Pass the cloth")
   expect tab.is_visible("A fault got past you")

@@ -25,7 +25,9 @@ pub view Drill() {
 
   <div class="drill">
     if session.is_save_unreadable {
-      <p class="alert warning">"Your saved record couldn't be read, so you're starting again."</p>
+      <p class="alert warning">
+        "Your latest record couldn't be read, so you're going on without it."
+      </p>
     } else if session.record.is_empty() {
       <p class="welcome">
         <b>"You're the new inspector at a towel mill. "</b>

@@ -179,7 +179,9 @@ test "a false alarm on a second look isn't a miss, in the report or on her recor
   expect tallies(tab)[2..] == [0, 1, flawless]
 }
 
-fn saved(tab: BrowserTab) -> Text { tab.stored(:local, "trainee") else panic("nothing is saved") }
+fn saved(tab: BrowserTab) -> Text {
+  tab.stored(:unsent, "trainee") else panic("nothing is saved")
+}
 
 // What would be saved after these answers to the small roll.
 fn saved_after(answers: [(Str, Int, Int)?], starts_next_roll: Bool = false) -> Text {
@@ -194,7 +196,7 @@ fn saved_after(answers: [(Str, Int, Int)?], starts_next_roll: Bool = false) -> T
 test "a tab that hasn't heard of another's answer doesn't answer the next sample unseen" {
   elsewhere = saved_after([("Broken end", 1, 0)])
   tab = open_roll()
-  tab.store(:local, "trainee", elsewhere, is_heard: false)
+  tab.store(:unsent, "trainee", elsewhere, is_heard: false)
   diagnose(tab, "Missed pick", 1, 0)
   expect saved(tab) == elsewhere
   tab.click("Record")
@@ -204,7 +206,7 @@ test "a tab that hasn't heard of another's answer doesn't answer the next sample
 test "a tab that hasn't heard of another's answer doesn't show that one's verdict as hers" {
   elsewhere = saved_after([("Broken end", 1, 0)])
   tab = open_roll()
-  tab.store(:local, "trainee", elsewhere, is_heard: false)
+  tab.store(:unsent, "trainee", elsewhere, is_heard: false)
   diagnose(tab, "Missed pick", 1, 0)
   expect tab.texts(css("#verdict h3")) == [] and heading(tab) == "Sample 2 of 4"
 }
@@ -213,7 +215,7 @@ test "a tab that hasn't heard of another's new roll doesn't deal over it" {
   elsewhere = saved_after([none, none, none, none], starts_next_roll: true)
   tab = open_roll()
   play_perfectly(tab)
-  tab.store(:local, "trainee", elsewhere, is_heard: false)
+  tab.store(:unsent, "trainee", elsewhere, is_heard: false)
   tab.click("Start the next roll")
   expect saved(tab) == elsewhere
   expect heading(tab) == "Sample 1 of 7" and level(tab) == "Level 1 of 6"

@@ -1,6 +1,6 @@
 // Opens the page on a roll that a test has made, and reads cloth back from what's drawn.
 import json
-import test_tabs { BrowserTab, css, open_blank_tab }
+import test_tabs { BrowserTab, TabStorageArea, css, open_tab }
 import ./fixtures { sample_of, twill, twill_with_resting_shaft }
 import ./grades { Level }
 import ./loom { Fault }
@@ -18,9 +18,14 @@ pub fn small_samples() -> List<Sample> {
 }
 
 pub fn open_roll(samples: List<Sample> = small_samples(), level: Level = 1) -> BrowserTab {
-  tab = open_blank_tab()
-  tab.store(:local, "trainee", json.fill(`{"roll": ?, "record": {}}`, Roll(level, samples)))
-  tab.visit("/")
+  open_saved(json.fill(`{"roll": ?, "record": {}}`, Roll(level, samples)))
+}
+
+// Earlier releases saved in the area `:local`.
+pub fn open_saved(saved: Str, area: TabStorageArea = :unsent) -> BrowserTab {
+  tab = open_tab("/")
+  tab.store(area, "trainee", saved)
+  tab.reload()
   tab
 }
 

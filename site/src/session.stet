@@ -9,14 +9,20 @@ import ./verdict { Answer, Diagnosis }
 // Everyone starts on the same roll, which opens with a fault that's easy to see.
 const newcomer = Trainee(101)
 
-// When another tab moves on, a mark that was made here is about a sample that has gone.
-live saved = storage.slot("trainee", newcomer, on.outside_change: clear_bench())
+// Earlier releases saved here. It stands in until she next saves.
+live older_save = storage.slot("trainee", newcomer, on.outside_change: clear_bench())
+
+// The area `:unsent` outlasts a crash. When another tab moves on, a mark that was made here is
+// about a sample that has gone.
+live saved =
+  storage.slot("trainee", @older_save.value, area: :unsent, on.outside_change: clear_bench())
 
 pub live level = @saved.value.level()
 pub live record = @saved.value.record
 pub live roll = @saved.value.roll
 
-pub live is_save_unreadable = @saved.is_unreadable
+pub live is_save_unreadable =
+  @saved.is_unreadable or (@saved.found is none and @older_save.is_unreadable)
 
 pub var mark: Crossing? = none
 pub var cause: Cause? = none
@@ -82,6 +88,7 @@ fn save_next_roll(seen: Roll, seed: Int) {
 
 pub fn start_over() {
   @saved.set(Trainee(new_seed()))
+  _ = Storage.set(:local, "trainee", none)
   clear_bench()
 }
 

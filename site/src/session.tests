@@ -1,14 +1,14 @@
 // No proof says that the page hands the rules just what she did, so this follows a whole career.
 import json
-import test_tabs { BrowserTab, css, open_blank_tab, open_tab }
+import test_tabs { BrowserTab, css, open_tab }
 import ./fixtures { right_answer }
 import ./grades { top_level }
-import ./page_fixtures { mark, tallies }
+import ./page_fixtures { mark, open_saved, tallies }
 
 with test_tabs
 
 fn saved_in(tab: BrowserTab) -> Trainee {
-  json.try_decode<Trainee>(tab.stored(:local, "trainee") else "") else panic("nothing was saved")
+  json.try_decode<Trainee>(tab.stored(:unsent, "trainee") else "") else panic("nothing was saved")
 }
 
 fn enter(tab: BrowserTab, answer: Answer) {
@@ -73,13 +73,38 @@ test "whatever a tab has missed, its next step only brings it up to date" {
   (here, elsewhere) = (saves[each(0..6)], saves[each(0..6)])
   if here == elsewhere { return }
 
-  tab = open_blank_tab()
-  tab.store(:local, "trainee", here)
-  tab.visit("/")
-  tab.store(:local, "trainee", elsewhere, is_heard: false)
+  tab = open_saved(here)
+  tab.store(:unsent, "trainee", elsewhere, is_heard: false)
   tab.press(if tab.is_visible("Pass the cloth") { "p" } else { "n" })
-  expect tab.stored(:local, "trainee") == elsewhere
+  expect tab.stored(:unsent, "trainee") == elsewhere
   shown = tab.screen()
   tab.reload()
   expect shown == tab.screen()
+}
+
+// Opens the page on what an earlier release saved, three samples into her second roll.
+fn open_older_save() -> BrowserTab { open_saved(moments()[4], area: :local) }
+
+test "she goes on from what an earlier release saved" {
+  tab = open_older_save()
+  expect tab.is_visible("Level 2 of 6") and tab.is_visible("Sample 4 of 7")
+  var trainee = json.decode<Trainee>(moments()[4])
+  tab.press("p")
+  trainee.answer(:pass)
+  tab.reload()
+  expect saved_in(tab) == trainee and tab.is_visible("Sample 5 of 7")
+}
+
+test "starting over erases what an earlier release saved too" {
+  tab = open_older_save()
+  for control in ["Record", "Start over", "Erase my record"] { tab.click(control) }
+  tab.reload()
+  expect tab.is_visible("Level 1 of 6") and tab.stored(:local, "trainee") is none
+}
+
+test "a newer save that can't be read is reported, and she goes on from the older one" {
+  tab = open_older_save()
+  tab.store(:unsent, "trainee", "\{")
+  tab.reload()
+  expect tab.has_text(css("main"), "couldn't be read") and tab.is_visible("Level 2 of 6")
 }
