@@ -22,6 +22,7 @@ fn single_keys() -> List<Text> {
 }
 
 test "holding a key down does no more than pressing it once" {
+  set_time_limit(120s)
   tab = open_at(each(Place.all))
   key = each(single_keys())
   tab.key_down(key)

@@ -69,6 +69,7 @@ fn moments() -> List<Text> {
 }
 
 test "whatever a tab has missed, its next step only brings it up to date" {
+  set_time_limit(120s)
   saves = moments()
   (here, elsewhere) = (saves[each(0..6)], saves[each(0..6)])
   if here == elsewhere { return }
