@@ -114,6 +114,12 @@ async function openPage(chromium, address) {
     click: (selector) => run(async (selector) => (await find(selector)).click(), selector),
     picture: async () => (await send("Page.captureScreenshot", { optimizeForSpeed: true })).data,
 
+    async pressTab() {
+      for (const type of ["keyDown", "keyUp"]) {
+        await send("Input.dispatchKeyEvent", { type, key: "Tab", code: "Tab", windowsVirtualKeyCode: 9 });
+      }
+    },
+
     async visitWith(key, saved) {
       await run((key, text) => localStorage.setItem(key, text), key, JSON.stringify(saved));
       await visit();

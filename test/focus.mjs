@@ -1,0 +1,57 @@
+#!/usr/bin/env node
+// Goes round the first sample's bench with the Tab key, and checks in Chromium's pictures that she
+// can see where the focus is at each stop.
+import assert from "node:assert/strict";
+import { openSite } from "./browser.mjs";
+
+// This runs in the page. It counts the pixels whose lightness differs by a contrast of 2 or more.
+async function changedPixels(...pngs) {
+  const [one, other] = await Promise.all(
+    pngs.map(async (png) => {
+      const bytes = Uint8Array.from(atob(png), (letter) => letter.charCodeAt(0));
+      const picture = await createImageBitmap(new Blob([bytes]));
+      const context = new OffscreenCanvas(picture.width, picture.height).getContext("2d");
+      context.drawImage(picture, 0, 0);
+      return context.getImageData(0, 0, picture.width, picture.height).data;
+    }),
+  );
+
+  const linear = (channel) => ((channel / 255 + 0.055) / 1.055) ** 2.4;
+  const light = (data, at) =>
+    0.05 + 0.2126 * linear(data[at]) + 0.7152 * linear(data[at + 1]) + 0.0722 * linear(data[at + 2]);
+  let changed = 0;
+  for (let at = 0; at < one.length; at += 4) {
+    const ratio = light(one, at) / light(other, at);
+    if (ratio >= 2 || ratio <= 1 / 2) changed++;
+  }
+  return changed;
+}
+
+// This runs in the page. It names the focused element, unless the focus has been all the way round.
+function nextStop() {
+  const element = document.activeElement;
+  if (element === document.body || element.wasFocused) return null;
+  element.wasFocused = true;
+  return element.ariaLabel ?? (element.className || element.textContent.slice(0, 20));
+}
+
+for (const scheme of ["light", "dark"]) {
+  await openSite(async (page) => {
+    await page.setDevice({ width: 1280, height: 1200, pixelRatio: 1, scheme });
+    await page.bringIntoView("#sample");
+    const unfocused = await page.picture();
+
+    const [stops, unseen] = [[], []];
+    for (let stop; await page.pressTab(), (stop = await page.run(nextStop)); ) {
+      const { width, height } = await page.bringIntoView(":focus");
+      const changed = await page.run(changedPixels, unfocused, await page.picture());
+      stops.push(stop);
+
+      // That's as much as a thin line half of the way round it.
+      if (changed < width + height) unseen.push(stop);
+    }
+
+    assert(stops.includes("Zoom in") && stops.includes("Misdrawn end"), `Tab only reached ${stops}`);
+    assert.deepEqual(unseen, [], `in ${scheme} mode, the focus can't be seen on ${unseen.join(", ")}`);
+  });
+}
