@@ -8,6 +8,8 @@ import { extname, join } from "node:path";
 
 const timeLimit = 180_000;
 
+const keyCodes = { Tab: 9, ArrowLeft: 37 };
+
 const contentTypes = {
   ".html": "text/html",
   ".css": "text/css",
@@ -114,9 +116,9 @@ async function openPage(chromium, address) {
     click: (selector) => run(async (selector) => (await find(selector)).click(), selector),
     picture: async () => (await send("Page.captureScreenshot", { optimizeForSpeed: true })).data,
 
-    async pressTab() {
+    async press(key) {
       for (const type of ["keyDown", "keyUp"]) {
-        await send("Input.dispatchKeyEvent", { type, key: "Tab", code: "Tab", windowsVirtualKeyCode: 9 });
+        await send("Input.dispatchKeyEvent", { type, key, code: key, windowsVirtualKeyCode: keyCodes[key] });
       }
     },
 

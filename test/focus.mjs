@@ -39,10 +39,12 @@ for (const scheme of ["light", "dark"]) {
   await openSite(async (page) => {
     await page.setDevice({ width: 1280, height: 1200, pixelRatio: 1, scheme });
     await page.bringIntoView("#sample");
+    await page.press("ArrowLeft"); // The glass has its buttons once there's a mark.
+    await page.bringIntoView("#glass");
     const unfocused = await page.picture();
 
     const [stops, unseen] = [[], []];
-    for (let stop; await page.pressTab(), (stop = await page.run(nextStop)); ) {
+    for (let stop; await page.press("Tab"), (stop = await page.run(nextStop)); ) {
       const { width, height } = await page.bringIntoView(":focus");
       const changed = await page.run(changedPixels, unfocused, await page.picture());
       stops.push(stop);
@@ -51,7 +53,7 @@ for (const scheme of ["light", "dark"]) {
       if (changed < width + height) unseen.push(stop);
     }
 
-    assert(stops.includes("Zoom in") && stops.includes("Misdrawn end"), `Tab only reached ${stops}`);
+    assert(stops.includes("Zoom in") && stops.includes("Move the mark up"), `Tab only reached ${stops}`);
     assert.deepEqual(unseen, [], `in ${scheme} mode, the focus can't be seen on ${unseen.join(", ")}`);
   });
 }

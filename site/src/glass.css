@@ -39,6 +39,7 @@ p :global(svg) { width: 1.75rem; height: 1.75rem; }
 }
 
 .move:hover { background: black; }
+.move:focus-visible { outline-color: var(--chalk); outline-offset: -2px; }
 .to-up { margin-top: 0; }
 .to-down { margin-bottom: 0; rotate: 180deg; }
 .to-left { margin-left: 0; rotate: -90deg; }
