@@ -94,7 +94,30 @@ async function openRoll(page, samples, answered) {
   await page.visitWith(saveKey, { roll: { level: 1, samples: saved, answers }, record: {} });
 }
 
+// This runs in the page. It gives all of its markup, apart from the sample's yarn and the random ids.
+async function allButTheYarn() {
+  await find("#sample");
+  const page = document.body.cloneNode(true);
+  for (const path of page.querySelectorAll("#sample .weave path")) path.removeAttribute("d");
+  return page.outerHTML.replace(/[0-9a-f]{8}(-[0-9a-f]+){4}/g, "");
+}
+
+// Moving the faults along the roll changes nothing but the yarn, for this sample or those to come.
+async function checkNothingTells(page) {
+  const flawless = sampleOf("indigo", 2);
+  const faults = [null, { broken_end: [3, 0] }, { missed_pick: 7 }, { misdraw: [9, 0] }];
+  const pages = new Set();
+  for (const turn of faults.keys()) {
+    await openRoll(page, faults.map((_, at) => ({ ...flawless, grade: 1, fault: faults[(at + turn) % 4] })), 0);
+    await page.bringIntoView("#sample");
+    pages.add(await page.run(allButTheYarn));
+  }
+  assert.equal(pages.size, 1, "something besides the yarn depends on the faults");
+}
+
 await openSite(async (page) => {
+  await checkNothingTells(page);
+
   for (const dye of dyes) {
     const samples = grades.map((grade) => sampleOf(dye, grade));
 

@@ -1,4 +1,5 @@
 import test_tabs { BrowserTab, css }
+import ./fixtures { sample_of, twill_with_resting_shaft }
 import ./page_fixtures { diagnose, drawn_rows, open_roll, small_samples }
 
 with test_tabs
@@ -73,4 +74,16 @@ test "a false alarm shows the fault that she imagined" {
   expect tab.texts(css("#verdict h3")) == ["False alarm"]
   expect drawn_rows(tab, "actual") == flawless_rows
   expect drawn_rows(tab, "woven") == ["-|--||", "-||--|", "--||--", "---||-"]
+}
+
+test "she's taught the signs that are in the cloth, so a misdraw that looks broken has a break's" {
+  (fault, signs) = each(
+    (Fault.broken_end(1, 1), "A dark thread stops coming up"),
+    (Fault.missed_pick(2), "One row has no light yarn at all"),
+    (Fault.misdraw(2, 0), "A dark thread still goes over and under"),
+    (Fault.misdraw(2, 4), "A dark thread stops coming up"),
+  )
+  tab = open_roll([sample_of(twill_with_resting_shaft(), fault)] + small_samples())
+  tab.click("Pass the cloth")
+  expect tab.has_text(css("#verdict"), signs)
 }

@@ -3,6 +3,7 @@ import json
 import test_tabs { BrowserTab, css, open_tab }
 import ./fixtures { right_answer }
 import ./grades { top_level }
+import ./loom { Fault }
 import ./page_fixtures { mark, open_saved, tallies }
 
 with test_tabs
@@ -108,4 +109,17 @@ test "a newer save that can't be read is reported, and she goes on from the olde
   tab.store(:unsent, "trainee", "\{")
   tab.reload()
   expect tab.has_text(css("main"), "couldn't be read") and tab.is_visible("Level 2 of 6")
+}
+
+test "each new roll is dealt afresh, so that she can't move up by learning the answers" {
+  finished = moments()[2]
+  tab = open_tab("/")
+  var dealt = Set<List<Fault?>>()
+  for _ in 0..8 {
+    tab.store(:unsent, "trainee", finished)
+    tab.press("n")
+    dealt.add(saved_in(tab).roll.samples.map(sample => sample.fault))
+  }
+
+  expect dealt.size == 8
 }
