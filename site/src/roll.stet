@@ -25,7 +25,7 @@ pub fn is_mixed(samples: [Sample]) -> Bool {
 }
 
 pub fn Roll.new(level: Level, samples: List<Sample>) -> Roll {
-  require is_mixed(samples)
+  proved require is_mixed(samples)
 
   Roll { level, samples }
 }

@@ -93,6 +93,11 @@ pub fn Diagnosis.woven(self, sample: Sample) -> Fault {
     are_alike(sample.draft, result, sample.fault) == is_explained(sample, self)
   }
 
+  // She sees what her diagnosis would have done, unless no such fault could be seen there.
+  claim every fault in @meanings(sample.draft) {
+    are_alike(sample.draft, fault, none) or not are_alike(sample.draft, result, none)
+  }
+
   if sample.fault is not none and @explanation(sample) is some(fault) { return fault }
   meanings = @meanings(sample.draft)
   meanings.first_where(fault => sample.draft.shows(fault)) else meanings[0]
