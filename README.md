@@ -14,9 +14,29 @@ It has no server, and keeps your progress in the browser. It's written in Stet, 
 experimental, and it has only been tried in Chromium.
 
     stet run --watch    # serves it at http://127.0.0.1:8080 (needs Node 22.15 or later)
-    stet test --scripts # test/eye.mjs needs chromium on the PATH, or in CHROME_PATH
+    stet test --scripts # the scripts need chromium on the PATH, or in CHROME_PATH
     stet prove
     stet release        # writes the site to site/dist
+
+## Questions for the owner
+
+1. **Should she move up without ever spotting one of the causes?** One slip a roll is forgiven, and a
+   fault that she passes doesn't count as confused, so it gets no second look. A trainee who passes
+   every misdrawn end, and reads the rest right, reaches level 6 in about nine rolls. Instead, a miss
+   could earn a second look, or moving up could need a catch of each cause.
+2. **Should a second look be one where two causes look the same?** After she mixes up a broken and a
+   misdrawn end, 20 to 26% of the next rolls have one. Either name is accepted there, which ends
+   that cause's second looks though she hasn't told them apart. Instead, second looks could use
+   only faults that have one possible cause.
+3. **Does it matter that she can count?** She's told which causes are due and how long the roll is,
+   and sees each verdict. So she can always work out whether the last second look is flawed, and its
+   cause. She can for the seventh sample in 41% of rolls. She still has to find the thread. Instead,
+   each part of a roll could have a number of each cause that she can't know.
+4. **Should second looks stop getting finer at some point?** If she keeps confusing causes in them,
+   they reach the finest grade even at level 1, and they count toward moving up. Instead, they could
+   stop two grades above her level. Nobody has tried the faintest grades on people.
+5. **Is the thread enough of a location?** The mark can be anywhere along the faulty thread, even
+   above a break. Instead, it could have to be near a changed crossing.
 
 ## The rules, and how they're checked
 
@@ -35,7 +55,8 @@ experimental, and it has only been tried in Chromium.
   cases. So the true answer is never refused, and a mark is never accepted unless its thread runs
   through every changed crossing. This really comes up: some looms have a shaft that rests during the
   border, and an end that's threaded on it looks broken.
-- Proved: the crossings listed as different are just those that differ. Ringing them is only tested.
+- Proved: her diagnosis is woven so that it shows, if any fault that it could mean would. The
+  crossings listed as different are just those that differ. Ringing them is only tested.
 
 **False alarms are tracked apart from misses.**
 - Proved: an answer goes into her roll, adds one to the count of its own outcome, and changes no
@@ -62,8 +83,9 @@ experimental, and it has only been tried in Chromium.
 - Proved: the samples in each part of a roll get the patterns and dyes that were chosen for them by a
   function that isn't given their causes.
 - Tested: over 2,000 rolls, neither pattern, dye nor place in the roll says much about a sample's
-  cause, or whether it has one. The bench's words, colors and pattern card don't either. Each grade
-  has less measured contrast than the last, in its yarns, in the drawing and in the pictures.
+  cause, or whether it has one. Nothing on the bench but the yarn depends on the faults, and each
+  new roll is dealt afresh. Each grade has less measured contrast than the last, in its yarns, in the
+  drawing and in the pictures.
 
 **Only her answers change her level and her record, unless she chooses to start over.**
 - Checked by the compiler, for every handler: the page saves only to give an answer, to start the
@@ -71,26 +93,27 @@ experimental, and it has only been tried in Chromium.
 - Proved: it only starts over after a yes in a dialog.
 - Tested: the few lines in `session` that save hand the rules her answer as she gave it, and do
   nothing else. One test compares every saved answer with the rules, from the first level to the
-  last. Others have a tab that has missed another's save. The browser has no lock, so if two tabs
-  save within a few milliseconds, one answer may be lost. If a save can't be read, she's told so and
-  starts again.
+  last. A tab that has missed another's save drops her step, and catches up. The browser has no
+  lock, so if two tabs save within a few milliseconds, one answer may be lost.
+- Tested: her answers outlast a browser that's killed three seconds later. What an earlier release
+  saved is read until she next saves, but that release can't see what this one saves. If a save
+  can't be read, she's told so, and goes on from the earlier release's or else starts again.
 
 **Where the proofs stop.** They share one definition of which thread is on top (`Draft.face`). What
 each fault does to it is proved, and it's tested against cloth worked out by hand. The claims about
 dealing are about calls that return, and two claims assume that `Pattern.border` and `deal_after` do,
 which is tested. The claims about handlers rest on Stet's experimental model of a page. Nothing on
 the screen is proved. Page tests read back the cloth, the marks, the words and the totals, and also
-try touch, zoom, reloads, and storage that's full or damaged.
+try touch, zoom, held keys, reloads, and storage that's full or damaged. Pictures from Chromium show
+that the focus can be seen at each stop on the first sample's bench.
 
 ## What the brief left open
 
 - A roll has seven samples, with each cause at least once and at least two flawless ones. Second
-  looks come after those, and count like any other sample. She's told which causes are due and how
-  long the roll is, so she could work out how many of the second looks are flawless.
+  looks come after those, and count like any other sample.
 - There are six levels, and a level is never lost. Second looks get finer for as long as she goes on
   confusing causes in them, and go back to one grade above her level once she stops.
-- The mark has to be on the faulty thread, anywhere along it. She isn't asked where an end broke, or
-  which shaft it's on.
+- She isn't asked where an end broke, or which shaft it's on.
 - Only the face of the cloth counts. A real broken end would also leave a gap, which isn't drawn.
 - Everyone's first roll is the same one.
 
