@@ -18,25 +18,25 @@ experimental, and it has only been tried in Chromium.
     stet prove
     stet release        # writes the site to site/dist
 
-## Questions for the owner
+## The owner's rules
 
-1. **Should she move up without ever spotting one of the causes?** One slip a roll is forgiven, and a
-   fault that she passes doesn't count as confused, so it gets no second look. A trainee who passes
-   every misdrawn end, and reads the rest right, reaches level 6 in about nine rolls. Instead, a miss
-   could earn a second look, or moving up could need a catch of each cause.
-2. **Should a second look be one where two causes look the same?** After she mixes up a broken and a
-   misdrawn end, 20 to 26% of the next rolls have one. Either name is accepted there, which ends
-   that cause's second looks though she hasn't told them apart. Instead, second looks could use
-   only faults that have one possible cause.
-3. **Does it matter that she can count?** She's told which causes are due and how long the roll is,
-   and sees each verdict. So she can always work out whether the last second look is flawed, and its
-   cause. She can for the seventh sample in 41% of rolls. She still has to find the thread. Instead,
-   each part of a roll could have a number of each cause that she can't know.
-4. **Should second looks stop getting finer at some point?** If she keeps confusing causes in them,
-   they reach the finest grade even at level 1, and they count toward moving up. Instead, they could
-   stop two grades above her level. Nobody has tried the faintest grades on people.
-5. **Is the thread enough of a location?** The mark can be anywhere along the faulty thread, even
-   above a break. Instead, it could have to be near a changed crossing.
+1. **Every slip brings its cause back.** When she passes a flawed sample, or names the right cause on
+   the wrong thread, the cause that was planted gets a second look in the next roll, even if this
+   one is cleared. The verdict and the report say so. A wrong cause brings back both causes, and a
+   false alarm brings back nothing. A cause returns until she catches it in a second look.
+2. **A second look has one possible cause.** No other cause could have woven a flawed second look.
+   For each cause that's due, one of the roll's first seven samples also has that cause, with no
+   other possible. So she can't clear the roll without reading it. Look-alikes still come up among
+   the rest, and each of their causes is accepted.
+3. **She may count.** She can work out what the last samples hold, since she still has to find the
+   thread.
+4. **Second looks go on getting finer** while she confuses causes, up to the finest grade, and they
+   count toward moving up. Only a wrong cause pushes them beyond one grade above her level, and all
+   of a roll's second looks share one grade.
+5. **The thread is enough of a location,** since that's what the fixer needs. The mark can be
+   anywhere along it, even above a break.
+
+A roll that's already saved is finished as it was dealt, and the next one is dealt by these rules.
 
 ## The rules, and how they're checked
 
