@@ -4,7 +4,7 @@ import test_tabs { BrowserTab, css, open_tab }
 import ./fixtures { right_answer }
 import ./grades { top_level }
 import ./loom { Fault }
-import ./page_fixtures { mark, open_saved, tallies }
+import ./page_fixtures { diagnose, mark, open_saved, tallies }
 
 with test_tabs
 
@@ -122,4 +122,36 @@ test "each new roll is dealt afresh, so that she can't move up by learning the a
   }
 
   expect dealt.size == 8
+}
+
+test "everyone's first roll is the one that it has always been" {
+  expect newcomer.roll.samples.map(sample => (sample.pattern, sample.dye, sample.fault)) == [
+    (:bulbul_chashm, :indigo, some(:broken_end(18, 3))),
+    (:chevron, :henna, none),
+    (:basket, :mulberry, some(:misdraw(5, 0))),
+    (:twill, :madder, none),
+    (:herringbone, :peacock, some(:missed_pick(10))),
+    (:diamond, :indigo, some(:broken_end(6, 7))),
+    (:bulbul_chashm, :henna, none),
+  ]
+}
+
+// This was saved while a second look could still have two possible causes. Its last sample is
+// unanswered, and has end 17 misdrawn on a resting shaft.
+const look_alike_save: Str = embed "look_alike_save.json"
+
+test "a roll that was saved with a look-alike as a second look is finished as it was dealt" {
+  tab = open_saved(look_alike_save)
+  expect tab.is_visible("Level 2 of 6") and tab.is_visible("Sample 10 of 10")
+  expect tab.is_visible("Second look, in finer cloth")
+  tab.click("Record")
+  expect tallies(tab) == [9, 1, 0, 6, 0]
+  tab.reload()
+
+  diagnose(tab, each("Broken end", "Misdrawn end"), 16, 0)
+  expect tab.texts(css("#verdict h3")) == ["Well read"] and tab.count(css(".look-alike")) == 1
+  (before, after) = (json.decode<Trainee>(look_alike_save).roll, saved_in(tab).roll)
+  expect after.samples == before.samples and after.answers[..9] == before.answers
+  tab.press("n")
+  expect tab.is_visible("You move up to level 3") and tab.count(css(".due")) == 0
 }
