@@ -86,13 +86,17 @@ view Lesson(sample: Sample, outcome: Outcome) {
       :passed => "This cloth is flawless, and the loom keeps running."
       :false_alarm(_) => "This cloth is flawless. The fixer would have stopped a good loom."
       :caught(_) => "Your diagnosis weaves this very cloth. The fixer knows just where to go."
-      :wrong_thread(_) => "The fixer would have gone to a thread that's fine. {@sign}"
+      :wrong_thread(planted) => {
+        "The fixer would have gone to a thread that's fine. {@sign} {wording.comes_back(planted)}"
+      }
       :wrong_cause(planted, named) => {
         "It was {wording.listed([planted], "")}. {@sign} "
         "You'll see this and {wording.listed([named], "")} again in the next roll, "
         if sample.grade < finest_grade { "in finer cloth." } else { "in cloth as fine as this." }
       }
-      :missed(planted) => "It had {wording.listed([planted], "")}. {@sign}"
+      :missed(planted) => {
+        "It had {wording.listed([planted], "")}. {@sign} {wording.comes_back(planted)}"
+      }
     }
   </p>
   if @causes.size > 1 {

@@ -87,3 +87,15 @@ test "she's taught the signs that are in the cloth, so a misdraw that looks brok
   tab.click("Pass the cloth")
   expect tab.has_text(css("#verdict"), signs)
 }
+
+test "she's told that the planted cause of a miss or a wrong thread comes back" {
+  tab = open_sample(3)  // This misdraw looks like a break.
+  if each(true, false) { tab.press("p") } else { diagnose(tab, "Broken end", 0, 0) }
+  expect tab.has_text(css("#verdict"), "gap. You'll see a misdrawn end again in the next roll.")
+}
+
+test "she isn't told that anything comes back after a right answer or a false alarm" {
+  tab = open_sample(each(0, 1))
+  diagnose(tab, "Broken end", 1, 0)
+  expect tab.is_visible(css("#verdict")) and not tab.has_text(css("#verdict"), "next roll")
+}

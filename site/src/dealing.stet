@@ -1,4 +1,4 @@
-// Deals each roll, and brings the causes that she has confused back in finer cloth.
+// Deals each roll, and brings the causes that she has missed or misread back in finer cloth.
 import random { Rng }
 import ./dyes { Dye }
 import ./grades { Grade, Level, contrast_percent, finest_grade }
@@ -11,12 +11,14 @@ import ./verdict { Outcome }
 // A second look is a sample in finer cloth than her level's.
 pub fn is_second_look(roll: Roll, sample: Sample) -> Bool { sample.grade > roll.level }
 
-// Both causes of a mix-up come back, and each keeps coming back until she catches it in finer
-// cloth.
+// The cause of every slip comes back, and so does a wrong one that she named. Each keeps coming
+// back until she catches it in finer cloth.
 pub spec fn is_due(roll: Roll, cause: Cause) -> Bool {
   any at, sample in roll.samples {
     outcome = roll.outcomes().get(at)
     (outcome is some(:wrong_cause(planted, named)) and (cause == planted or cause == named))
+      or outcome == :missed(cause)
+      or outcome == :wrong_thread(cause)
       or (sample.grade > roll.level and sample.cause() == cause and outcome != :caught(cause))
   }
 }
@@ -30,7 +32,7 @@ pub fn causes_due(roll: Roll) -> List<Cause> {
 
   outcomes = roll.outcomes()
   Cause.all.filter(cause => {
-    outcomes.any(outcome => outcome.confuses(cause)) or is_still_owed(roll, outcomes, cause)
+    outcomes.any(outcome => outcome.brings_back(cause)) or is_still_owed(roll, outcomes, cause)
   })
 }
 
@@ -106,6 +108,13 @@ pub fn deal_after(roll: Roll, seed: Int) -> Roll {
       has_sample(result.samples, finer, planted)
         and has_sample(result.samples, finer, named)
         and has_sample(result.samples, finer, none)
+    }
+  }
+
+  // No fault gets past her for good, whatever she said of it, and even if the roll was cleared.
+  claim every at, outcome in roll.outcomes() {
+    if roll.samples[at].cause() is some(planted) and not outcome.is_right() {
+      has_sample(result.samples, finer, planted) and has_sample(result.samples, finer, none)
     }
   }
 

@@ -20,9 +20,21 @@ test "both causes of a mix-up are due" {
   expect causes_due(answered([reject(:misdraw, 1, 0), :pass, missed])) == [:broken_end, :misdraw]
 }
 
-test "a miss, a wrong thread or a false alarm isn't a mix-up" {
-  first = each(Answer.pass, reject(:broken_end, 2, 0), broken)
-  expect causes_due(answered([first, each(Answer.pass, broken), missed])).is_empty()
+test "a miss or a wrong thread brings back just the cause that was planted" {
+  first = each(Answer.pass, reject(:broken_end, 2, 0))
+  expect causes_due(answered([first, each(Answer.pass, broken), missed])) == [:broken_end]
+}
+
+test "a false alarm brings nothing back" {
+  second = each(Answer.pass, reject(each(Cause.all), 1, 0))
+  expect causes_due(answered([broken, second, missed])).is_empty()
+}
+
+test "catching a second look doesn't make up for a slip on the same cause" {
+  roll = answered([broken, :pass, missed])
+  var longer = Roll(1, [sample_of(twill(), Fault.missed_pick(1))] + roll.samples)
+  for answer in [Answer.pass] + roll.answers { _ = longer.answer(answer) }
+  expect causes_due(longer) == [:missed_pick]
 }
 
 test "a cause stays due until it's caught in finer cloth" {

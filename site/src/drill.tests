@@ -63,7 +63,7 @@ test "the report lists each sample, and counts misses apart from misreadings" {
 
 test "confused causes return in finer, fainter cloth, with flawless samples among them" {
   tab = open_roll()
-  play(tab, [("Missed pick", 1, 0), none, none, none])
+  play(tab, [("Missed pick", 1, 0), none, none, ("Misdrawn end", 2, 0)])
   expect tab.texts(css(".due"))
     == ["The next roll ends with a second look at a broken end and a missed pick, in finer cloth."]
 
@@ -212,7 +212,10 @@ test "a tab that hasn't heard of another's answer doesn't show that one's verdic
 }
 
 test "a tab that hasn't heard of another's new roll doesn't deal over it" {
-  elsewhere = saved_after([none, none, none, none], starts_next_roll: true)
+  elsewhere = saved_after(
+    [("Broken end", 1, 0), ("Broken end", 1, 0), ("Missed pick", 0, 2), ("Broken end", 2, 0)],
+    starts_next_roll: true,
+  )
   tab = open_roll()
   play_perfectly(tab)
   tab.store(:unsent, "trainee", elsewhere, is_heard: false)
@@ -229,4 +232,27 @@ test "her record is kept when the next roll starts, and looking around changes n
   mark(tab, 3, 3)
   for control in ["Missed pick", "Practice loom", "Misdrawn end", "Record"] { tab.click(control) }
   expect tallies(tab) == [1, 0, 2, 0, 1] and saved(tab) == before
+}
+
+test "a fault that she passes in the first roll gets a second look, though she moves up" {
+  tab = open_tab("/")
+  play(tab, [("Broken end", 18, 7), none])
+  tab.press("p")
+  expect tab.has_text(css("#verdict"), "You'll see a misdrawn end again in the next roll.")
+  tab.press("n")
+  play(tab, [none, ("Missed pick", 12, 10), ("Broken end", 6, 7), none])
+  expect tab.is_visible("You move up to level 2")
+  expect tab.texts(css(".due"))
+    == ["The next roll ends with a second look at a misdrawn end, in finer cloth."]
+
+  tab.click("Start the next roll")
+  var widths = List<Int>()
+  while heading(tab) != "The end of the roll" {
+    widths.push(drawn_rows(tab, "sample")[0].size)
+    play(tab, [none])
+  }
+
+  expect widths[..7] == [30; 7] and widths[7..].all(width => width == 35)
+  expect tab.texts(css(".samples b"))[7..].sorted() is ["Flawless", "Misdrawn end"]
+    | ["Flawless", "Flawless", "Misdrawn end"]
 }

@@ -1,5 +1,5 @@
 // Each grade of cloth is finer and fainter than the one before it. A trainee works on the grade
-// that has her level's number, and the causes that she confuses come back in a finer one.
+// that has her level's number, and the causes that she slips on come back in a finer one.
 
 pub const top_level = 6
 pub const finest_grade = top_level + 1

@@ -93,3 +93,40 @@ test "her level and her totals agree with a plain count of her mistakes" (
     }
   }
 }
+
+// In everyone's first roll, she gives these answers by place, and reads the other samples right.
+fn after_first_roll(mistakes: [(Int, Answer)], seed: Int) -> Trainee {
+  var trainee = Trainee(101)
+  for at, sample in copy trainee.roll.samples {
+    mistake = mistakes.first_where(((place, _)) => place == at)
+    trainee.answer(mistake.map(((_, answer)) => answer) else right_answer(sample))
+  }
+
+  trainee.start_next_roll(seed)
+  trainee
+}
+
+// Her second looks are all this wide. They have these causes, and one or two are flawless.
+fn expect_second_looks(trainee: Trainee, width: Int, causes: [Cause]) {
+  samples = trainee.roll.samples[7..]
+  expect samples.all(sample => sample.draft.ends() == width)
+  expect samples.filter_map(sample => sample.cause()).sorted_by(cause => Int(cause)) == causes
+  expect 1 <= samples.size - causes.size <= 2
+}
+
+test "one miss lets her move up, and its cause comes back a grade above her new level" (seed: Int) {
+  trainee = after_first_roll([(2, :pass)], seed)
+  expect trainee.level() == 2 and trainee.roll.samples[..7].all(sample => sample.draft.ends() == 30)
+  expect_second_looks(trainee, 35, [:misdraw])
+}
+
+test "a miss and a wrong thread hold her back, and both causes return" (seed: Int) {
+  trainee = after_first_roll([(2, :pass), (4, reject(:missed_pick, 0, 2))], seed)
+  expect trainee.level() == 1
+  expect_second_looks(trainee, 30, [:missed_pick, :misdraw])
+}
+
+test "a false alarm holds her back, and earns no second look" (seed: Int) {
+  trainee = after_first_roll([(1, reject(:broken_end, 3, 3))], seed)
+  expect trainee.level() == 1 and trainee.roll.samples.size == 7
+}

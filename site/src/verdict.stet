@@ -22,8 +22,12 @@ pub Outcome is Json
 
 pub fn Outcome.is_right(self) -> Bool { self is :passed | :caught(_) }
 
-pub fn Outcome.confuses(self, cause: Cause) -> Bool {
-  self is :wrong_cause(planted, named) and (cause == planted or cause == named)
+pub fn Outcome.brings_back(self, cause: Cause) -> Bool {
+  match self {
+    :missed(planted) | :wrong_thread(planted) => cause == planted
+    :wrong_cause(planted, named) => cause == planted or cause == named
+    :passed | :false_alarm(_) | :caught(_) => false
+  }
 }
 
 spec fn can_mean(diagnosis: Diagnosis, draft: Draft, fault: Fault) -> Bool {

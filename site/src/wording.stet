@@ -32,6 +32,10 @@ pub fn look_alikes(causes: [Cause]) -> Text {
   "Here {listed(causes, "and")} would weave identical cloth, so each is accepted."
 }
 
+pub fn comes_back(cause: Cause) -> Text {
+  "You'll see {listed([cause], "")} again in the next roll."
+}
+
 pub fn message(diagnosis: Diagnosis) -> Text {
   match diagnosis.cause {
     :broken_end => "End {diagnosis.mark.end + 1} has broken."
