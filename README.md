@@ -120,8 +120,8 @@ that the focus can be seen at each stop on the first sample's bench.
 ## The code
 
 It's in site/src. The rules have no vars or views, and each builds on those before it: `loom`,
-`grades`, `patterns`, `dyes`, `sample`, `verdict`, `roll`, `dealing`, `record` and `trainee`.
-`session` has the state, `floats` and `cloth` draw the yarn, and `drill`, `practice` and `history`
+`grades`, `patterns`, `dyes`, `sample`, `verdict`, `planting`, `roll`, `dealing`, `record` and
+`trainee`. `session` has the state, `floats` and `cloth` draw the yarn, and `drill`, `practice` and `history`
 are the three tabs.
 
 It uses Stet's look, icons, tabs, dialog, shortcuts, data table and zoomable frame. The pick glass is

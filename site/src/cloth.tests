@@ -5,7 +5,7 @@ import ./fixtures { contrast, rows_of }
 import ./loom { Cause }
 import ./page_fixtures { drawn_rows, numbers_in, open_roll, play, small_samples }
 import ./patterns { Pattern }
-import ./sample { weave }
+import ./planting { weave }
 
 with test_tabs
 

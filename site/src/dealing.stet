@@ -4,8 +4,9 @@ import ./dyes { Dye }
 import ./grades { Grade, Level, contrast_percent, finest_grade }
 import ./loom { Cause }
 import ./patterns { Pattern }
+import ./planting { weave }
 import ./roll { Roll }
-import ./sample { Sample, is_true_to_grade, weave }
+import ./sample { Sample, is_true_to_grade }
 import ./verdict { Outcome }
 
 // A second look is a sample in finer cloth than her level's.
