@@ -7,7 +7,7 @@ import ./patterns { Pattern }
 import ./planting { weave }
 import ./roll { Roll }
 import ./sample { Sample, is_true_to_grade }
-import ./verdict { Outcome }
+import ./verdict { Outcome, is_unmistakable }
 
 // A second look is a sample in finer cloth than her level's.
 pub fn is_second_look(roll: Roll, sample: Sample) -> Bool { sample.grade > roll.level }
@@ -71,6 +71,17 @@ pub spec fn has_sample(samples: [Sample], grade: Int, cause: Cause?) -> Bool {
   any sample in samples { sample.grade == grade and sample.cause() == cause }
 }
 
+pub spec fn has_unmistakable(samples: [Sample], grade: Int, cause: Cause) -> Bool {
+  any sample in samples {
+    sample.grade == grade and sample.cause() == cause and is_unmistakable(sample)
+  }
+}
+
+// What a sample is to have. A look-alike is one that another cause could have woven too.
+data Order { cause: Cause?, may_look_alike: Bool = true }
+
+const flawless = Order { cause: none }
+
 // Seven samples at her level, and then a second look at each cause that's due, in the `finer`
 // grade. Both parts have flawless samples, so the fineness of a cloth doesn't give its answer away.
 pub fn deal(level: Level, due: [Cause], finer: Grade, seed: Int) -> Roll {
@@ -84,15 +95,25 @@ pub fn deal(level: Level, due: [Cause], finer: Grade, seed: Int) -> Roll {
     is_true_to_grade(sample) and (sample.grade == level or sample.grade == finer)
   }
 
+  // One slip is forgiven, so she's shown each cause that's due twice with no other possible.
+  claim every cause in due { has_unmistakable(result.samples[..7], level, cause) }
+  claim every sample in result.samples {
+    if sample.grade == finer and sample.fault is not none { is_unmistakable(sample) }
+  }
+
   var rng = random.new(seed)
-  var ordinary: List<Cause?> = [:broken_end, :missed_pick, :misdraw, none, none]
-  for _ in 0..2 { ordinary.push(Cause.all.get(rng.below(Cause.all.size + 1))) }
+  var ordinary = Cause.all.map(cause => Order { cause, may_look_alike: not due.has(cause) })
+  ordinary.extend([flawless, flawless])
+  for _ in 0..2 {
+    ordinary.push(Order { cause: Cause.all.get(rng.below(Cause.all.size + 1)) })
+  }
+
   var samples = weave_batch(level, level, ordinary, edit rng)
 
   if not due.is_empty() {
-    var second_looks = due.map(cause => some(cause))
-    second_looks.push(none)
-    if rng.chance(0.5) { second_looks.push(none) }
+    var second_looks = due.map(cause => Order { cause, may_look_alike: false })
+    second_looks.push(flawless)
+    if rng.chance(0.5) { second_looks.push(flawless) }
     samples.append(weave_batch(level, finer, second_looks, edit rng))
   }
 
@@ -148,15 +169,22 @@ spec fn has_finer(samples: [Sample], than: Sample, cause: Cause?) -> Bool {
   }
 }
 
-// Weaves a sample for each cause, in a random order.
+// Weaves a sample for each order, and shuffles them.
 fn weave_batch(
   level: Level,
   grade: Grade,
-  take causes: List<Cause?>,
+  take orders: List<Order>,
   edit rng: Rng,
 ) -> List<Sample> {
-  claim is_permutation(result.map(sample => sample.cause()), causes)
+  claim is_permutation(result.map(sample => sample.cause()), orders.map(order => order.cause))
   claim every sample in result { sample.grade == grade and is_true_to_grade(sample) }
+  claim every order in orders {
+    any sample in result { fills(sample, order) }
+  }
+
+  claim every sample in result {
+    any order in orders { fills(sample, order) }
+  }
 
   // A sample's pattern and dye say nothing of its cause, since what chooses them is never told it.
   claim choose_styles.calls.size == 1
@@ -164,16 +192,24 @@ fn weave_batch(
     result.map(sample => Style { pattern: sample.pattern, dye: sample.dye }) == styles
   }
 
-  var order = causes
-  rng.shuffle(edit order)
-  styles = choose_styles(level, order.size, edit rng)
+  var shuffled = orders
+  rng.shuffle(edit shuffled)
+  styles = choose_styles(level, shuffled.size, edit rng)
 
   var samples = List<Sample>()
-  for at, cause in order {
-    samples.push(weave(styles[at].pattern, styles[at].dye, grade, cause, edit rng))
+  for at, order in shuffled {
+    Style { pattern, dye } = styles[at]
+    samples.push(
+      weave(pattern, dye, grade, order.cause, edit rng, may_look_alike: order.may_look_alike)
+    )
   }
 
   samples
+}
+
+spec fn fills(sample: Sample, order: Order) -> Bool {
+  sample.cause() == order.cause
+    and (order.may_look_alike or order.cause is none or is_unmistakable(sample))
 }
 
 data Style { pattern: Pattern, dye: Dye }

@@ -1,6 +1,6 @@
 import ./fixtures { reject, sample_of, twill }
 import ./loom { Fault }
-import ./verdict { Answer }
+import ./verdict { Answer, possible_causes }
 
 // This has a broken end and a flawless sample, and then a second look at a missed pick.
 fn answered(answers: [Answer]) -> Roll {
@@ -108,4 +108,18 @@ test "neither pattern, dye nor place says what a sample's cause is, or whether i
       expect is_typical(rolls.map(roll => roll.samples[at]), samples)
     }
   }
+}
+
+test "a cause that's due comes twice with no other possible, and look-alikes still come up" {
+  level = each(1..=6)
+  var look_alikes = 0
+  for seed in 0..334 {
+    roll = deal(level, [:broken_end, :misdraw], level + 1, level * 1000 + seed)
+    causes = roll.samples.map(possible_causes)
+    expect causes[7..].all(possible => possible.size <= 1)
+    expect causes[..7].has([:broken_end]) and causes[..7].has([:misdraw])
+    look_alikes += causes[..7].count(possible => possible.size > 1)
+  }
+
+  expect look_alikes > 0
 }

@@ -5,21 +5,31 @@ import ./grades { Grade, ends_in, picks_in }
 import ./loom { Cause, Draft, Fault }
 import ./patterns { Pattern }
 import ./sample { Sample }
+import ./verdict { has_one_possible_cause, is_unmistakable }
 
 // Weaves a sample with a fault of this cause, or a flawless one if there's no cause.
-pub fn weave(pattern: Pattern, dye: Dye, grade: Grade, cause: Cause?, edit rng: Rng) -> Sample {
+pub fn weave(
+  pattern: Pattern,
+  dye: Dye,
+  grade: Grade,
+  cause: Cause?,
+  edit rng: Rng,
+  may_look_alike: Bool = true,
+) -> Sample {
   claim result.cause() == cause and result.grade == grade
   claim result.pattern == pattern and result.dye == dye and result.draft == pattern.border(grade)
   claim result.draft.ends() == ends_in(grade) and result.draft.picks() == picks_in(grade)
+  claim if cause is not none and not may_look_alike { is_unmistakable(result) }
 
   flawless = Sample.flawless(pattern, dye, grade, pattern.border(grade))
   var faults = plantable(flawless.draft, cause else return flawless)
   rng.shuffle(edit faults)
   for fault in faults {
-    if flawless.with_fault(fault) is some(sample) { return sample }
+    sample = flawless.with_fault(fault) else continue
+    if may_look_alike or has_one_possible_cause(sample) { return sample }
   }
 
-  panic("every border in the pattern book can show every cause")
+  panic("every border in the pattern book can show every cause, with no other possible")
 }
 
 // An end only breaks in the top half, so that there's a run of it to see.

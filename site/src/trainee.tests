@@ -2,7 +2,7 @@ import ./fixtures { reject, right_answer }
 import ./grades { top_level }
 import ./loom { Cause, Crossing }
 import ./sample { Sample }
-import ./verdict { Diagnosis }
+import ./verdict { Diagnosis, possible_causes }
 
 fn play_roll(edit trainee: Trainee, seed: Int, choose: fn(Sample) -> Answer) {
   for sample in copy trainee.roll.samples { trainee.answer(choose(sample)) }
@@ -129,4 +129,47 @@ test "a miss and a wrong thread hold her back, and both causes return" (seed: In
 test "a false alarm holds her back, and earns no second look" (seed: Int) {
   trainee = after_first_roll([(1, reject(:broken_end, 3, 3))], seed)
   expect trainee.level() == 1 and trainee.roll.samples.size == 7
+}
+
+fn called_broken(sample: Sample) -> Answer {
+  some(:misdraw(end, _)) = sample.fault else panic("it has no misdrawn end")
+  reject(:broken_end, end, 0)
+}
+
+test "one who can't read a misdrawn end moves up once, and no further" {
+  career = each(0..10)
+  var trainee = Trainee(101)
+  for roll in 0..30 {
+    play_roll(edit trainee, career * 30 + roll, sample => {
+      if sample.cause() != Cause.misdraw { return right_answer(sample) }
+      if possible_causes(sample).has(:broken_end) { called_broken(sample) } else { :pass }
+    })
+
+    expect trainee.level() == 2
+  }
+}
+
+test "a wrong cause makes all of the second looks finer, and a miss doesn't" (seed: Int) {
+  is_confused = each(true, false)
+  var trainee = Trainee { roll: deal(1, [:misdraw], 2, seed), record: Record() }
+  passed = trainee.roll.samples.find_where(sample => sample.cause() == Cause.missed_pick)
+  for at, sample in copy trainee.roll.samples {
+    trainee.answer(
+      if at >= 7 and sample.fault is not none {
+        if is_confused { called_broken(sample) } else { :pass }
+      } else if at == passed {
+        :pass
+      } else {
+        right_answer(sample)
+      }
+    )
+  }
+
+  trainee.start_next_roll(seed)
+  expect trainee.level() == 1
+  if is_confused {
+    expect_second_looks(trainee, 35, Cause.all)
+  } else {
+    expect_second_looks(trainee, 30, [:missed_pick, :misdraw])
+  }
 }

@@ -120,6 +120,22 @@ pub fn possible_causes(sample: Sample) -> List<Cause> {
   Cause.all.filter(cause => Diagnosis { cause, mark }.explains(sample))
 }
 
+// Whether no fault of any other cause could have woven this sample.
+pub spec fn is_unmistakable(sample: Sample) -> Bool {
+  every fault: Fault {
+    if sample.draft.allows(fault) and are_alike(sample.draft, fault, sample.fault) {
+      sample.cause() == fault.cause()
+    }
+  }
+}
+
+pub fn has_one_possible_cause(sample: Sample) -> Bool {
+  require sample.fault is not none
+  claim result == is_unmistakable(sample)
+
+  possible_causes(sample).all(cause => sample.cause() == cause)
+}
+
 pub fn judge(sample: Sample, answer: Answer) -> Outcome {
   claim (result is :passed) == (sample.fault is none and answer is :pass)
   claim (result is :false_alarm(_)) == (sample.fault is none and answer is :reject(_))
