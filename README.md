@@ -71,21 +71,34 @@ A roll that's already saved is finished as it was dealt, and the next one is dea
 - Proved of every method that changes a `Trainee`, even one that's added later: her level moves in no
   other way, no answer is taken back while its roll lasts, and no count goes down.
 
-**Confused causes return in finer, lower-contrast cloth, mixed with flawless samples.**
-- Proved: when she names a wrong cause, the next roll has both that cause and the true one, and a
-  flawless sample. They're all one grade finer than her level, or than the finest sample that
-  confused her in the last roll if that's finer, up to the seventh and finest grade. A cause keeps
-  returning until she catches it in a second look, and no other cause gets one.
-- Proved: every sample that's dealt has its grade's number of threads. So each of those three has
-  more threads both ways than the sample that confused her, and a grade that keeps less of the weft's
-  color, unless that sample was in the finest grade. A saved sample's threads aren't checked
-  against its grade, so that old records stay readable if the grades change.
+**Missed and confused causes return in finer, lower-contrast cloth, mixed with flawless samples.**
+- Proved: when she misses or misreads a fault, the next roll has a second look at its cause, and a
+  flawless one. If she named a wrong cause, it has that one too. They're all one grade finer than her
+  level, or than the finest sample for which she named a wrong cause in the last roll if that's
+  finer, up to the seventh and finest grade. A cause keeps returning until she catches it in a second
+  look, and no other cause gets one.
+- Proved: every sample that's dealt has its grade's number of threads. So after a wrong cause, both
+  causes and a flawless sample come with more threads both ways than the sample that confused her,
+  and in a grade that keeps less of the weft's color, unless that sample was in the finest grade. A
+  saved sample's threads aren't checked against its grade, so that old records stay readable if the
+  grades change.
+- Tested: what the verdict and the report say will come back.
 - Proved: the samples in each part of a roll get the patterns and dyes that were chosen for them by a
   function that isn't given their causes.
 - Tested: over 2,000 rolls, neither pattern, dye nor place in the roll says much about a sample's
   cause, or whether it has one. Nothing on the bench but the yarn depends on the faults, and each
   new roll is dealt afresh. Each grade has less measured contrast than the last, in its yarns, in the
   drawing and in the pictures.
+
+**She can't climb past a cause that she can't read.**
+- Proved: whatever she answers, she can't clear a newly dealt roll that has a second look at a cause
+  unless she rightly names that cause in it, on cloth that no other cause could have woven. Each
+  flawed second look is such cloth, and so is a sample of its cause among the first seven. A roll
+  that an earlier release saved may have neither.
+- Planting checks each of those samples for a second possible cause, by a test that's proved, and
+  would stop with an error if no fault passed. Tested: one passes for every pattern, cause and grade.
+- Tested: look-alikes still come up among the first seven at every level, and a trainee who can't
+  read a misdrawn end stays at level 2 for thirty rolls.
 
 **Only her answers change her level and her record, unless she chooses to start over.**
 - Checked by the compiler, for every handler: the page saves only to give an answer, to start the

@@ -5,9 +5,9 @@ import ./grades { Grade, Level, contrast_percent, finest_grade }
 import ./loom { Cause }
 import ./patterns { Pattern }
 import ./planting { weave }
-import ./roll { Roll }
+import ./roll { Roll, is_mixed }
 import ./sample { Sample, is_true_to_grade }
-import ./verdict { Outcome, is_unmistakable }
+import ./verdict { Outcome, is_explained, is_unmistakable }
 
 // A second look is a sample in finer cloth than her level's.
 pub fn is_second_look(roll: Roll, sample: Sample) -> Bool { sample.grade > roll.level }
@@ -86,7 +86,7 @@ const flawless = Order { cause: none }
 // grade. Both parts have flawless samples, so the fineness of a cloth doesn't give its answer away.
 pub fn deal(level: Level, due: [Cause], finer: Grade, seed: Int) -> Roll {
   proved require finer > level
-  claim result.level == level and result.answers.is_empty()
+  claim result.level == level and result.answers.is_empty() and result.samples.size >= 7
   claim every cause: Cause? { has_sample(result.samples, level, cause) }
   claim every cause: Cause { has_sample(result.samples, finer, cause) == due.has(cause) }
 
@@ -109,6 +109,7 @@ pub fn deal(level: Level, due: [Cause], finer: Grade, seed: Int) -> Roll {
   }
 
   var samples = weave_batch(level, level, ordinary, edit rng)
+  prove is_mixed(samples)
 
   if not due.is_empty() {
     var second_looks = due.map(cause => Order { cause, may_look_alike: false })
@@ -123,6 +124,7 @@ pub fn deal(level: Level, due: [Cause], finer: Grade, seed: Int) -> Roll {
 pub fn deal_after(roll: Roll, seed: Int) -> Roll {
   spec finer = second_look_grade(roll)
   claim result.level == roll.level_reached() and result.answers.is_empty()
+  claim result.samples.size >= 7
 
   // Confused causes return in finer cloth, mixed with flawless samples.
   claim every outcome in roll.outcomes() {
@@ -144,7 +146,14 @@ pub fn deal_after(roll: Roll, seed: Int) -> Roll {
     has_sample(result.samples, finer, cause) == is_due(roll, cause)
   }
 
-  // That's finer than the very sample that confused her, if any cloth is.
+  // She's shown each of those causes twice with no other possible, and once is at her level.
+  claim every sample in result.samples {
+    if is_second_look(result, sample) and sample.cause() is some(cause) {
+      is_unmistakable(sample) and has_unmistakable(result.samples[..7], result.level, cause)
+    }
+  }
+
+  // Second looks are finer than the very sample that confused her, if any cloth is.
   claim every sample in result.samples { is_true_to_grade(sample) }
   claim every at, outcome in roll.outcomes() {
     seen = roll.samples[at]
@@ -158,6 +167,48 @@ pub fn deal_after(roll: Roll, seed: Int) -> Roll {
   }
 
   deal(roll.level_reached(), causes_due(roll), second_look_grade(roll), seed)
+}
+
+// Whether she rightly named this cause, on cloth that no other could have woven.
+spec fn has_read(roll: Roll, cause: Cause) -> Bool {
+  any at, answer in roll.answers {
+    answer is :reject(diagnosis)
+      and diagnosis.cause == cause
+      and is_explained(roll.samples[at], diagnosis)
+      and roll.samples[at].cause() == cause
+      and is_unmistakable(roll.samples[at])
+  }
+}
+
+// `played` is the roll that was dealt after `last`, with any answers at all.
+pub proof fn she_cannot_climb_past_a_cause(last: Roll, seed: Int, played: Roll, cause: Cause) {
+  require played.samples == deal_after(last, seed).samples and played.level == last.level_reached()
+  require any sample in played.samples {
+    is_second_look(played, sample) and sample.cause() == cause
+  }
+
+  claim if played.is_cleared() { has_read(played, cause) }
+
+  if not played.is_cleared() { return }
+  dealt = deal_after(last, seed)
+  second = dealt.samples.find_where(
+    sample => is_second_look(dealt, sample) and sample.cause() == cause
+  ) else return
+  prove is_unmistakable(dealt.samples[second])
+    and has_unmistakable(dealt.samples[..7], dealt.level, cause)
+  first = dealt.samples[..7].find_where(
+    sample => sample.grade == dealt.level and sample.cause() == cause and is_unmistakable(sample)
+  ) else return
+  one_of_two_is_right(played, first, second)
+}
+
+proof fn one_of_two_is_right(roll: Roll, first: Size, second: Size) {
+  require roll.is_cleared() and first != second
+  require first < roll.samples.size and second < roll.samples.size
+  claim roll.outcomes()[first].is_right() or roll.outcomes()[second].is_right()
+
+  count_with(roll.outcomes(), first, :passed, outcome => not outcome.is_right())
+  count_range(roll.outcomes().with_item_at(first, :passed), outcome => not outcome.is_right())
 }
 
 spec fn has_finer(samples: [Sample], than: Sample, cause: Cause?) -> Bool {
@@ -198,12 +249,16 @@ fn weave_batch(
 
   var samples = List<Sample>()
   for at, order in shuffled {
+    invariant samples.size == at and every done in 0..at { fills(samples[done], shuffled[done]) }
+
     Style { pattern, dye } = styles[at]
     samples.push(
       weave(pattern, dye, grade, order.cause, edit rng, may_look_alike: order.may_look_alike)
     )
   }
 
+  prove samples.map(sample => sample.cause()) == shuffled.map(order => order.cause)
+  proof permutation_map(shuffled, old orders, order => order.cause)
   samples
 }
 
