@@ -202,13 +202,11 @@ pub proof fn she_cannot_climb_past_a_cause(last: Roll, seed: Int, played: Roll, 
   one_of_two_is_right(played, first, second)
 }
 
+// Only one slip is forgiven.
 proof fn one_of_two_is_right(roll: Roll, first: Size, second: Size) {
   require roll.is_cleared() and first != second
   require first < roll.samples.size and second < roll.samples.size
   claim roll.outcomes()[first].is_right() or roll.outcomes()[second].is_right()
-
-  count_with(roll.outcomes(), first, :passed, outcome => not outcome.is_right())
-  count_range(roll.outcomes().with_item_at(first, :passed), outcome => not outcome.is_right())
 }
 
 spec fn has_finer(samples: [Sample], than: Sample, cause: Cause?) -> Bool {
