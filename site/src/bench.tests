@@ -133,3 +133,14 @@ test "nothing but the cloth tells a flawed sample from a flawless one" {
   fault = each(Fault.broken_end(1, 1), Fault.missed_pick(2), Fault.misdraw(1, 3))
   expect all_but_the_cloth(fault) == all_but_the_cloth(none)
 }
+
+test "the pile is drawn at one scale above and below the border, and fills both strips" {
+  tab = open_roll()
+  tab.resize(each(320, 360, 1280), 800)
+  for place in ["first", "last"] {
+    strip = tab.bounding_box(css(".cloth .pile:{place}-child"))
+    loops = tab.bounding_box(css(".cloth .pile:{place}-child rect"))
+    expect (loops.width - tab.bounding_box(css("#sample")).width).abs() < 1.0
+    expect (loops.y - strip.y).abs() < 1.0 and loops.height >= strip.height
+  }
+}

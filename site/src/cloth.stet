@@ -60,9 +60,10 @@ view BareWarp(ends: Int, picks: Int) {
   </div>
 }
 
+// Its width alone sets the size of its loops. A strip that's made taller shows more of them.
 view Pile() {
-  <svg class="pile" viewBox="0 0 360 22" preserveAspectRatio="xMidYMid slice" aria-hidden="true">
-    <rect width="360" height="22" fill="url(#pile)"/>
+  <svg class="pile" viewBox="0 0 360 22" preserveAspectRatio="xMidYMin meet" aria-hidden="true">
+    <rect width="360" height="360" fill="url(#pile)"/>
   </svg>
 }
 
