@@ -2,6 +2,7 @@ import test_tabs { BrowserTab, css, wait }
 import ./fixtures { sample_of, twill }
 import ./loom { Fault }
 import ./page_fixtures { dots, drawn_mark, drawn_rows, mark, open_roll, rows_in, small_samples }
+import ./patterns { Pattern }
 
 with test_tabs
 
@@ -143,4 +144,20 @@ test "the pile is drawn at one scale above and below the border, and fills both 
     expect (loops.width - tab.bounding_box(css("#sample")).width).abs() < 1.0
     expect (loops.y - strip.y).abs() < 1.0 and loops.height >= strip.height
   }
+}
+
+test "the card's numbers can be read on eight shafts, and stay on the card" {
+  tab = open_roll([sample_of(Pattern.star.border(6), none, grade: 6)] + small_samples())
+  tab.resize(each(320, 360, 520, 840, 1280), 800)
+  expect tab.texts(css("#card text")) == ["1", "2", "3", "4", "5", "6", "7", "8"]
+  card = tab.bounding_box(css(".pattern-card"))
+  var right_of_last = card.x
+  for shaft in 1..=8 {
+    number = tab.bounding_box(css("#card text", text: "{shaft}"))
+    expect number.height >= 14.0  // That's a line of 12-pixel type.
+    expect number.x >= right_of_last and number.y >= card.y
+    right_of_last = number.x + number.width
+  }
+
+  expect right_of_last <= card.x + card.width and not tab.overflows_horizontally(css("html"))
 }

@@ -1,7 +1,8 @@
-.pattern-card { display: grid; grid-template-columns: 13rem minmax(0, 1fr); align-items: center; gap: 0.75rem 1.5rem; }
+.pattern-card { display: flex; flex-wrap: wrap; align-items: center; gap: 0.75rem 1.5rem; }
+.pattern-card :global(.plan) { flex: 1 1 16rem; }
+div { flex: 100 1 12rem; }
 h3 { margin: 0; font-size: 1.05rem; }
 p { margin: 0.35rem 0 0; }
 
-@media (max-width: 32rem) {
-  .pattern-card { grid-template-columns: minmax(0, 1fr); }
-}
+/* The shaft numbers run on a slant, so each has room to be taller than its row. */
+.pattern-card :global(.plan text) { fill: var(--foreground); font-size: 12px; font-weight: 600; }
