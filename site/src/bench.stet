@@ -1,11 +1,11 @@
 // The inspection bench: the sample, and the ticket that she fills in for the loom fixer.
 import icons { Icon }
-import extra/zoomable { Zoomable }
 import widgets/shortcuts
 import ./card { PatternCard }
 import ./causes { CausePicker }
 import ./chalk { Mark, Target }
 import ./cloth { Towel }
+import ./frame { Frame }
 import ./glass { PickGlass }
 import ./keys
 import ./loom { Crossing }
@@ -60,20 +60,18 @@ view Cloth(sample: Sample) {
     Window.focus("cloth")
   }
 
-  <div class="cloth" id="cloth" tabindex="-1">
-    <Zoomable label="Zoom in on the sample" most={4.0}>
-      <Towel
-        sample={sample}
-        fault={sample.fault}
-        is_on_loom={true}
-        id="sample"
-        aria-label="The sample"
-      >
-        <Target draft={sample.draft} on.point={place_mark(value)}/>
-        if session.mark is some(mark) {
-          <Mark draft={sample.draft} mark={mark} cause={session.cause}/>
-        }
-      </Towel>
-    </Zoomable>
-  </div>
+  <Frame label="Zoom in on the sample" id="cloth" tabindex="-1">
+    <Towel
+      sample={sample}
+      fault={sample.fault}
+      is_on_loom={true}
+      id="sample"
+      aria-label="The sample"
+    >
+      <Target draft={sample.draft} on.point={place_mark(value)}/>
+      if session.mark is some(mark) {
+        <Mark draft={sample.draft} mark={mark} cause={session.cause}/>
+      }
+    </Towel>
+  </Frame>
 }

@@ -27,7 +27,6 @@ h3 { margin: 0; color: var(--tone); font: 700 1.35rem var(--font-heading); }
 }
 
 figure { margin: 0; }
-figure :global(.towel) { overflow: hidden; border-radius: 6px; box-shadow: var(--cloth-shadow); }
 figcaption { display: flex; flex-wrap: wrap; gap: 0 0.6rem; margin-top: 0.6rem; color: inherit; font-size: 1rem; }
 
 footer {

@@ -1,7 +1,9 @@
 // The verdict on an answer, with that answer woven beside the sample.
 import icons { Icon }
+import extra/zoomable { Zoom }
 import ./chalk { Rings, Thread }
 import ./cloth { Towel }
+import ./frame { Frame }
 import ./grades { finest_grade }
 import ./loom { Crossing, Fault }
 import ./sample { Sample }
@@ -10,6 +12,7 @@ import ./wording
 
 pub view Comparison(sample: Sample, answer: Answer, next_step: Str, on.next) {
   var shows_chalk = true
+  var zoom = Zoom()
 
   live outcome = judge(sample, answer)
   live woven: Fault? = if answer is :reject(diagnosis) { diagnosis.woven(sample) } else { none }
@@ -29,27 +32,31 @@ pub view Comparison(sample: Sample, answer: Answer, next_step: Str, on.next) {
       </button>
     </section>
     <figure>
-      <Towel sample={sample} fault={sample.fault} id="actual" aria-label="The sample">
-        if sample.fault is some(fault) {
-          <Thread class="flaw" draft={sample.draft} fault={fault}/>
-        }
-        <Rings crossings={@differences}/>
-      </Towel>
+      <Frame label="Zoom in on the sample" zoom={edit @zoom}>
+        <Towel sample={sample} fault={sample.fault} id="actual" aria-label="The sample">
+          if sample.fault is some(fault) {
+            <Thread class="flaw" draft={sample.draft} fault={fault}/>
+          }
+          <Rings crossings={@differences}/>
+        </Towel>
+      </Frame>
       <figcaption>
         <b>"The sample"</b><span>{wording.what_happened(sample.draft, sample.fault)}</span>
       </figcaption>
     </figure>
     <figure>
-      <Towel
-        sample={sample}
-        fault={@woven}
-        is_on_loom={true}
-        id="woven"
-        aria-label="Your answer, woven"
-      >
-        if @woven is some(fault) { <Thread draft={sample.draft} fault={fault}/> }
-        <Rings crossings={@differences}/>
-      </Towel>
+      <Frame label="Zoom in on your answer" zoom={edit @zoom}>
+        <Towel
+          sample={sample}
+          fault={@woven}
+          is_on_loom={true}
+          id="woven"
+          aria-label="Your answer, woven"
+        >
+          if @woven is some(fault) { <Thread draft={sample.draft} fault={fault}/> }
+          <Rings crossings={@differences}/>
+        </Towel>
+      </Frame>
       <figcaption>
         <b>"Your answer, woven"</b>
         <span>

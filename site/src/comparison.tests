@@ -1,6 +1,7 @@
-import test_tabs { BrowserTab, css }
+import test_tabs { BrowserTab, css, wait }
 import ./fixtures { sample_of, twill_with_resting_shaft }
 import ./page_fixtures { diagnose, drawn_rows, open_roll, small_samples }
+import ./patterns { Pattern }
 
 with test_tabs
 
@@ -98,4 +99,66 @@ test "she isn't told that anything comes back after a right answer or a false al
   tab = open_sample(each(0, 1))
   diagnose(tab, "Broken end", 1, 0)
   expect tab.is_visible(css("#verdict")) and not tab.has_text(css("#verdict"), "next roll")
+}
+
+// On a phone at the top level, she has said that end 21 of a flawless sample is misdrawn.
+fn open_fine_verdict() -> BrowserTab {
+  fine = sample_of(Pattern.star.border(6), none, grade: 6)
+  tab = open_roll([fine, fine] + small_samples(), level: 6)
+  tab.resize(360, 1200)
+  diagnose(tab, "Misdrawn end", 20, 15)
+  wait(1s)
+  tab
+}
+
+fn frame(id: Str) -> Text { ".cloth:has(#{id})" }
+
+// Where a cloth is in its frame, and its size, in whole pixels.
+fn placing(tab: BrowserTab, id: Str) -> List<F64> {
+  (cloth, around) = (tab.bounding_box(css("#{id}")), tab.bounding_box(css(frame(id))))
+  [cloth.x - around.x, cloth.y - around.y, cloth.width, cloth.height].map(pixels => pixels.round())
+}
+
+test "the two cloths zoom and move together, whichever she handles" {
+  tab = open_fine_verdict()
+  handled = frame(each("actual", "woven"))
+  whole = placing(tab, "actual")
+  tab.click(css("{handled} [aria-label='Zoom in']"))
+  wait(1s)
+  zoomed = placing(tab, "actual")
+  expect zoomed[2] == 2.0 * whole[2] and placing(tab, "woven") == zoomed
+
+  tab.point_at(css(handled), 100.0, 100.0)
+  tab.pointer_down()
+  tab.point_at(css(handled), 160.0, 130.0)
+  dragged = placing(tab, "actual")
+  expect dragged[0] > zoomed[0] and dragged[1] > zoomed[1] and placing(tab, "woven") == dragged
+  tab.pointer_up()
+  wait(1s)
+  expect placing(tab, "actual") != zoomed and placing(tab, "woven") == placing(tab, "actual")
+}
+
+test "each verdict opens with the whole cloth in view, and the buttons hide none of it" {
+  tab = open_fine_verdict()
+  whole = placing(tab, "actual")
+  cloth = tab.bounding_box(css("#actual"))
+  zoom_in = css("{frame("actual")} [aria-label='Zoom in']")
+  expect whole[0] == 0.0 and whole[1] > 0.0 and whole[2] == 336.0
+  expect tab.bounding_box(zoom_in).y >= cloth.y + cloth.height
+
+  // She goes on by the keys to the next verdict, and then straight back to the first.
+  for go_on in [true, false] {
+    tab.click(zoom_in)
+    wait(1s)
+    expect placing(tab, "actual") != whole
+    if go_on {
+      for key in ["n", "p"] { tab.press(key) }
+    } else {
+      tab.click("Sample 1: False alarm")
+    }
+
+    wait(1s)
+    expect tab.texts(css("#verdict h3")) == [if go_on { "Rightly passed" } else { "False alarm" }]
+    expect placing(tab, "actual") == whole and placing(tab, "woven") == whole
+  }
 }
