@@ -85,8 +85,8 @@ async function look(page, id, sample, where) {
   return contrast(mean(weft), mean(warp));
 }
 
-async function openRoll(page, samples, answered) {
-  const answers = Array(answered).fill("pass");
+async function openRoll(page, samples, answered, answer = "pass") {
+  const answers = Array(answered).fill(answer);
   const saved = samples.map(({ draft, ...rest }) => ({
     ...rest,
     draft: { ...draft, lifts: Buffer.from(draft.lifts).toString("base64") },
@@ -115,8 +115,52 @@ async function checkNothingTells(page) {
   assert.equal(pages.size, 1, "something besides the yarn depends on the faults");
 }
 
+// This runs in the page. It gives the end and the pick of each ring that's wholly in its frame.
+function ringsInView(id) {
+  const frame = document.getElementById(id).closest(".cloth").getBoundingClientRect();
+  return [...document.querySelectorAll(`#${id} .rings circle`)]
+    .filter((ring) => {
+      const { left, right, top, bottom } = ring.getBoundingClientRect();
+      return left > frame.left && right < frame.right && top > frame.top && bottom < frame.bottom;
+    })
+    .map((ring) => [ring.cx, ring.cy].map((place) => Math.floor(place.baseVal.value / 10)));
+}
+
+// Once she zooms in on a phone, the marks leave the middle of each ringed crossing as it was woven.
+async function checkRingsHideNothing(page) {
+  const flawless = { ...sampleOf("indigo", 6), fault: null };
+  const answer = { reject: { cause: "misdraw", mark: { end: 20, pick: 0 } } };
+  await page.setDevice({ width: 360, height: 640, pixelRatio: 2, scheme: "light" });
+  await openRoll(page, [flawless, sampleOf("indigo", 1), sampleOf("indigo", 3)], 1, answer);
+  await page.click(".progress button");
+
+  for (const scale of [2, 4]) {
+    await page.click("[aria-label='Zoom in']");
+    for (const id of ["actual", "woven"]) {
+      const [pictures, lights] = [[], []];
+      for (let turn = 0; turn < 2; turn++) {
+        await page.bringIntoView(`.cloth:has(#${id})`);
+        const box = await page.run((id) => document.getElementById(id).getBoundingClientRect().toJSON(), id);
+        assert.equal(Math.round(box.width), 336 * scale);
+        pictures.push(await page.picture());
+        lights.push(await page.run(luminances, pictures.at(-1), box, 50, 30));
+        await page.click(".comparison [role=switch]");
+      }
+
+      const [marked, bare] = lights;
+      const rings = await page.run(ringsInView, id);
+      assert(rings.length >= 3 && pictures[0] !== pictures[1], `#${id} shows too few rings`);
+      for (const [end, pick] of rings) {
+        const change = Math.abs(marked[pick][end] / bare[pick][end] - 1);
+        assert(change < 0.02, `in #${id} at ${scale} times, the marks hide end ${end + 1}, pick ${pick + 1}`);
+      }
+    }
+  }
+}
+
 await openSite(async (page) => {
   await checkNothingTells(page);
+  await checkRingsHideNothing(page);
 
   for (const dye of dyes) {
     const samples = grades.map((grade) => sampleOf(dye, grade));

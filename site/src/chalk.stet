@@ -33,10 +33,11 @@ pub view Thread(draft: Draft, fault: Fault, ...g) {
   </g>
 }
 
+// Each ring goes round its crossing, so that she can see which thread is on top there.
 pub view Rings(crossings: [Crossing]) {
   <g class="chalk rings">
     for i, crossing in crossings key i {
-      <circle cx={middle(crossing.end)} cy={middle(crossing.pick)} r="3"/>
+      <circle cx={middle(crossing.end)} cy={middle(crossing.pick)} r="4.8"/>
     }
   </g>
 }

@@ -18,7 +18,7 @@ pub view Comparison(sample: Sample, answer: Answer, next_step: Str, on.next) {
   live woven: Fault? = if answer is :reject(diagnosis) { diagnosis.woven(sample) } else { none }
   live differences = sample.draft.differences(sample.fault, @woven)
 
-  <div class="comparison" class.bare={not @shows_chalk}>
+  <div class="comparison" class.bare={not @shows_chalk} style.--zoom={@zoom.scale}>
     <section class="verdict sheet" class.right={@outcome.is_right()} aria-label="Verdict">
       <span class="stamp">
         <Icon name={if @outcome.is_right() { icons.check } else { icons.x }}/>
