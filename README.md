@@ -5,8 +5,9 @@ plants a fault in it: a broken end (a lengthwise thread), a missed pick (a cross
 that's threaded on the wrong shaft. The trainee says where it is, and what caused it.
 
 - **Inspect.** Tap the flaw, pick its cause and tell the loom fixer, or else pass the cloth. Your
-  answer is then woven beside the sample, with each difference ringed. The arrow keys move the mark,
-  1 to 3 pick a cause, T tells the fixer, P passes and N goes on.
+  answer is then woven beside the sample, with each difference ringed, and the two cloths zoom and
+  move together. The arrow keys move the mark, 1 to 3 pick a cause, T tells the fixer, P passes and N
+  goes on.
 - **Practice loom.** Plant a fault of your own in any of eleven patterns, and see what it does.
 - **Record.** See your level, your misses and false alarms, and which causes you mix up.
 
@@ -117,15 +118,19 @@ each fault does to it is proved, and it's tested against cloth worked out by han
 dealing are about calls that return, and two claims assume that `Pattern.border` and `deal_after` do,
 which is tested. The claims about handlers rest on Stet's experimental model of a page. Nothing on
 the screen is proved. Page tests read back the cloth, the marks, the words and the totals, and also
-try touch, zoom, held keys, reloads, and storage that's full or damaged. Pictures from Chromium show
-that the focus can be seen at each stop on the first sample's bench.
+try touch, zoom, held keys, reloads, and storage that's full or damaged. They measure the pile, the
+pattern card's numbers, and that a verdict's two cloths open whole and then move as one. Pictures
+from Chromium show that the focus can be seen at each stop on the first sample's bench, and that once
+she zooms in on a phone, no mark covers the middle of a ringed crossing.
 
 ## What the brief left open
 
 - A roll has seven samples, with each cause at least once and at least two flawless ones. Second
   looks come after those, and count like any other sample.
-- There are six levels, and a level is never lost. Second looks get finer for as long as she goes on
-  confusing causes in them, and go back to one grade above her level once she stops.
+- There are six levels, and a level is never lost. Second looks go back to one grade above her level
+  once she stops confusing causes in them.
+- A look-alike that she misses brings back the cause that was planted, and the verdict names that
+  one, even where it teaches the other's signs.
 - She isn't asked where an end broke, or which shaft it's on.
 - Only the face of the cloth counts. A real broken end would also leave a gap, which isn't drawn.
 - Everyone's first roll is the same one.
@@ -134,8 +139,8 @@ that the focus can be seen at each stop on the first sample's bench.
 
 It's in site/src. The rules have no vars or views, and each builds on those before it: `loom`,
 `grades`, `patterns`, `dyes`, `sample`, `verdict`, `planting`, `roll`, `dealing`, `record` and
-`trainee`. `session` has the state, `floats` and `cloth` draw the yarn, and `drill`, `practice` and `history`
-are the three tabs.
+`trainee`. `session` has the state, `floats` and `cloth` draw the yarn, and `drill`, `practice` and
+`history` are the three tabs.
 
 It uses Stet's look, icons, tabs, dialog, shortcuts, data table and zoomable frame. The pick glass is
 drawn by hand, since it follows the mark where a zoomable frame follows a gesture.

@@ -1,4 +1,4 @@
-import test_tabs { BrowserTab, css, wait }
+import test_tabs { BrowserTab, css, open_blank_tab, wait }
 import ./fixtures { sample_of, twill_with_resting_shaft }
 import ./page_fixtures { diagnose, drawn_rows, open_roll, small_samples }
 import ./patterns { Pattern }
@@ -161,4 +161,22 @@ test "each verdict opens with the whole cloth in view, and the buttons hide none
     expect tab.texts(css("#verdict h3")) == [if go_on { "Rightly passed" } else { "False alarm" }]
     expect placing(tab, "actual") == whole and placing(tab, "woven") == whole
   }
+}
+
+test "a finger moves both cloths once they're zoomed in" {
+  tab = open_blank_tab()
+  tab.add_touch_screen()
+  tab.resize(360, 1200)
+  tab.visit("/")
+  tab.tap("Pass the cloth")
+  wait(1s)
+  tab.tap(css("{frame("actual")} [aria-label='Zoom in']"))
+  wait(1s)
+  zoomed = placing(tab, "actual")
+  tab.finger_down(css(frame("actual")), 200.0, 100.0)
+  tab.finger_move(css(frame("actual")), 120.0, 60.0)
+  tab.finger_up()
+  wait(1s)
+  moved = placing(tab, "actual")
+  expect moved[0] < zoomed[0] and moved[1] < zoomed[1] and placing(tab, "woven") == moved
 }
