@@ -39,6 +39,27 @@ experimental, and it has only been tried in Chromium.
 
 A roll that's already saved is finished as it was dealt, and the next one is dealt by these rules.
 
+## The sign-off test
+
+1. **The cloth.** A test has 20 samples in her level's grade, dealt afresh and shuffled: four of each
+   cause with no other possible, five flawless, and three drawn at random, which may be flawless or
+   look-alikes. Pattern, dye and place give no answer away.
+2. **It's blind.** Until she hands it in, nothing on the page but the cloth tells her whether a sample
+   is flawed, or an answer right. A tag shows only whether she has passed or rejected its sample, and
+   opens it so that she can change her answer. The other three tabs are locked in every window, and
+   her roll waits.
+3. **It ends only by being handed in,** which asks first. It then stays on her list, unchanged, unless
+   she starts over. Its result and its verdicts can be read until she starts another.
+4. **The bar.** She's signed off at the test's level if she answered all 20, with at most one false
+   alarm, at most one miss, and at most two faults missed or misread in all. An unanswered sample is
+   neither a slip nor a false alarm. So she's never signed off without passing four flawless samples,
+   and rightly naming each cause twice on cloth that no other cause could have woven. A later failure
+   takes no sign-off away.
+5. **A test changes neither her level nor the drill's totals.** Its slips bring causes back as a
+   roll's do, in the next roll that's dealt, along with any that the waiting roll brings back.
+6. **She earns each test after the first,** by clearing a roll that was dealt after the last one. She
+   keeps that try until she uses it, but tries don't add up.
+
 ## The rules, and how they're checked
 
 **Every planted fault changes at least one visible crossing.**
