@@ -155,3 +155,17 @@ test "a roll that was saved with a look-alike as a second look is finished as it
   tab.press("n")
   expect tab.is_visible("You move up to level 3") and tab.count(css(".due")) == 0
 }
+
+// This was saved before there were any tests, three samples into a roll that has second looks.
+const level_4_save: Str = embed "level_4_save.json"
+
+test "a save from before the tests opens with the same samples, answers, level and record" {
+  tab = open_saved(level_4_save)
+  expect tab.is_visible("Level 4 of 6") and tab.is_visible("Sample 4 of 9")
+  tab.click("Sample 2: Well read")
+  expect tab.is_visible("“End 38 is on the wrong shaft.”")
+  tab.click("Sample 1: Rightly passed")
+  expect tab.is_visible("Lehria in indigo, 40 threads wide")
+  tab.click("Record")
+  expect tallies(tab) == [15, 0, 1, 8, 0] and tab.stored(:unsent, "trainee") == level_4_save
+}
