@@ -1,6 +1,8 @@
-// Deals each roll, and brings the causes that she has missed or misread back in finer cloth.
+// Deals each roll and exam, and brings the causes that she has missed or misread back in finer
+// cloth.
 import random { Rng }
 import ./dyes { Dye }
+import ./exam { Exam, exam_size, least_flawless, least_of_each_cause }
 import ./grades { Grade, Level, contrast_percent, finest_grade }
 import ./loom { Cause }
 import ./patterns { Pattern }
@@ -82,6 +84,11 @@ data Order { cause: Cause?, may_look_alike: Bool = true }
 
 const flawless = Order { cause: none }
 
+// Each cause is as likely as a flawless sample.
+fn random_order(edit rng: Rng) -> Order {
+  Order { cause: Cause.all.get(rng.below(Cause.all.size + 1)) }
+}
+
 // Seven samples at her level, and then a second look at each cause that's due, in the `finer`
 // grade. Both parts have flawless samples, so the fineness of a cloth doesn't give its answer away.
 pub fn deal(level: Level, due: [Cause], finer: Grade, seed: Int) -> Roll {
@@ -104,9 +111,7 @@ pub fn deal(level: Level, due: [Cause], finer: Grade, seed: Int) -> Roll {
   var rng = random.new(seed)
   var ordinary = Cause.all.map(cause => Order { cause, may_look_alike: not due.has(cause) })
   ordinary.extend([flawless, flawless])
-  for _ in 0..2 {
-    ordinary.push(Order { cause: Cause.all.get(rng.below(Cause.all.size + 1)) })
-  }
+  for _ in 0..2 { ordinary.push(random_order(edit rng)) }
 
   var samples = weave_batch(level, level, ordinary, edit rng)
   prove is_mixed(samples)
@@ -216,6 +221,22 @@ spec fn has_finer(samples: [Sample], than: Sample, cause: Cause?) -> Bool {
       and sample.draft.picks() > than.draft.picks()
       and contrast_percent(sample.grade) < contrast_percent(than.grade)
   }
+}
+
+pub fn deal_exam(level: Level, seed: Int) -> Exam {
+  claim result.level == level
+  claim every question in result.questions {
+    question.answer is none and question.sample.grade == level and is_true_to_grade(question.sample)
+  }
+
+  var rng = random.new(seed)
+  var orders = List.filled(least_flawless, flawless)
+  for cause in Cause.all {
+    orders.append(List.filled(least_of_each_cause, Order { cause, may_look_alike: false }))
+  }
+
+  while orders.size < exam_size { orders.push(random_order(edit rng)) }
+  Exam(level, weave_batch(level, level, orders, edit rng))
 }
 
 // Weaves a sample for each order, and shuffles them.

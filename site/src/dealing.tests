@@ -1,6 +1,6 @@
 import ./fixtures { reject, sample_of, twill }
 import ./loom { Fault }
-import ./verdict { Answer, possible_causes }
+import ./verdict { Answer, judge, possible_causes }
 
 // This has a broken end and a flawless sample, and then a second look at a missed pick.
 fn answered(answers: [Answer]) -> Roll {
@@ -122,4 +122,40 @@ test "a cause that's due comes twice with no other possible, and look-alikes sti
   }
 
   expect look_alikes > 0
+}
+
+test "an exam has four of each cause with no other possible, and five to eight flawless samples" {
+  level = each(1..=6)
+  var look_alikes = 0, flawless_counts = Set<Int>()
+  for seed in 0..334 {
+    samples = deal_exam(level, level * 1000 + seed).samples()
+    expect samples.size == 20 and samples.all(sample => sample.draft.ends() == 20 + 5 * level)
+    causes = samples.map(possible_causes)
+    expect Cause.all.all(cause => causes.count(possible => possible == [cause]) >= 4)
+    flawless_counts.add(causes.count(possible => possible.is_empty()))
+
+    for at, sample in samples {
+      if causes[at].size < 2 { continue }
+      look_alikes += 1
+      flaw = sample.draft.differences(sample.fault, none)[0]
+      expect causes[at].all(cause => judge(sample, reject(cause, flaw.end, flaw.pick)).is_right())
+    }
+  }
+
+  expect look_alikes > 0 and flawless_counts == Set.of([5, 6, 7, 8])
+}
+
+test "neither pattern, dye nor place gives an exam's answers away" {
+  level = each(1, 6)
+  exams = List.filled_by(1000, seed => deal_exam(level, seed).samples())
+  samples = exams.flat_map(dealt => dealt)
+  for dye in Dye.all {
+    expect is_typical(samples.filter(sample => sample.dye == dye), samples)
+  }
+
+  for pattern in Pattern.all.filter(pattern => pattern.from_level <= level) {
+    expect is_typical(samples.filter(sample => sample.pattern == pattern), samples)
+  }
+
+  for at in 0..20 { expect is_typical(exams.map(dealt => dealt[at]), samples) }
 }

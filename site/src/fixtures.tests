@@ -45,6 +45,15 @@ pub fn right_answer(sample: Sample) -> Answer {
   }
 }
 
+pub fn another_thread(sample: Sample) -> Answer {
+  match sample.fault {
+    none => reject(:misdraw, 0, 0)
+    some(:broken_end(end, _)) => reject(:broken_end, (end + 1) % sample.draft.ends(), 0)
+    some(:missed_pick(pick)) => reject(:missed_pick, 0, (pick + 1) % sample.draft.picks())
+    some(:misdraw(end, _)) => reject(:misdraw, (end + 1) % sample.draft.ends(), 0)
+  }
+}
+
 // This is WCAG's measure, where 1 means that two colors are equally light.
 pub fn contrast(light: Rgb, dark: Rgb) -> F64 {
   (luminance(light) + 0.05) / (luminance(dark) + 0.05)

@@ -1,4 +1,4 @@
-import ./fixtures { reject, right_answer }
+import ./fixtures { another_thread, reject, right_answer }
 import ./grades { top_level }
 import ./loom { Cause, Crossing }
 import ./sample { Sample }
@@ -49,15 +49,6 @@ type Mistake = pass | reject_another_thread
 type Mistakes = List<(Place, Mistake)> where it.size <= 4
 
 data Model { level: Int = 1, false_alarms: Int = 0, misses: Int = 0, misreadings: Int = 0 }
-
-fn another_thread(sample: Sample) -> Answer {
-  match sample.fault {
-    none => reject(:misdraw, 0, 0)
-    some(:broken_end(end, _)) => reject(:broken_end, (end + 1) % sample.draft.ends(), 0)
-    some(:missed_pick(pick)) => reject(:missed_pick, 0, (pick + 1) % sample.draft.picks())
-    some(:misdraw(end, _)) => reject(:misdraw, (end + 1) % sample.draft.ends(), 0)
-  }
-}
 
 test "her level and her totals agree with a plain count of her mistakes" (
   seed: Int,

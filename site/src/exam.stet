@@ -1,0 +1,124 @@
+// The blind test that signs her off. The code calls it an exam, since `test` is a word of Stet's.
+import json { Json }
+import ./grades { Level }
+import ./loom { Cause }
+import ./sample { Sample }
+import ./verdict { Answer, Outcome, has_one_possible_cause, is_explained, judge }
+
+pub const exam_size = 20
+pub const least_of_each_cause = 4
+pub const least_flawless = 5
+
+pub const false_alarms_allowed = 1
+pub const misses_allowed = 1
+pub const slips_allowed = 2
+
+pub data Question { sample: Sample, answer: Answer? = none }
+
+pub type Exam { pub readonly level: Level, pub readonly questions: List<Question> }
+  claim is_searching(@questions.map(question => question.sample))
+
+pub Exam is Json
+
+pub data Score { unanswered: Size, false_alarms: Size, misses: Size, misreadings: Size }
+
+// A reason why she isn't signed off.
+pub type Shortfall = unanswered | false_alarms | misses | slips
+
+pub fn can_only_be(sample: Sample, cause: Cause) -> Bool {
+  sample.cause() == cause and has_one_possible_cause(sample)
+}
+
+// There are enough samples of each kind that the mistakes she's allowed can't cover for one.
+pub fn is_searching(samples: [Sample]) -> Bool {
+  samples.size == exam_size
+    and samples.count(sample => sample.fault is none) >= least_flawless
+    and Cause.all.all(cause => {
+      samples.count(sample => can_only_be(sample, cause)) >= least_of_each_cause
+    })
+}
+
+pub fn Exam.new(level: Level, samples: List<Sample>) -> Exam {
+  proved require is_searching(samples)
+
+  Exam { level, questions: samples.map(sample => Question { sample }) }
+}
+
+pub fn Exam.samples(self) -> List<Sample> { @questions.map(question => question.sample) }
+
+// Gives an answer, or changes one.
+pub fn Exam.answer(edit self, at: Size, answer: Answer) {
+  require at < exam_size
+  claim @level == old @level and @samples() == old @samples()
+  claim every place, question in old @questions {
+    @questions[place].answer == if place == at { some(answer) } else { question.answer }
+  }
+
+  @questions[at].answer = answer
+}
+
+// The first unanswered sample from this place on, or else the first of those before it.
+pub fn Exam.next_unanswered(self, from: Size) -> Size? {
+  require from <= exam_size
+  claim (result is none) == every question in @questions { question.answer is not none }
+  claim if result is some(at) { at < exam_size and @questions[at].answer is none }
+
+  if @questions[from..].find_where(question => question.answer is none) is some(ahead) {
+    return from + ahead
+  }
+
+  @questions.find_where(question => question.answer is none)
+}
+
+pub fn Exam.unanswered(self) -> Size { @questions.count(question => question.answer is none) }
+
+// An unanswered sample has no outcome, so it's neither a slip nor a false alarm.
+pub fn Question.outcome(self) -> Outcome? { judge(@sample, try @answer) }
+
+pub fn Exam.outcomes(self) -> List<Outcome?> { @questions.map(question => question.outcome()) }
+
+pub fn Exam.score(self) -> Score {
+  claim result.false_alarms == @questions.count(is_wrongly_rejected)
+  claim result.misses == @questions.count(is_wrongly_passed)
+  claim result.misreadings == @questions.count(is_misread)
+
+  outcomes = @outcomes()
+  Score {
+    unanswered: @unanswered(),
+    false_alarms: outcomes.count(outcome => outcome is some(:false_alarm(_))),
+    misses: outcomes.count(outcome => outcome is some(:missed(_))),
+    misreadings: outcomes.count(outcome => outcome is some(:wrong_thread(_) | :wrong_cause(_, _))),
+  }
+}
+
+spec fn is_wrongly_rejected(question: Question) -> Bool {
+  question.sample.fault is none and question.answer is some(:reject(_))
+}
+
+spec fn is_wrongly_passed(question: Question) -> Bool {
+  question.sample.fault is not none and question.answer is some(:pass)
+}
+
+spec fn is_misread(question: Question) -> Bool {
+  question.sample.fault is not none
+    and question.answer is some(:reject(diagnosis))
+    and not is_explained(question.sample, diagnosis)
+}
+
+pub fn Score.slips(self) -> Int { @misses + @misreadings }
+
+pub fn Score.shortfalls(self) -> List<Shortfall> {
+  Shortfall.all.filter(shortfall => match shortfall {
+    :unanswered => @unanswered > 0
+    :false_alarms => @false_alarms > false_alarms_allowed
+    :misses => @misses > misses_allowed
+    :slips => @slips() > slips_allowed
+  })
+}
+
+pub fn Score.signs_off(self) -> Bool {
+  claim result
+    == (@unanswered == 0 and @false_alarms <= 1 and @misses <= 1 and @misses + @misreadings <= 2)
+
+  @shortfalls().is_empty()
+}

@@ -1,0 +1,31 @@
+// Answers to an exam that are right but for some chosen mistakes.
+import ./exam { Exam }
+import ./fixtures { another_thread, reject, right_answer }
+import ./loom { Cause }
+import ./sample { Sample }
+import ./verdict { Answer }
+
+pub type Blunder = blank | false_alarm | miss | wrong_thread | wrong_cause
+
+fn answer_with(blunder: Blunder, sample: Sample) -> Answer? {
+  match blunder {
+    :blank => none
+    :miss => Answer.pass
+    :false_alarm | :wrong_thread => another_thread(sample)
+    :wrong_cause => reject(if sample.cause() == Cause.missed_pick { :misdraw } else { :missed_pick }, 0, 0)
+  }
+}
+
+// Each blunder is made on the first sample that it suits, and that has no other.
+pub fn answers_with(exam: Exam, blunders: [Blunder]) -> List<Answer?> {
+  var left = blunders.map(blunder => blunder), answers = List<Answer?>()
+  for sample in exam.samples() {
+    match left.find_where(blunder => (blunder == :false_alarm) == (sample.fault is none)) {
+      some(at) => answers.push(answer_with(left.remove(at), sample))
+      none => answers.push(right_answer(sample))
+    }
+  }
+
+  expect left.is_empty()
+  answers
+}
