@@ -26,16 +26,17 @@ pub spec fn is_due(roll: Roll, cause: Cause) -> Bool {
   }
 }
 
-pub fn causes_due(roll: Roll) -> List<Cause> {
+// `from_exam` has the causes that an exam brought back while this roll waited.
+pub fn causes_due(roll: Roll, from_exam: [Cause] = []) -> List<Cause> {
   claim every outcome in roll.outcomes() {
     if outcome is :wrong_cause(planted, named) { result.has(planted) and result.has(named) }
   }
 
-  claim every cause: Cause { result.has(cause) == is_due(roll, cause) }
+  claim every cause: Cause { result.has(cause) == (is_due(roll, cause) or from_exam.has(cause)) }
 
   outcomes = roll.outcomes()
   Cause.all.filter(cause => {
-    outcomes.any(outcome => outcome.brings_back(cause)) or is_still_owed(roll, outcomes, cause)
+    from_exam.has(cause) or outcomes.any(outcome => outcome.brings_back(cause)) or is_still_owed(roll, outcomes, cause)
   })
 }
 
@@ -126,7 +127,7 @@ pub fn deal(level: Level, due: [Cause], finer: Grade, seed: Int) -> Roll {
   Roll(level, samples)
 }
 
-pub fn deal_after(roll: Roll, seed: Int) -> Roll {
+pub fn deal_after(roll: Roll, seed: Int, from_exam: [Cause] = []) -> Roll {
   spec finer = second_look_grade(roll)
   claim result.level == roll.level_reached() and result.answers.is_empty()
   claim result.samples.size >= 7
@@ -148,8 +149,10 @@ pub fn deal_after(roll: Roll, seed: Int) -> Roll {
   }
 
   claim every cause: Cause {
-    has_sample(result.samples, finer, cause) == is_due(roll, cause)
+    has_sample(result.samples, finer, cause) == (is_due(roll, cause) or from_exam.has(cause))
   }
+
+  claim if not from_exam.is_empty() { has_sample(result.samples, finer, none) }
 
   // She's shown each of those causes twice with no other possible, and once is at her level.
   claim every sample in result.samples {
@@ -171,7 +174,7 @@ pub fn deal_after(roll: Roll, seed: Int) -> Roll {
     }
   }
 
-  deal(roll.level_reached(), causes_due(roll), second_look_grade(roll), seed)
+  deal(roll.level_reached(), causes_due(roll, from_exam: from_exam), second_look_grade(roll), seed)
 }
 
 // Whether she rightly named this cause, on cloth that no other could have woven.
@@ -186,8 +189,8 @@ spec fn has_read(roll: Roll, cause: Cause) -> Bool {
 }
 
 // `played` is the roll that was dealt after `last`, with any answers at all.
-pub proof fn she_cannot_climb_past_a_cause(last: Roll, seed: Int, played: Roll, cause: Cause) {
-  require played.samples == deal_after(last, seed).samples and played.level == last.level_reached()
+pub proof fn she_cannot_climb_past_a_cause(last: Roll, from_exam: [Cause], seed: Int, played: Roll, cause: Cause) {
+  require played.samples == deal_after(last, seed, from_exam: from_exam).samples and played.level == last.level_reached()
   require any sample in played.samples {
     is_second_look(played, sample) and sample.cause() == cause
   }
@@ -195,7 +198,7 @@ pub proof fn she_cannot_climb_past_a_cause(last: Roll, seed: Int, played: Roll, 
   claim if played.is_cleared() { has_read(played, cause) }
 
   if not played.is_cleared() { return }
-  dealt = deal_after(last, seed)
+  dealt = deal_after(last, seed, from_exam: from_exam)
   second = dealt.samples.find_where(
     sample => is_second_look(dealt, sample) and sample.cause() == cause
   ) else return

@@ -18,9 +18,10 @@ pub data Question { sample: Sample, answer: Answer? = none }
 pub type Exam { pub readonly level: Level, pub readonly questions: List<Question> }
   claim is_searching(@questions.map(question => question.sample))
 
-pub Exam is Json
-
 pub data Score { unanswered: Size, false_alarms: Size, misses: Size, misreadings: Size }
+
+pub Exam is Json
+pub Score is Json
 
 // A reason why she isn't signed off.
 pub type Shortfall = unanswered | false_alarms | misses | slips
@@ -76,6 +77,20 @@ pub fn Exam.unanswered(self) -> Size { @questions.count(question => question.ans
 pub fn Question.outcome(self) -> Outcome? { judge(@sample, try @answer) }
 
 pub fn Exam.outcomes(self) -> List<Outcome?> { @questions.map(question => question.outcome()) }
+
+pub fn Exam.causes_brought_back(self) -> List<Cause> {
+  claim every cause: Cause {
+    result.has(cause) == any question in @questions {
+      outcome = question.outcome()
+      (outcome is some(:wrong_cause(planted, named)) and (cause == planted or cause == named))
+        or outcome == :missed(cause)
+        or outcome == :wrong_thread(cause)
+    }
+  }
+
+  outcomes = @outcomes()
+  Cause.all.filter(cause => outcomes.any(outcome => outcome is some(it) and it.brings_back(cause)))
+}
 
 pub fn Exam.score(self) -> Score {
   claim result.false_alarms == @questions.count(is_wrongly_rejected)

@@ -3,6 +3,7 @@ import ./exam { Exam }
 import ./fixtures { another_thread, reject, right_answer }
 import ./loom { Cause }
 import ./sample { Sample }
+import ./trainee { Trainee }
 import ./verdict { Answer }
 
 pub type Blunder = blank | false_alarm | miss | wrong_thread | wrong_cause
@@ -28,4 +29,19 @@ pub fn answers_with(exam: Exam, blunders: [Blunder]) -> List<Answer?> {
 
   expect left.is_empty()
   answers
+}
+
+pub fn open_exam(trainee: Trainee) -> Exam {
+  :sitting(exam) = trainee.standing else panic("she isn't sitting an exam")
+  exam
+}
+
+// She starts an exam, makes just these blunders, and hands it in.
+pub fn sit(edit trainee: Trainee, blunders: [Blunder] = [], seed: Int = 0) {
+  trainee.start_exam(seed)
+  for at, answer in answers_with(open_exam(trainee), blunders) {
+    trainee.answer_exam(at, answer else continue)
+  }
+
+  trainee.hand_in(Clock.now())
 }

@@ -1,13 +1,20 @@
 // All that's saved about a trainee. Her level isn't stored, since it follows from her roll.
 import json { Json }
-import ./dealing { deal, deal_after }
+import ./dealing { deal, deal_after, deal_exam }
+import ./exam { exam_size }
 import ./grades { Level, top_level }
 import ./record { Record }
 import ./roll { Roll, meets_the_bar }
 import ./sample { is_true_to_grade }
+import ./standing { Result, Standing }
 import ./verdict { Answer, Outcome, judge }
 
-pub type Trainee { pub readonly roll: Roll, pub readonly record: Record }
+pub type Trainee {
+  pub readonly roll: Roll,
+  pub readonly record: Record,
+  pub readonly standing: Standing = :untested,
+  pub readonly results: List<Result> = [],  // The oldest is first.
+}
   // Whatever she does, her level only changes by a step up, for finishing the roll that she's on.
   claim every method {
     @level() == old @level()
@@ -42,15 +49,16 @@ pub fn Trainee.new(seed: Int) -> Trainee {
 pub fn Trainee.level(self) -> Level { @roll.level_reached() }
 
 pub fn Trainee.answer(edit self, answer: Answer) {
+  spec is_taken = not old @roll.is_finished() and not old @standing.is_sitting()
   claim old @level() <= @level() <= old @level() + 1
-  claim if old @roll.is_finished() { identical(self, old self) }
-  claim if not old @roll.is_finished() and old @level() < top_level {
+  claim if not is_taken { identical(self, old self) }
+  claim if is_taken and old @level() < top_level {
     (@level() > old @level()) == meets_the_bar(@roll)
   }
 
   // The roll takes her answer, and its outcome is the only one that's counted.
   claim @roll.level == old @roll.level and @roll.samples == old @roll.samples
-  claim if not old @roll.is_finished() {
+  claim if is_taken {
     outcome = judge(@roll.samples[old @roll.answers.size], answer)
     @roll.answers == old @roll.answers + [answer] and every counted: Outcome {
       @record.times(counted)
@@ -59,7 +67,7 @@ pub fn Trainee.answer(edit self, answer: Answer) {
   }
 
   // She's charged a false alarm just for rejecting good cloth, and a miss just for passing bad.
-  claim if not old @roll.is_finished() {
+  claim if is_taken {
     is_flawless = @roll.samples[old @roll.answers.size].fault is none
     alarms = if is_flawless and answer is :reject(_) { 1 } else { 0 }
     misses = if not is_flawless and answer is :pass { 1 } else { 0 }
@@ -67,19 +75,53 @@ pub fn Trainee.answer(edit self, answer: Answer) {
       and @record.misses() == old @record.misses() + misses
   }
 
-  if @roll.answer(answer) is some(outcome) { @record.add(outcome) }
+  if @standing.is_sitting() { return }
+  outcome = @roll.answer(answer) else return
+  @record.add(outcome)
+  if @standing is :earning_try(exam) and @roll.is_cleared() { @standing = :has_try(exam) }
 }
 
 // She can't leave a roll that's going badly for a fresh one.
 pub fn Trainee.start_next_roll(edit self, seed: Int) {
   claim @level() == old @level() and identical(@record, old @record)
-  claim if old @roll.is_finished() {
-    @roll == deal_after(old @roll, seed)
+  claim if old @roll.is_finished() and not old @standing.is_sitting() {
+    @roll == deal_after(old @roll, seed, from_exam: old @standing.causes_due())
   } else {
     identical(self, old self)
   }
 
-  if @roll.is_finished() { @roll = deal_after(@roll, seed) }
+  if @standing.is_sitting() or not @roll.is_finished() { return }
+  @roll = deal_after(@roll, seed, from_exam: @standing.causes_due())
+  if @standing is :awaiting_roll(exam) { @standing = :earning_try(exam) }
+}
+
+pub fn Trainee.start_exam(edit self, seed: Int) {
+  claim identical(self, Trainee { ..old self, standing: @standing })
+  claim if old @standing.may_start() {
+    @standing == :sitting(deal_exam(@level(), seed))
+  } else {
+    identical(self, old self)
+  }
+
+  if @standing.may_start() { @standing = :sitting(deal_exam(@level(), seed)) }
+}
+
+pub fn Trainee.answer_exam(edit self, at: Size, answer: Answer) {
+  require at < exam_size
+  claim identical(self, Trainee { ..old self, standing: @standing })
+  claim if not old @standing.is_sitting() { identical(self, old self) }
+
+  if edit @standing is :sitting(exam) { exam.answer(at, answer) }
+}
+
+pub fn Trainee.hand_in(edit self, now: Moment) {
+  claim identical(@roll, old @roll) and identical(@record, old @record)
+  claim not @standing.is_sitting()
+  claim if not old @standing.is_sitting() { identical(self, old self) }
+
+  :sitting(exam) = @standing else return
+  @results.push(Result { handed_in: now, level: exam.level, score: exam.score() })
+  @standing = :awaiting_roll(exam)
 }
 
 spec fn has_only_rejected(trainee: Trainee) -> Bool {

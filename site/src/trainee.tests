@@ -1,7 +1,9 @@
+import ./exam_fixtures { open_exam, sit }
 import ./fixtures { another_thread, reject, right_answer }
 import ./grades { top_level }
 import ./loom { Cause, Crossing }
 import ./sample { Sample }
+import ./standing { highest_sign_off }
 import ./verdict { Diagnosis, possible_causes }
 
 fn play_roll(edit trainee: Trainee, seed: Int, choose: fn(Sample) -> Answer) {
@@ -163,4 +165,93 @@ test "a wrong cause makes all of the second looks finer, and a miss doesn't" (se
   } else {
     expect_second_looks(trainee, 30, [:missed_pick, :misdraw])
   }
+}
+
+test "her roll waits for an exam, which changes neither her level nor her totals" {
+  var trainee = Trainee(101)
+  for sample in copy trainee.roll.samples[..each(2, 7)] { trainee.answer(right_answer(sample)) }
+  before = copy trainee
+  trainee.start_exam(0)
+  expect open_exam(trainee).level == before.level()
+  trainee.answer(:pass)
+  trainee.start_next_roll(0)
+  sit(edit trainee, blunders: [:miss, :false_alarm])
+  expect trainee.roll == before.roll and trainee.record == before.record
+}
+
+test "a try is earned only by clearing a roll that was dealt after the exam" {
+  var trainee = Trainee(101)
+  sit(edit trainee)
+  play_roll(edit trainee, 1, right_answer)
+  expect trainee.level() == 2 and not trainee.standing.may_start()
+  play_roll(edit trainee, 2, _ => :pass)
+  expect not trainee.standing.may_start()
+  for sample in copy trainee.roll.samples {
+    expect not trainee.standing.may_start()
+    trainee.answer(right_answer(sample))
+  }
+
+  expect trainee.standing.may_start()
+}
+
+test "she keeps a try until she uses it, and tries don't add up, even at the top level" {
+  var trainee = Trainee(101)
+  for _ in 0..4 {
+    for seed in 0..3 { play_roll(edit trainee, seed, right_answer) }
+    play_roll(edit trainee, 3, _ => :pass)
+    sit(edit trainee)
+    trainee.start_exam(1)
+    expect not trainee.standing.is_sitting()
+  }
+
+  expect trainee.results.map(listed => listed.level) == [4, 6, 6, 6]
+}
+
+test "a later failure doesn't take a sign-off away" {
+  var trainee = Trainee(101), highest = List<Level?>()
+  for fails_it in [true, false, true, false] {
+    if fails_it { sit(edit trainee, blunders: [:blank]) } else { sit(edit trainee) }
+    highest.push(highest_sign_off(trainee.results))
+    for seed in 0..2 { play_roll(edit trainee, seed, right_answer) }
+  }
+
+  expect highest == [none, some(3), some(3), some(6)]
+}
+
+test "an exam's slips come back in the next roll, with the waiting roll's, and only once" {
+  seed = each(0..8)
+  var trainee = Trainee(101)
+  trainee.start_exam(seed)
+  samples = open_exam(trainee).samples()
+  for at, sample in samples {
+    if sample.cause() == Cause.missed_pick { trainee.answer_exam(at, :pass) }
+    if sample.fault is none { trainee.answer_exam(at, reject(:broken_end, 0, 0)) }
+  }
+
+  trainee.hand_in(Clock.now())
+  play_roll(edit trainee, seed, sample => {
+    if sample.cause() == Cause.misdraw { :pass } else { right_answer(sample) }
+  })
+
+  expect_second_looks(trainee, 35, [:missed_pick, :misdraw])
+  play_roll(edit trainee, seed, right_answer)
+  expect trainee.roll.samples.size == 7
+}
+
+test "catching a second look in the waiting roll doesn't make up for an exam's slip" {
+  var trainee = Trainee { roll: deal(1, Cause.all, 2, 0), record: Record() }
+  sit(edit trainee, blunders: [:wrong_thread])
+  due = trainee.standing.causes_due()
+  play_roll(edit trainee, 0, right_answer)
+  expect due.size == 1
+  expect_second_looks(trainee, 35, due)
+}
+
+test "a trainee is saved and read back during an exam, and after it" {
+  var trainee = Trainee(1)
+  trainee.start_exam(0)
+  trainee.answer_exam(3, reject(:misdraw, 1, 2))
+  expect json.try_decode<Trainee>(json.encode(trainee)) == trainee
+  trainee.hand_in(Clock.now())
+  expect json.try_decode<Trainee>(json.encode(trainee)) == trainee
 }
