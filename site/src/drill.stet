@@ -1,26 +1,17 @@
 // The drill itself, which shows each sample, the verdict on it, and then the report on the roll.
-import icons { Icon }
 import ./bench { Bench }
 import ./comparison { Comparison }
 import ./dealing { is_second_look }
+import ./header { Header, Heading, SampleHeading, Tags, VerdictTag }
 import ./report { Report }
-import ./roll { Roll }
 import ./session
-import ./wording
 
 pub view Drill() {
   live roll = session.roll
+  live outcomes = @roll.outcomes()
   live shown: Int? = match session.stage {
     :inspecting(at) | :comparing(at) => at
     :finished => none
-  }
-
-  // On a phone the ticket is a long way down, and what follows it starts at the top.
-  task return_to_top {
-    restart on session.stage
-
-    await next_draw()
-    Window.scroll_into_view("drill-header")
   }
 
   <div class="drill">
@@ -35,10 +26,30 @@ pub view Drill() {
         "Some are flawless."
       </p>
     }
-    <header id="drill-header">
-      <Heading roll={@roll} shown={@shown}/>
-      <Progress roll={@roll} shown={@shown}/>
-    </header>
+    <Header stage={session.stage}>
+      if @shown is some(at) {
+        sample = @roll.samples[at]
+        <SampleHeading
+          sample={sample}
+          at={at}
+          count={@roll.samples.size}
+          is_second_look={is_second_look(@roll, sample)}
+        />
+      } else {
+        <Heading title="The end of the roll"/>
+      }
+      <Tags aria-label="This roll">
+        for at, sample in @roll.samples key at {
+          <VerdictTag
+            at={at}
+            outcome={@outcomes.get(at)}
+            is_shown={@shown == at}
+            is_finer={is_second_look(@roll, sample)}
+            on.review={session.review(at)}
+          />
+        }
+      </Tags>
+    </Header>
     match session.stage {
       :inspecting(at) => <Bench key={at} sample={@roll.samples[at]}/>
       :comparing(at) => <Comparison
@@ -55,43 +66,4 @@ pub view Drill() {
       />
     }
   </div>
-}
-
-view Heading(roll: Roll, shown: Int?) {
-  <hgroup>
-    if shown is some(at) {
-      sample = roll.samples[at]
-      <h2>"Sample {at + 1} of {roll.samples.size}"</h2>
-      if is_second_look(roll, sample) {
-        <span class="badge warning">"Second look, in finer cloth"</span>
-      }
-      <p>"{sample.pattern.title} in {sample.dye.title}, {sample.draft.ends()} threads wide"</p>
-    } else {
-      <h2>"The end of the roll"</h2>
-    }
-  </hgroup>
-}
-
-// A tag for each sample. One that she has answered opens its verdict again.
-view Progress(roll: Roll, shown: Int?) {
-  live outcomes = roll.outcomes()
-
-  <ol class="progress" aria-label="This roll">
-    for at, sample in roll.samples key at {
-      <li class.finer={is_second_look(roll, sample)} aria-current={if shown == at { "step" }}>
-        if @outcomes.get(at) is some(outcome) {
-          <button
-            class="plain"
-            class.right={outcome.is_right()}
-            aria-label="Sample {at + 1}: {wording.headline(outcome)}"
-            on.click={session.review(at)}
-          >
-            <Icon name={if outcome.is_right() { icons.check } else { icons.x }}/>
-          </button>
-        } else {
-          "{at + 1}"
-        }
-      </li>
-    }
-  </ol>
 }
