@@ -8,18 +8,25 @@ import ./history { History }
 import ./keys
 import ./practice { PracticeLoom }
 import ./session
+import ./sign_off { SignOff }
 import ./trainee { Trainee }
 
-// What's saved only changes by an answer, by the next roll, or by starting over once she has
-// agreed.
+// What's saved only changes by an answer, by the next roll, by starting an exam, or by handing it
+// in or starting over once she has agreed.
 claim never uses Storage.set except [
   session.save_answer,
   session.save_next_roll,
+  session.start_exam,
+  session.give_in_exam,
+  session.hand_in,
   session.start_over,
 ]
 
 claim never uses session.save_answer except [session.pass, session.reject]
 claim never uses Trainee.answer except [session.save_answer]
+claim never uses session.give_in_exam except [session.pass, session.reject]
+claim never uses Trainee.hand_in except [session.hand_in]
+claim before session.hand_in(_) { dialog.confirm returned true }
 claim never uses Trainee.new except [session.start_over]
 claim before session.start_over() { dialog.confirm returned true }
 
@@ -27,12 +34,28 @@ table Screen | label: Str {
   drill      | "Inspect"
   practice   | "Practice loom"
   history    | "Record"
+  sign_off   | "Sign-off"
 }
 
-var screen = Screen.drill
+var chosen = Screen.drill
+
+live screen = if session.is_sitting { Screen.sign_off } else { @chosen }
+live locked = Screen.all.filter(other => session.is_sitting and other != :sign_off)
+
+// A window that an exam has drawn to its tab stays there for the result.
+task follow_exam {
+  run while session.is_sitting
+
+  @chosen = :sign_off
+}
 
 view Page() {
-  <div class="page" on.keydown={if @screen == :drill { keys.press(event) }}>
+  <div
+    class="page"
+    on.keydown={
+      if @screen is :drill | :sign_off { keys.press(event, is_exam: @screen == :sign_off) }
+    }
+  >
     <Textures/>
     <header class="masthead">
       <h1><img src="/icon.svg" alt=""/>"Reading Faults in Cloth"</h1>
@@ -43,7 +66,8 @@ view Page() {
           aria-label="Screens"
           items={Screen.all}
           selected={@screen}
-          on.select={@screen = value}
+          disabled={@locked.map(other => Int(other))}
+          on.select={@chosen = value}
         >
           view label(screen) { {screen.label} }
         </Tabs>
@@ -61,6 +85,7 @@ view Page() {
           :drill => <Drill/>
           :practice => <PracticeLoom/>
           :history => <History/>
+          :sign_off => <SignOff/>
         }
       </Panel>
     </main>

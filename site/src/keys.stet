@@ -1,8 +1,8 @@
-// The drill's keyboard shortcuts.
+// The keyboard shortcuts, which are the same in a roll and in an exam.
 import widgets/shortcuts { Command, Listener }
 import ./loom { Cause }
 import ./marks { Direction }
-import ./session
+import ./session { Stage }
 import ./wording
 
 pub type Shortcut = move(Direction) | choose(Cause) | reject | pass | go_on
@@ -27,25 +27,28 @@ fn list_commands() -> List<Command<Shortcut>> {
 }
 
 // Those that apply now. The other keys are left to the browser, so that the arrows still scroll.
-live commands = all_commands.filter(command => {
-  if session.stage is :inspecting(_) { command.id != :go_on } else { command.id == :go_on }
-})
+fn commands_at(stage: Stage) -> List<Command<Shortcut>> {
+  all_commands.filter(command => {
+    if stage is :inspecting(_) { command.id != :go_on } else { command.id == :go_on }
+  })
+}
 
 var listener = Listener()
 
-pub fn press(event: KeyEvent) {
+pub fn press(event: KeyEvent, is_exam: Bool = false) {
   // A key that's held down would otherwise race through the verdict and the report.
   if event.repeat and event.key == "Enter" { return event.prevent_default() }
-  shortcut = @listener.press(event, @commands) else return
-  if shortcut is :move(_) or not event.repeat { run(shortcut) }
+  stage = if is_exam { session.exam_stage } else { session.stage }
+  shortcut = @listener.press(event, commands_at(stage)) else return
+  if shortcut is :move(_) or not event.repeat { run(shortcut, is_exam) }
 }
 
-fn run(shortcut: Shortcut) {
+fn run(shortcut: Shortcut, is_exam: Bool) {
   match shortcut {
     :move(direction) => session.move_mark(direction)
     :choose(cause) => session.choose_cause(cause)
     :reject => session.reject()
     :pass => session.pass()
-    :go_on => session.go_on()
+    :go_on => if is_exam { session.open_in_exam(none) } else { session.go_on() }
   }
 }

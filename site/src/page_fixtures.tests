@@ -6,6 +6,8 @@ import ./grades { Level }
 import ./loom { Fault }
 import ./roll { Roll }
 import ./sample { Sample }
+import ./trainee { Trainee }
+import ./verdict { Answer }
 
 // The samples have a broken end, no fault, a missed pick, and a misdraw that looks like a break.
 pub fn small_samples() -> List<Sample> {
@@ -82,6 +84,25 @@ pub fn diagnose(tab: BrowserTab, cause: Str, end: Int, pick: Int) {
   mark(tab, end, pick)
   tab.click(cause)
   tab.click("Tell the loom fixer")
+}
+
+pub fn saved_in(tab: BrowserTab) -> Trainee {
+  json.try_decode<Trainee>(tab.stored(:unsent, "trainee") else "") else panic("nothing was saved")
+}
+
+pub fn enter(tab: BrowserTab, answer: Answer) {
+  :reject(given) = answer else return tab.press("p")
+  mark(tab, given.mark.end, given.mark.pick)
+  tab.press("{Int(given.cause) + 1}")
+  tab.press("t")
+}
+
+pub fn start_exam(tab: BrowserTab) {
+  for control in ["Sign-off", "Start a test"] { tab.click(control) }
+}
+
+pub fn hand_in(tab: BrowserTab) {
+  for control in ["Hand in", "Hand it in"] { tab.click(control) }
 }
 
 // The figures under "Well read", "Misread", "Misses", "Rightly passed" and "False alarms".

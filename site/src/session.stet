@@ -17,18 +17,22 @@ live older_save = storage.slot("trainee", newcomer, on.outside_change: clear_ben
 live saved =
   storage.slot("trainee", @older_save.value, area: :unsent, on.outside_change: clear_bench())
 
-pub live level = @saved.value.level()
-pub live record = @saved.value.record
-pub live roll = @saved.value.roll
+pub live progress = @saved.value
+pub live level = @progress.level()
+pub live record = @progress.record
+pub live roll = @progress.roll
+pub live standing = @progress.standing
+pub live results = @progress.results
+pub live is_sitting = @standing.is_sitting()
 
 pub live is_save_unreadable =
   @saved.is_unreadable or (@saved.found is none and @older_save.is_unreadable)
 
-pub var mark: Crossing? = none
-pub var cause: Cause? = none
-
 // The answered sample whose verdict she's reading.
 var reviewed: Int? = none
+
+// The exam's sample that she has gone to.
+var opened: Int? = none
 
 pub type Stage = inspecting(at: Int) | comparing(at: Int) | finished
 
@@ -37,18 +41,53 @@ pub live stage: Stage = match @reviewed {
   else => if @roll.is_finished() { :finished } else { :inspecting(@roll.answers.size) }
 }
 
+pub live exam_stage: Stage = match @standing {
+  :sitting(exam) => :inspecting(@opened else exam.next_unanswered(0) else 0)
+  else => :finished
+}
+
+data Ticket { mark: Crossing? = none, cause: Cause? = none }
+
+// The roll's ticket waits with the roll. An exam's shows the answer that she gave, until she
+// touches it.
+var roll_ticket = Ticket {}
+var exam_ticket: Ticket? = none
+
+live ticket = match (@standing, @exam_stage) {
+  (:sitting(exam), :inspecting(at)) => @exam_ticket else ticket_for(exam.questions[at].answer)
+  else => @roll_ticket
+}
+
+fn ticket_for(answer: Answer?) -> Ticket {
+  some(:reject(given)) = answer else return Ticket {}
+  Ticket { mark: given.mark, cause: given.cause }
+}
+
+fn fill_in(filled: Ticket) {
+  if @is_sitting { @exam_ticket = filled } else { @roll_ticket = filled }
+}
+
+pub live mark = @ticket.mark
+pub live cause = @ticket.cause
+
 pub live diagnosis: Diagnosis? = match (@cause, @mark) {
   (some(cause), some(mark)) => Diagnosis { cause, mark }
   else => none
 }
 
-pub fn place_mark(crossing: Crossing) { @mark = crossing }
+pub fn place_mark(crossing: Crossing) { fill_in(Ticket { ..@ticket, mark: crossing }) }
 
 pub fn move_mark(direction: Direction) {
-  if @stage is :inspecting(at) { @mark = moved(@roll.samples[at].draft, @mark, direction) }
+  sample = match (@standing, @exam_stage, @stage) {
+    (:sitting(exam), :inspecting(at), _) => exam.questions[at].sample
+    (_, _, :inspecting(at)) => @roll.samples[at]
+    else => return
+  }
+
+  place_mark(moved(sample.draft, @mark, direction))
 }
 
-pub fn choose_cause(chosen: Cause) { @cause = chosen }
+pub fn choose_cause(chosen: Cause) { fill_in(Ticket { ..@ticket, cause: chosen }) }
 
 pub fn pass() { give(:pass) }
 
@@ -57,33 +96,61 @@ pub fn reject() {
 }
 
 fn give(answer: Answer) {
+  if @exam_stage is :inspecting(at) { return give_in_exam(at, answer) }
   :inspecting(at) = @stage else return
 
-  is_taken = save_answer(copy @roll, answer)
+  is_taken = save_answer(copy @progress, answer)
   clear_bench()
   if is_taken { @reviewed = at }
 }
 
-// Another tab may have answered already, and then this answer isn't about the next sample.
-fn save_answer(seen: Roll, answer: Answer) -> Bool {
-  @saved.change(trainee => {
-    is_current = trainee.roll == seen
-    if is_current { trainee.answer(answer) }
+fn give_in_exam(at: Int, answer: Answer) {
+  is_taken = save_step(copy @progress, (edit latest) => latest.answer_exam(at, answer))
+  if is_taken and @standing is :sitting(exam) { open_in_exam(exam.next_unanswered(at + 1) else at) }
+}
+
+// Another tab may have moved on from what she saw here, and then her step is dropped. It would be
+// about another sample, or skip a report, or hand in answers that she hasn't seen.
+fn save_step(seen: Trainee, step: pure fn(edit Trainee)) -> Bool {
+  @saved.change(latest => {
+    is_current = latest == seen
+    if is_current { step(edit latest) }
     is_current
   })
+}
+
+fn save_answer(seen: Trainee, answer: Answer) -> Bool {
+  save_step(seen, (edit latest) => latest.answer(answer))
 }
 
 pub fn review(at: Int) { @reviewed = at }
 
 // Leaves a verdict for the bench or the report, or the report for a new roll.
 pub fn go_on() {
-  if @stage == :finished { save_next_roll(copy @roll, new_seed()) }
+  if @stage == :finished { save_next_roll(copy @progress, new_seed()) }
   @reviewed = none
 }
 
-// Another tab may have finished a later roll, whose report she hasn't seen here.
-fn save_next_roll(seen: Roll, seed: Int) {
-  @saved.change(trainee => if trainee.roll == seen { trainee.start_next_roll(seed) })
+fn save_next_roll(seen: Trainee, seed: Int) {
+  _ = save_step(seen, (edit latest) => latest.start_next_roll(seed))
+}
+
+pub fn start_exam() {
+  seed = new_seed()
+  _ = save_step(copy @progress, (edit latest) => latest.start_exam(seed))
+  open_in_exam(none)
+}
+
+pub fn open_in_exam(at: Int?) {
+  @opened = at
+  @exam_ticket = none
+}
+
+// `seen` is how things stood when she was asked.
+pub fn hand_in(seen: Trainee) {
+  now = Clock.now()
+  _ = save_step(seen, (edit latest) => latest.hand_in(now))
+  open_in_exam(none)
 }
 
 pub fn start_over() {
@@ -95,7 +162,7 @@ pub fn start_over() {
 fn new_seed() -> Int { Random.below(1 << 30) }
 
 fn clear_bench() {
-  @mark = none
-  @cause = none
+  @roll_ticket = Ticket {}
   @reviewed = none
+  open_in_exam(none)
 }

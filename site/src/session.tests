@@ -1,23 +1,12 @@
 // No proof says that the page hands the rules just what she did, so this follows a whole career.
 import json
-import test_tabs { BrowserTab, css, open_tab }
+import test_tabs { BrowserTab, TabStorageArea, css, open_tab }
 import ./fixtures { right_answer }
 import ./grades { top_level }
 import ./loom { Fault }
-import ./page_fixtures { diagnose, mark, open_saved, tallies }
+import ./page_fixtures { diagnose, drawn_rows, enter, open_saved, saved_in, tallies }
 
 with test_tabs
-
-fn saved_in(tab: BrowserTab) -> Trainee {
-  json.try_decode<Trainee>(tab.stored(:unsent, "trainee") else "") else panic("nothing was saved")
-}
-
-fn enter(tab: BrowserTab, answer: Answer) {
-  :reject(given) = answer else return tab.press("p")
-  mark(tab, given.mark.end, given.mark.pick)
-  tab.press("{Int(given.cause) + 1}")
-  tab.press("t")
-}
 
 // In each roll she takes one faulty end for a missed pick, and reads the other samples right.
 fn answer_for(roll: Roll, at: Int) -> Answer {
@@ -168,4 +157,12 @@ test "a save from before the tests opens with the same samples, answers, level a
   expect tab.is_visible("Lehria in indigo, 40 threads wide")
   tab.click("Record")
   expect tallies(tab) == [15, 0, 1, 8, 0] and tab.stored(:unsent, "trainee") == level_4_save
+}
+
+test "with such a save she can start a test at once, in her level's grade" {
+  tab = open_saved(level_4_save, area: each(TabStorageArea.unsent, TabStorageArea.local))
+  page_fixtures.start_exam(tab)
+  expect tab.is_visible("Sample 1 of 20") and drawn_rows(tab, "sample")[0].size == 40
+  (before, after) = (json.decode<Trainee>(level_4_save), saved_in(tab))
+  expect after.roll == before.roll and after.record == before.record and after.results.is_empty()
 }

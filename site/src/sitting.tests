@@ -1,0 +1,185 @@
+import json
+import test_tabs { BrowserTab, css, open_tab, wait }
+import ./exam_fixtures { open_exam }
+import ./fixtures { reject, right_answer, rows_of, sample_of, twill }
+import ./loom { Fault }
+import ./page_fixtures {
+  diagnose, drawn_mark, drawn_rows, enter, hand_in, mark, open_saved, saved_in, small_samples,
+  start_exam,
+}
+import ./roll { Roll }
+
+with test_tabs
+
+fn open_new_exam() -> BrowserTab {
+  tab = open_tab("/")
+  start_exam(tab)
+  tab
+}
+
+// Its samples are flawless, broken, missed and misdrawn by turns, starting `shift` along.
+fn open_small_exam(shift: Int = 0) -> BrowserTab {
+  faults: List<Fault?> = [none, Fault.broken_end(1, 1), Fault.missed_pick(2), Fault.misdraw(1, 3)]
+  exam = Exam(1, List.filled_by(20, at => sample_of(twill(), faults[(at + shift) % 4])))
+  open_saved(
+    json.fill(
+      `{"roll": ?, "record": {}, "standing": {"sitting": ?}}`,
+      Roll(1, small_samples()),
+      exam,
+    )
+  )
+}
+
+fn is_locked(tab: BrowserTab) -> Bool {
+  ["Inspect", "Practice loom", "Record"].all(screen => tab.is_disabled(screen))
+}
+
+test "an answer goes straight on to the next unanswered sample, and the last one stays put" {
+  tab = open_small_exam()
+  tab.click("Pass the cloth")
+  expect tab.is_visible("Sample 2 of 20") and tab.is_visible("Sample 1: passed")
+  tab.click("Sample 19: unanswered")
+  diagnose(tab, "Misdrawn end", 4, 1)
+  expect tab.is_visible("Sample 20 of 20") and drawn_mark(tab) is none
+  tab.press("p")
+  expect tab.is_visible("Sample 2 of 20") and tab.is_visible("3 of 20 answered")
+  for _ in 2..=18 { tab.press("p") }
+  expect tab.is_visible("Sample 18 of 20") and tab.is_visible("20 of 20 answered")
+  tab.press("n")
+  expect tab.has_text(css("#given"), "You passed this one.") and is_locked(tab)
+}
+
+test "a tag opens its sample with her answer, which stands until she gives another" {
+  tab = open_small_exam()
+  diagnose(tab, "Misdrawn end", 4, 1)
+  tab.click("Sample 1: rejected")
+  expect drawn_mark(tab) == (4, 1) and tab.is_visible("“End 5 is on the wrong shaft.”")
+  tab.press("1")
+  tab.click("Sample 2: unanswered")
+  expect drawn_mark(tab) is none and tab.attribute("Broken end", "aria-pressed") == "false"
+
+  tab.click("Sample 1: rejected")
+  for key in ["left", "t"] { tab.press(key) }
+  expect open_exam(saved_in(tab)).questions[0].answer == reject(:misdraw, 3, 1)
+  tab.click("Sample 1: rejected")
+  tab.press("p")
+  tab.click("Sample 1: passed")
+  expect drawn_mark(tab) is none and tab.has_text(css("#given"), "You passed this one.")
+}
+
+test "a reload resumes the same test with her answers, and the other tabs stay locked" {
+  tab = open_new_exam()
+  samples = open_exam(saved_in(tab)).samples()
+  for sample in samples[..7] { enter(tab, right_answer(sample)) }
+  shown = tab.screen()
+  tab.reload()
+  expect tab.screen() == shown and tab.is_visible("Sample 8 of 20") and is_locked(tab)
+  for key in ["left", "right", "home"] { tab.press_in("Sign-off", key) }
+  expect tab.screen() == shown
+
+  for at, sample in samples {
+    tag = if at >= 7 { "unanswered" } else if sample.fault is none { "passed" } else { "rejected" }
+    tab.click("Sample {at + 1}: {tag}")
+    expect drawn_rows(tab, "sample") == rows_of(sample.draft, sample.fault)
+  }
+}
+
+test "each test is dealt afresh" {
+  tab = open_tab("/")
+  tab.press("p")
+  untested = json.encode(saved_in(tab))
+  var dealt = Set<List<Fault?>>()
+  for _ in 0..5 {
+    tab.store(:unsent, "trainee", untested)
+    start_exam(tab)
+    dealt.add(open_exam(saved_in(tab)).samples().map(sample => sample.fault))
+  }
+
+  expect dealt.size == 5
+}
+
+test "the roll's mark waits with the roll, and the keys here never reach that" {
+  tab = open_tab("/")
+  mark(tab, 3, 4)
+  tab.click("Sign-off")
+  for key in ["up", "1", "t", "p", "n"] { tab.press(key) }
+  expect tab.stored(:unsent, "trainee") is none
+  tab.click("Start a test")
+  expect drawn_mark(tab) is none
+  mark(tab, 9, 9)
+  hand_in(tab)
+  tab.click("Inspect")
+  expect tab.is_visible("Sample 1 of 7") and drawn_mark(tab) == (3, 4)
+}
+
+test "neither a held key nor a double click answers a sample that she hasn't seen" {
+  tab = open_small_exam()
+  tab.key_down("p")
+  tab.key_repeat("p")
+  tab.key_up("p")
+  expect tab.is_visible("1 of 20 answered")
+  _ = tab.bounding_box("Pass the cloth")  // Where the second click lands depends on the layout.
+  tab.double_click("Pass the cloth")
+  expect tab.is_visible("2 of 20 answered")
+}
+
+test "handing in asks first, and says how many samples are unanswered" {
+  (answered, words) = each((0, "20 samples are"), (19, "1 sample is"), (20, "No samples are"))
+  tab = open_small_exam()
+  for _ in 0..answered { tab.press("p") }
+  tab.click("Hand in")
+  expect tab.has_text(css("dialog"), "{words} unanswered.")
+  tab.press("p")
+  tab.click("Keep working")
+  expect is_locked(tab) and tab.is_visible("{answered} of 20 answered")
+  hand_in(tab)
+  expect tab.is_enabled("Record") and tab.is_disabled("Start a test")
+}
+
+test "another window leaves Record for the test, and stays for the result" {
+  (first, second) = (open_tab("/"), open_tab("/"))
+  second.click("Record")
+  start_exam(first)
+  expect second.screen() == first.screen() and is_locked(second)
+  expect drawn_rows(second, "sample") == drawn_rows(first, "sample")
+  second.press("p")
+  expect first.is_visible("Sample 1: passed")
+  hand_in(first)
+  expect second.screen() == first.screen() and second.is_visible("You aren't signed off yet")
+}
+
+test "a window that hasn't heard of the handing in can't answer, or hand in again" {
+  tab = open_small_exam()
+  sitting = json.encode(saved_in(tab))
+  hand_in(tab)
+  handed_in = json.encode(saved_in(tab))
+  tab.store(:unsent, "trainee", sitting)
+  tab.store(:unsent, "trainee", handed_in, is_heard: false)
+  wait(1s)
+
+  if each(true, false) { tab.press("p") } else { hand_in(tab) }
+  expect tab.stored(:unsent, "trainee") == handed_in and saved_in(tab).results.size == 1
+  expect tab.is_visible("You aren't signed off yet")
+}
+
+test "a window that hasn't heard of a test can't deal over it, or go on with the roll" {
+  tab = open_tab("/")
+  for key in ["p", "n"] { tab.press(key) }
+  untested = json.encode(saved_in(tab))
+  start_exam(tab)
+  sitting = json.encode(saved_in(tab))
+  tab.store(:unsent, "trainee", untested)
+  tab.click("Inspect")
+  tab.store(:unsent, "trainee", sitting, is_heard: false)
+
+  if each(true, false) { tab.click("Pass the cloth") } else { start_exam(tab) }
+  expect tab.stored(:unsent, "trainee") == sitting and tab.is_visible("0 of 20 answered")
+}
+
+test "the question about handing in goes when another window answers or hands in" {
+  (first, second) = (open_small_exam(), open_tab("/"))
+  second.click("Hand in")
+  expect second.is_visible("Hand it in")
+  if each(true, false) { first.press("p") } else { hand_in(first) }
+  expect not second.is_visible("Hand it in")
+}
