@@ -29,23 +29,33 @@ pub view History() {
     } else {
       <Tallies record={@record}/>
       <div class="sheet"><CauseTable record={@record}/></div>
+    }
+    if not @record.is_empty() or not session.results.is_empty() {
       <footer>
         <p>"Your record is kept in this browser only."</p>
-        <button on.click={if await confirm_start_over() { session.start_over() }}>
-          "Start over"
-        </button>
+        <button on.click={ask_to_start_over()}>"Start over"</button>
       </footer>
     }
   </div>
 }
 
-fn confirm_start_over() -> Bool {
-  await dialog.confirm(
+action ask_to_start_over() {
+  skip if running
+
+  is_sure = await dialog.confirm(
     "Start over?",
-    detail: "This erases your record, and puts you back at level 1.",
+    detail: "This erases your record and your sign-off tests, and puts you back at level 1.",
     accept: "Erase my record",
     is_destructive: true,
   )
+  if is_sure { session.start_over() }
+}
+
+// An exam that's started in another window locks this screen, and its question goes with it.
+task withdraw_question {
+  run while session.is_sitting
+
+  ask_to_start_over.stop()
 }
 
 view Ladder(reached: Level) {

@@ -1,5 +1,8 @@
+import json
 import test_tabs { BrowserTab, css, open_tab }
-import ./page_fixtures { open_roll, play, rows_in, small_samples, tallies }
+import ./page_fixtures {
+  hand_in, open_roll, play, rows_in, saved_in, small_samples, start_exam, tallies,
+}
 
 with test_tabs
 
@@ -48,4 +51,32 @@ test "starting over asks first" {
   expect tab.is_visible("Level 1 of 6") and tab.count(css(".tallies")) == 0
   tab.click("Inspect")
   expect tab.is_visible("Sample 1 of 7") and tab.is_visible("Pass the cloth")
+}
+
+test "starting over erases her tests and says so, even if they're all that she has done" {
+  tab = open_tab("/")
+  start_exam(tab)
+  hand_in(tab)
+  for control in ["Record", "Start over"] { tab.click(control) }
+  expect tab.has_text(css("dialog"), "erases your record and your sign-off tests")
+  for control in ["Erase my record", "Sign-off"] { tab.click(control) }
+  expect saved_in(tab).results.is_empty() and tab.is_enabled("Start a test")
+}
+
+test "the question about starting over goes when another window starts a test" {
+  (first, second) = (open_roll(), open_tab("/"))
+  for control in ["Pass the cloth", "Record", "Start over"] { second.click(control) }
+  expect second.is_visible("Erase my record")
+  start_exam(first)
+  expect not second.is_visible("Erase my record") and second.is_visible("Sample 1 of 20")
+}
+
+test "a window that hasn't heard of a test can't end it by starting over" {
+  tab = open_roll()
+  for control in ["Pass the cloth", "Record", "Start over"] { tab.click(control) }
+  var elsewhere = saved_in(tab)
+  elsewhere.start_exam(0)
+  tab.store(:unsent, "trainee", json.encode(elsewhere), is_heard: false)
+  tab.click("Erase my record")
+  expect saved_in(tab) == elsewhere and tab.is_visible("Sample 1 of 20")
 }

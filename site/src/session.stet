@@ -3,7 +3,7 @@ import storage
 import ./loom { Cause, Crossing }
 import ./marks { Direction, moved }
 import ./roll { Roll }
-import ./trainee { Trainee }
+import ./trainee { Trainee, after_starting_over }
 import ./verdict { Answer, Diagnosis }
 
 // Everyone starts on the same roll, which opens with a fault that's easy to see.
@@ -153,8 +153,11 @@ pub fn hand_in(seen: Trainee) {
   open_in_exam(none)
 }
 
+// Another tab may have started an exam that this one hasn't heard of.
 pub fn start_over() {
-  @saved.set(Trainee(new_seed()))
+  seed = new_seed()
+  @saved.change(latest => latest = after_starting_over(latest, seed))
+  if @is_sitting { return }
   _ = Storage.set(:local, "trainee", none)
   clear_bench()
 }

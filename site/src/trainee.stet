@@ -124,6 +124,17 @@ pub fn Trainee.hand_in(edit self, now: Moment) {
   @standing = :awaiting_roll(exam)
 }
 
+// She can't get out of an exam by starting over.
+pub fn after_starting_over(trainee: Trainee, seed: Int) -> Trainee {
+  claim if trainee.standing.is_sitting() {
+    identical(result, trainee)
+  } else {
+    result.level() == 1 and result.standing == :untested and result.results.is_empty()
+  }
+
+  if trainee.standing.is_sitting() { trainee } else { Trainee(seed) }
+}
+
 spec fn has_only_rejected(trainee: Trainee) -> Bool {
   every answer in trainee.roll.answers { answer is :reject(_) }
 }
