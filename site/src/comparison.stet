@@ -10,7 +10,14 @@ import ./sample { Sample }
 import ./verdict { Answer, Outcome, judge, possible_causes }
 import ./wording
 
-pub view Comparison(sample: Sample, answer: Answer, next_step: Str, on.next) {
+// An exam's verdicts outlast the roll that brings their causes back, and then promise nothing.
+pub view Comparison(
+  sample: Sample,
+  answer: Answer,
+  next_step: Str,
+  on.next,
+  is_still_due: Bool = true,
+) {
   var shows_chalk = true
   var zoom = Zoom()
 
@@ -25,7 +32,7 @@ pub view Comparison(sample: Sample, answer: Answer, next_step: Str, on.next) {
       </span>
       <div id="verdict">
         <h3>{wording.headline(@outcome)}</h3>
-        <Lesson sample={sample} outcome={@outcome}/>
+        <Lesson sample={sample} outcome={@outcome} is_still_due={is_still_due}/>
       </div>
       <button class="primary" autofocus aria-describedby="verdict" on.click={on.next()}>
         {next_step}<Icon name={icons.arrow_right}/>
@@ -82,7 +89,7 @@ fn difference_in_words(crossings: Int) -> Text {
   "The two cloths differ at {crossings.with_noun("ringed crossing", "ringed crossings")}."
 }
 
-view Lesson(sample: Sample, outcome: Outcome) {
+view Lesson(sample: Sample, outcome: Outcome, is_still_due: Bool) {
   live causes = possible_causes(sample)
 
   // A misdrawn end that looks broken has the signs of a break, which is the first in the list.
@@ -93,20 +100,24 @@ view Lesson(sample: Sample, outcome: Outcome) {
       :passed => "This cloth is flawless, and the loom keeps running."
       :false_alarm(_) => "This cloth is flawless. The fixer would have stopped a good loom."
       :caught(_) => "Your diagnosis weaves this very cloth. The fixer knows just where to go."
-      :wrong_thread(planted) => {
-        "The fixer would have gone to a thread that's fine. {@sign} {wording.comes_back(planted)}"
-      }
-      :wrong_cause(planted, named) => {
-        "It was {wording.listed([planted], "")}. {@sign} "
-        "You'll see this and {wording.listed([named], "")} again in the next roll, "
-        if sample.grade < finest_grade { "in finer cloth." } else { "in cloth as fine as this." }
-      }
-      :missed(planted) => {
-        "It had {wording.listed([planted], "")}. {@sign} {wording.comes_back(planted)}"
-      }
+      :wrong_thread(_) => "The fixer would have gone to a thread that's fine. {@sign}"
+      :wrong_cause(planted, _) => "It was {wording.listed([planted], "")}. {@sign}"
+      :missed(planted) => "It had {wording.listed([planted], "")}. {@sign}"
     }
+    if is_still_due and promise(sample, outcome) is some(words) { " {words}" }
   </p>
   if @causes.size > 1 {
     <p class="look-alike">{wording.look_alikes(@causes)}</p>
+  }
+}
+
+fn promise(sample: Sample, outcome: Outcome) -> Text? {
+  match outcome {
+    :missed(planted) | :wrong_thread(planted) => wording.comes_back(planted)
+    :wrong_cause(_, named) => {
+      cloth = if sample.grade < finest_grade { "finer cloth" } else { "cloth as fine as this" }
+      "You'll see this and {wording.listed([named], "")} again in the next roll, in {cloth}."
+    }
+    :passed | :false_alarm(_) | :caught(_) => none
   }
 }

@@ -61,6 +61,7 @@ pub view Drill() {
       />
       :finished => <Report
         roll={@roll}
+        from_exam={session.standing.causes_due()}
         on.review={session.review(value)}
         on.next={session.go_on()}
       />

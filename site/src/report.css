@@ -21,9 +21,10 @@ p { margin: 0.25rem 0 0; }
 li { margin: 0; }
 li button { display: grid; grid-template-columns: 1fr; justify-items: stretch; gap: 0; width: 100%; padding: 0; text-align: start; }
 li :global(.towel) { overflow: hidden; margin-bottom: 0.4rem; border-radius: 6px; transition: translate 0.15s; }
-li button:hover :global(.towel) { translate: 0 -3px; }
+li button:enabled:hover :global(.towel) { translate: 0 -3px; }
 small { color: var(--wrong); }
 .right small { color: var(--right); }
+button:disabled small { color: inherit; }
 
 @media (max-width: 44rem) {
   .summary button { flex: 1 0 100%; }

@@ -31,7 +31,7 @@ pub live is_save_unreadable =
 // The answered sample whose verdict she's reading.
 var reviewed: Int? = none
 
-// The exam's sample that she has gone to.
+// The exam's sample that she has gone to, to answer it or to read its verdict.
 var opened: Int? = none
 
 pub type Stage = inspecting(at: Int) | comparing(at: Int) | finished
@@ -43,7 +43,10 @@ pub live stage: Stage = match @reviewed {
 
 pub live exam_stage: Stage = match @standing {
   :sitting(exam) => :inspecting(@opened else exam.next_unanswered(0) else 0)
-  else => :finished
+  else => match (@standing.handed_in(), @opened) {
+    (some(exam), some(at)) if exam.questions[at].answer is not none => :comparing(at)
+    else => :finished
+  }
 }
 
 data Ticket { mark: Crossing? = none, cause: Cause? = none }

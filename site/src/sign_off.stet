@@ -1,25 +1,72 @@
 // The Sign-off tab: the exam that she's sitting, or else how her exams have gone.
-import ./exam { exam_size, false_alarms_allowed, misses_allowed, slips_allowed }
-import ./header { Header, Heading }
+import ./comparison { Comparison }
+import ./exam { Exam, exam_size, false_alarms_allowed, misses_allowed, slips_allowed }
+import ./header { Header, Heading, SampleHeading, Tags, VerdictTag }
+import ./report { ExamReport }
 import ./session
 import ./sitting { Sitting }
 import ./standing { Standing, highest_sign_off }
 
+live is_still_due = session.standing is :awaiting_roll(_)
+
 pub view SignOff() {
   match (session.standing, session.exam_stage) {
     (:sitting(exam), :inspecting(at)) => <Sitting exam={exam} at={at}/>
+    (_, :comparing(at)) => if session.standing.handed_in() is some(exam) {
+      <Review exam={exam} at={at}/>
+    }
     else => <Overview/>
   }
 }
 
 view Overview() {
-  live highest = highest_sign_off(session.results)
+  live title: Text = match highest_sign_off(session.results) {
+    some(level) => "Your highest sign-off is at level {level}"
+    none => "You aren't signed off yet"
+  }
 
   <div class="sign-off">
     <Header stage={session.exam_stage}>
-      <Heading title={@highest.map(level => "You're signed off at level {level}") else "You aren't signed off yet"}/>
+      <Heading title={@title}/>
     </Header>
     <NextExam/>
+    if session.standing.handed_in() is some(exam) {
+      <ExamReport
+        taken={exam}
+        is_still_due={@is_still_due}
+        on.review={session.open_in_exam(value)}
+      />
+    }
+  </div>
+}
+
+view Review(exam: Exam, at: Int) {
+  live question = exam.questions[at]
+
+  <div class="sign-off">
+    <Header stage={session.exam_stage}>
+      <SampleHeading sample={@question.sample} at={at} count={exam_size}/>
+      <Tags aria-label="This test">
+        for place, outcome in exam.outcomes() key place {
+          <VerdictTag
+            at={place}
+            outcome={outcome}
+            is_shown={place == at}
+            on.review={session.open_in_exam(place)}
+          />
+        }
+      </Tags>
+    </Header>
+    if @question.answer is some(answer) {
+      <Comparison
+        key={at}
+        sample={@question.sample}
+        answer={answer}
+        is_still_due={@is_still_due}
+        next_step="See the result"
+        on.next={session.open_in_exam(none)}
+      />
+    }
   </div>
 }
 
@@ -35,16 +82,21 @@ view NextExam() {
         "and at most {slips_allowed} faults missed or misread in all."
       </p>
     </div>
-    <button class="primary" disabled={not session.standing.may_start()} aria-describedby="try" on.click={session.start_exam()}>
+    <button
+      class="primary"
+      disabled={not session.standing.may_start()}
+      aria-describedby="try"
+      on.click={session.start_exam()}
+    >
       "Start a test"
     </button>
   </section>
 }
 
 table availability(standing: Standing) -> Str {
-  :untested => "You can start your first test at any time."
-  :sitting(_) => "You're taking a test."
+  :untested         => "You can start your first test at any time."
+  :sitting(_)       => "You're taking a test."
   :awaiting_roll(_) => "To start another test, clear a roll that's dealt after your last one. The roll that's waiting doesn't count."
-  :earning_try(_) => "To start another test, clear a roll."
-  :has_try(_) => "You've cleared a roll, so you can start another test."
+  :earning_try(_)   => "To start another test, clear a roll."
+  :has_try(_)       => "You've cleared a roll, so you can start another test."
 }

@@ -1,0 +1,159 @@
+import test_tabs { BrowserTab, css, open_tab }
+import ./exam { can_only_be }
+import ./exam_fixtures { Blunder, answers_with, open_exam }
+import ./fixtures { reject, right_answer, rows_of }
+import ./loom { Cause }
+import ./page_fixtures { drawn_rows, enter, hand_in, saved_in, start_exam, tallies }
+import ./sample { Sample }
+
+with test_tabs
+
+fn headline(tab: BrowserTab) -> Text { tab.texts(css("#summary h3")).join("") }
+
+fn begin(tab: BrowserTab) -> List<Sample> {
+  start_exam(tab)
+  open_exam(saved_in(tab)).samples()
+}
+
+fn take_exam(tab: BrowserTab, blunders: [Blunder]) -> List<Sample> {
+  samples = begin(tab)
+  for at, answer in answers_with(open_exam(saved_in(tab)), blunders) {
+    if answer is some(given) { enter(tab, given) } else { tab.click("Sample {at + 2}: unanswered") }
+  }
+
+  hand_in(tab)
+  samples
+}
+
+// She reads the rest of her roll right, and stops at its report.
+fn clear_roll(tab: BrowserTab) {
+  tab.click("Inspect")
+  tab.focus(css("#cloth"))
+  roll = saved_in(tab).roll
+  for sample in roll.samples[roll.answers.size..] {
+    enter(tab, right_answer(sample))
+    tab.press("n")
+  }
+}
+
+test "a test signs her off and leaves the drill alone, and a later roll earns the next" {
+  set_time_limit(120s)
+  tab = open_tab("/")
+  for answer in [reject(:broken_end, 18, 7), :pass] {
+    enter(tab, answer)
+    tab.press("n")
+  }
+
+  samples = take_exam(tab, [])
+  flawless = samples.count(sample => sample.fault is none)
+  expect samples.map(sample => sample.draft.ends()) == [25; 20]
+  expect headline(tab) == "Signed off at level 1" and tab.count(css("#summary p")) == 0
+  expect tallies(tab) == [20 - flawless, 0, 0, flawless, 0] and tab.is_visible("Level 1 of 6")
+  tab.click("Record")
+  expect tallies(tab) == [1, 0, 0, 1, 0]
+  tab.click("Inspect")
+  expect tab.is_visible("Sample 3 of 7")
+
+  clear_roll(tab)
+  tab.click("Sign-off")
+  expect tab.is_visible("Level 2 of 6") and tab.is_disabled("Start a test")
+  expect tab.has_text(css("#try"), "clear a roll that's dealt after your last one")
+  for control in ["Inspect", "Start the next roll", "Sign-off"] { tab.click(control) }
+  expect tab.is_disabled("Start a test") and tab.has_text(css("#try"), "clear a roll")
+  clear_roll(tab)
+  expect begin(tab).map(sample => sample.draft.ends()) == [35; 20] and headline(tab) == ""
+}
+
+test "a failure gives every reason, and totals only the samples that she answered" {
+  tab = open_tab("/")
+  samples = take_exam(tab, [
+    :blank, :miss, :miss, :wrong_cause, :wrong_thread, :false_alarm, :false_alarm, :false_alarm,
+  ])
+  flawless = samples.count(sample => sample.fault is none)
+  expect headline(tab) == "Not signed off" and tab.is_visible("You aren't signed off yet")
+  expect tab.texts(css(".shortfall")) == [
+    "You left 1 sample unanswered, and all 20 need an answer.",
+    "You raised 3 false alarms, and the limit is 1.",
+    "You missed 2 faults, and the limit is 1.",
+    "You missed or misread 4 faults in all, and the limit is 2.",
+  ]
+  expect tallies(tab) == [20 - flawless - 5, 2, 2, flawless - 3, 3]
+}
+
+test "each answered sample opens its verdict, even after a reload and another roll" {
+  tab = open_tab("/")
+  samples = take_exam(tab, [:miss, :blank])
+  missed = samples.find_where(sample => sample.fault is not none) else panic("none is flawed")
+  tile = css(".samples li:nth-child({missed + 1}) button")
+  expect tab.texts(css(".samples button:disabled small")) == ["Unanswered"]
+  tab.click(tile)
+  expect tab.texts(css("#verdict h3")) == ["A fault got past you"]
+  expect drawn_rows(tab, "actual") == rows_of(samples[missed].draft, samples[missed].fault)
+  expect tab.has_text(css("#verdict"), "next roll")
+  expect (tab.count(css(".progress button")), tab.count(css(".progress .right"))) == (19, 18)
+  tab.click(css(".progress li:last-child button"))
+  expect tab.is_visible("Sample 20 of 20")
+  expect drawn_rows(tab, "woven") == rows_of(samples[19].draft, samples[19].fault)
+  tab.press("n")
+  expect headline(tab) == "Not signed off"
+
+  clear_roll(tab)
+  tab.press("n")
+  tab.reload()
+  tab.click("Sign-off")
+  expect tab.has_text(css(".due"), "This test brought back")
+  tab.click(tile)
+  expect tab.is_visible("A fault got past you") and not tab.has_text(css("#verdict"), "next roll")
+  tab.click("See the result")
+  expect headline(tab) == "Not signed off"
+}
+
+test "its slips are named by the result and the waiting roll's report, and come back after that" {
+  tab = open_tab("/")
+  samples = begin(tab)
+  passed = samples.find_where(sample => sample.cause() == Cause.missed_pick)
+  confused = samples.find_where(sample => can_only_be(sample, :misdraw))
+  for at, sample in samples {
+    enter(
+      tab,
+      if at == passed {
+        :pass
+      } else if at == confused {
+        reject(:broken_end, 12, 7)
+      } else {
+        right_answer(sample)
+      },
+    )
+  }
+
+  hand_in(tab)
+  all_three = "a second look at a broken end, a missed pick and a misdrawn end"
+  expect headline(tab) == "Signed off at level 1" and tab.has_text(css(".due"), all_three)
+  clear_roll(tab)
+  expect tallies(tab) == [4, 0, 0, 3, 0] and tab.has_text(css(".due"), all_three)
+
+  tab.click("Start the next roll")
+  next = saved_in(tab).roll.samples
+  expect next[..7].all(sample => sample.draft.ends() == 30) and 11 <= next.size <= 12
+  expect next[7..].all(sample => sample.draft.ends() == 35)
+  expect next[7..].filter_map(sample => sample.cause()).sorted_by(cause => Int(cause)) == Cause.all
+}
+
+test "a miss that she mends after a reload isn't counted" {
+  tab = open_tab("/")
+  samples = begin(tab)
+  flawed = samples.find_where(sample => sample.fault is not none) else panic("none is flawed")
+  tab.click("Sample {flawed + 1}: unanswered")
+  tab.press("p")
+  for sample in samples[flawed + 1..flawed + 7] { enter(tab, right_answer(sample)) }
+  tab.reload()
+  expect tab.is_visible("7 of 20 answered")
+
+  tab.click("Sample {flawed + 1}: passed")
+  for sample in [samples[flawed]] + samples[flawed + 7..] + samples[..flawed] {
+    enter(tab, right_answer(sample))
+  }
+
+  hand_in(tab)
+  expect headline(tab) == "Signed off at level 1" and tallies(tab) is [_, 0, 0, _, 0]
+}
