@@ -18,6 +18,8 @@ p { margin: 0.25rem 0 0; }
   list-style: none;
 }
 
+.long .samples { grid-template-columns: repeat(auto-fill, minmax(clamp(6rem, 14vw, 9rem), 1fr)); }
+
 li { margin: 0; }
 li button { display: grid; grid-template-columns: 1fr; justify-items: stretch; gap: 0; width: 100%; padding: 0; text-align: start; }
 li :global(.towel) { overflow: hidden; margin-bottom: 0.4rem; border-radius: 6px; transition: translate 0.15s; }

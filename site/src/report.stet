@@ -42,7 +42,7 @@ pub view ExamReport(taken: Exam, is_still_due: Bool, on.review: Int) {
   live score = taken.score()
   live causes = wording.listed(taken.causes_brought_back(), "and")
 
-  <div class="report">
+  <div class="report long">
     <section class="summary sheet" class.cleared={@score.signs_off()} aria-label="Your latest result">
       <div id="summary">
         <h3>if @score.signs_off() { "Signed off at level {taken.level}" } else { "Not signed off" }</h3>

@@ -1,4 +1,5 @@
 .sign-off { display: grid; grid-template-columns: minmax(0, 1fr); gap: 0.75rem; }
+h2 { margin: 0.75rem 0 0; font: 700 1.25rem var(--font-heading); }
 p { margin: 0; }
 
 .next { display: flex; flex-wrap: wrap; align-items: center; gap: 0.75rem 1.5rem; }

@@ -1,11 +1,14 @@
 // The Sign-off tab: the exam that she's sitting, or else how her exams have gone.
+import fields
+import locale
+import extra/data_table
 import ./comparison { Comparison }
 import ./exam { Exam, exam_size, false_alarms_allowed, misses_allowed, slips_allowed }
 import ./header { Header, Heading, SampleHeading, Tags, VerdictTag }
 import ./report { ExamReport }
 import ./session
 import ./sitting { Sitting }
-import ./standing { Standing, highest_sign_off }
+import ./standing { Result, Standing, highest_sign_off }
 
 live is_still_due = session.standing is :awaiting_roll(_)
 
@@ -31,11 +34,14 @@ view Overview() {
     </Header>
     <NextExam/>
     if session.standing.handed_in() is some(exam) {
+      <h2>"Your latest test"</h2>
       <ExamReport
         taken={exam}
         is_still_due={@is_still_due}
         on.review={session.open_in_exam(value)}
       />
+      <h2>"Your tests"</h2>
+      <div class="sheet"><ResultTable results={session.results}/></div>
     }
   </div>
 }
@@ -96,7 +102,47 @@ view NextExam() {
 table availability(standing: Standing) -> Str {
   :untested         => "You can start your first test at any time."
   :sitting(_)       => "You're taking a test."
-  :awaiting_roll(_) => "To start another test, clear a roll that's dealt after your last one. The roll that's waiting doesn't count."
+  :awaiting_roll(_) => "To start another, clear a roll that's dealt after your last test. The roll that's waiting doesn't count."
   :earning_try(_)   => "To start another test, clear a roll."
   :has_try(_)       => "You've cleared a roll, so you can start another test."
+}
+
+data Row {
+  number: Int,
+  date: Text,
+  level: Int,
+  result: Text,
+  misses: Int,
+  misreadings: Int,
+  false_alarms: Int,
+}
+
+Row is fields.Fields
+
+fn row_for(number: Int, listed: Result) -> Row {
+  Row {
+    number,
+    date: locale.moment_date(listed.handed_in),
+    level: listed.level,
+    result: if listed.score.signs_off() { "Signed off" } else { "Not signed off" },
+    misses: listed.score.misses,
+    misreadings: listed.score.misreadings,
+    false_alarms: listed.score.false_alarms,
+  }
+}
+
+view ResultTable(results: [Result]) {
+  live columns = [
+    data_table.column("date", "Date", sortable: false),
+    data_table.column("level", "Level", sortable: false),
+    data_table.column("result", "Result", sortable: false),
+    data_table.column("misses", "Misses", sortable: false, numeric: true),
+    data_table.column("misreadings", "Misreadings", sortable: false, numeric: true),
+    data_table.column("false_alarms", "False alarms", sortable: false, numeric: true),
+  ]
+  live rows = List.filled_by(results.size, at => row_for(at + 1, results[at])).reversed()
+  live table = data_table.table(@rows, row => "{row.number}", @columns)
+
+  <data_table.Table table={@table} label="Your tests, newest first"/>
+  if results.size > data_table.Query {}.page_size { <data_table.Footer table={@table}/> }
 }

@@ -1,10 +1,13 @@
-import test_tabs { BrowserTab, css, open_tab }
+import json
+import test_tabs { BrowserTab, css, open_blank_tab, open_tab, wait }
+import time
 import ./exam { can_only_be }
-import ./exam_fixtures { Blunder, answers_with, open_exam }
+import ./exam_fixtures { Blunder, answers_with, open_exam, sit }
 import ./fixtures { reject, right_answer, rows_of }
 import ./loom { Cause }
-import ./page_fixtures { drawn_rows, enter, hand_in, saved_in, start_exam, tallies }
+import ./page_fixtures { drawn_rows, enter, hand_in, open_saved, saved_in, start_exam, tallies }
 import ./sample { Sample }
+import ./trainee { Trainee }
 
 with test_tabs
 
@@ -57,7 +60,7 @@ test "a test signs her off and leaves the drill alone, and a later roll earns th
   clear_roll(tab)
   tab.click("Sign-off")
   expect tab.is_visible("Level 2 of 6") and tab.is_disabled("Start a test")
-  expect tab.has_text(css("#try"), "clear a roll that's dealt after your last one")
+  expect tab.has_text(css("#try"), "clear a roll that's dealt after your last test")
   for control in ["Inspect", "Start the next roll", "Sign-off"] { tab.click(control) }
   expect tab.is_disabled("Start a test") and tab.has_text(css("#try"), "clear a roll")
   clear_roll(tab)
@@ -156,4 +159,53 @@ test "a miss that she mends after a reload isn't counted" {
 
   hand_in(tab)
   expect headline(tab) == "Signed off at level 1" and tallies(tab) is [_, 0, 0, _, 0]
+}
+
+fn listed(tab: BrowserTab) -> List<Text> {
+  tab.texts(css("tbody td, tbody th")).chunks(6).map(cells => cells.join(" | "))
+}
+
+fn earn_try(edit trainee: Trainee) {
+  for seed in 0..2 {
+    for sample in copy trainee.roll.samples { trainee.answer(right_answer(sample)) }
+    trainee.start_next_roll(seed)
+  }
+}
+
+test "a blank test is listed above her pass, takes nothing away and brings nothing back" {
+  var trainee = Trainee(101)
+  sit(edit trainee, blunders: [:wrong_thread, :wrong_cause, :false_alarm])
+  earn_try(edit trainee)
+  tab = open_saved(json.encode(trainee))
+  wait(48h)
+  start_exam(tab)
+  hand_in(tab)
+
+  rows = listed(tab).map(row => row.cut_text(" | "))
+  expect rows.filter_map(row => row.1)
+    == ["3 | Not signed off | 0 | 0 | 0", "1 | Signed off | 0 | 2 | 1"]
+  expect rows[0].0 != rows[1].0
+  expect tab.is_visible("Your highest sign-off is at level 1") and headline(tab) == "Not signed off"
+  expect tab.count(css(".due")) == 0 and tab.is_disabled("Start a test")
+  clear_roll(tab)
+  expect tab.count(css(".due")) == 0
+}
+
+test "every test of a long list can be reached, under the date that it had where she is" {
+  var trainee = Trainee(101)
+  evening = time.parse("2027-01-01T20:00:00Z") else panic("that's a moment")
+  for day in 0..27 {
+    trainee.start_exam(day)
+    trainee.hand_in(evening + 24h * day)
+    earn_try(edit trainee)
+  }
+
+  tab = open_blank_tab()
+  tab.set_time_zone("Asia/Karachi")
+  tab.visit("/")
+  tab.store(:unsent, "trainee", json.encode(trainee))
+  tab.click("Sign-off")
+  expect listed(tab).size == 25 and listed(tab)[0].starts_with("Jan 28, 2027 | 6")
+  tab.click("Next page")
+  expect listed(tab).map(row => row.first_bytes(15)) == ["Jan 3, 2027 | 3", "Jan 2, 2027 | 1"]
 }
