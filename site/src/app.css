@@ -10,7 +10,8 @@ h1 img { width: 2rem; height: 2rem; }
 
 @media (max-width: 32rem) {
   .masthead { gap: 0 0.5rem; }
-  h1 { flex: 1 0 100%; }
+  h1 { flex: 1 1 0; gap: 0.4rem; font-size: 1.1rem; }
+  nav { flex: 1 0 100%; order: 1; }
   h1 img { width: 1.6rem; height: 1.6rem; }
   .rungs { display: none; }
 }

@@ -34,7 +34,7 @@ test "every screen fits a small phone" {
     tab.press("n")
   }
 
-  for screen in ["Practice loom", "Record", "Inspect"] {
+  for screen in ["Practice loom", "Record", "Sign-off", "Inspect"] {
     tab.click(screen)
     expect not tab.overflows_horizontally(page)
   }

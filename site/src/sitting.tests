@@ -183,3 +183,33 @@ test "the question about handing in goes when another window answers or hands in
   if each(true, false) { first.press("p") } else { hand_in(first) }
   expect not second.is_visible("Hand it in")
 }
+
+test "on a phone the four tabs, her level and the 20 tags all fit, and so does the result" {
+  width = each(320, 360)
+  tab = open_small_exam()
+  tab.resize(width, 640)
+  diagnose(tab, "Broken end", 1, 1)
+  tab.press("p")
+  tab.reload()
+  tabs = List.filled_by(4, at => "[role=tab]:nth-of-type({at + 1})")
+  tags = List.filled_by(20, at => ".tags li:nth-child({at + 1}) button")
+  for part in tabs + tags + ["#level"] {
+    box = tab.bounding_box(css(part))
+    expect box.x >= 0.0 and box.x + box.width <= F64(width) and box.width >= 24.0
+  }
+
+  expect ["html", "[role=tablist]", ".tags"].all(part => not tab.overflows_horizontally(css(part)))
+  hand_in(tab)
+  expect not tab.overflows_horizontally(css("html"))
+  tab.click(css(".samples li:first-child button"))
+  expect tab.is_visible("False alarm") and not tab.overflows_horizontally(css("html"))
+}
+
+test "on a phone her last answer brings the way to hand in into view" {
+  tab = open_small_exam()
+  tab.resize(360, 600)
+  for _ in 0..19 { tab.press("p") }
+  tab.click("Pass the cloth")
+  wait(1s)
+  expect 0.0 <= tab.bounding_box("Hand in").y < 300.0
+}
