@@ -161,3 +161,15 @@ test "the card's numbers can be read on eight shafts, and stay on the card" {
 
   expect right_of_last <= card.x + card.width and not tab.overflows_horizontally(css("html"))
 }
+
+test "on a laptop the card is much smaller than the sample, with its words beside it" {
+  pattern = each(Pattern.twill, Pattern.star)
+  tab = open_roll([sample_of(pattern.border(1), none)] + small_samples())
+  tab.resize(1280, each(720, 900))
+  [sample, card, plan, words] = ["#sample", ".pattern-card", "#card", ".pattern-card h3"].map(
+    part => tab.bounding_box(css(part))
+  ) else panic("there are four")
+  expect card.height < 0.65 * sample.height and plan.width < 0.5 * sample.width
+  expect words.x >= plan.x + plan.width and words.y < plan.y + plan.height
+  expect 14.0 <= tab.bounding_box(css("#card text", text: "1")).height <= 22.0
+}
