@@ -12,6 +12,7 @@
   /* These are drawn on cloth, so they're the same in the light and in the dark. */
   --chalk: #5ff2ff;
   --flaw: #ff6fd0;
+  --ring-chalk: #b4ff1e;
 
   --cloth-shadow: 0 10px 24px -12px rgb(30 20 0 / 0.6);
   --right: light-dark(#1d7044, #72d6a0);

@@ -3,36 +3,13 @@
 // each crossing from the pixels. A page test can't see what a style sheet does to the drawing.
 import assert from "node:assert/strict";
 import { openSite } from "./browser.mjs";
+import { dyes, openRoll, sampleOf } from "./samples.mjs";
 
-const dyes = ["indigo", "madder", "peacock", "mulberry", "henna"];
 const grades = [1, 2, 3, 4, 5, 6, 7];
-
-// Where Stet keeps the slot "trainee" of the area `:unsent`.
-const saveKey = "stet-account/:unsent/trainee";
 
 // The darkest crossing with weft on top has to be this much lighter than the lightest with warp on
 // top, by WCAG's measure, where 1 means that they're equally light.
 const leastContrast = 1.2;
-
-// A 2/2 twill. The breaks and the misdraws reach the binding, and one missed pick is in it.
-function sampleOf(dye, grade) {
-  const [ends, picks] = [20 + 5 * grade, 12 + 3 * grade];
-  const draft = {
-    shafts: 4,
-    threading: Array.from({ length: ends }, (_, end) => end % 4),
-    lifts: Array.from({ length: picks }, (_, pick) => [0b0011, 0b0110, 0b1100, 0b1001][pick % 4]),
-  };
-  const faults = [
-    { broken_end: [0, 0] },
-    null,
-    { missed_pick: picks - 1 },
-    { misdraw: [ends - 1, (ends + 1) % 4] },
-    { missed_pick: 7 },
-    { broken_end: [ends - 1, 5] },
-    { misdraw: [9, 0] },
-  ];
-  return { pattern: "twill", dye, grade, draft, fault: faults[grade - 1] };
-}
 
 // This is worked out apart from the page's own `Draft.face`.
 function isWarpOnTop({ draft, fault }, end, pick) {
@@ -83,15 +60,6 @@ async function look(page, id, sample, where) {
   const name = `#${id} in ${sample.dye}, grade ${sample.grade}, ${where}`;
   assert(least >= leastContrast, `${name}: some crossings have a contrast of only ${least.toFixed(2)}`);
   return contrast(mean(weft), mean(warp));
-}
-
-async function openRoll(page, samples, answered, answer = "pass") {
-  const answers = Array(answered).fill(answer);
-  const saved = samples.map(({ draft, ...rest }) => ({
-    ...rest,
-    draft: { ...draft, lifts: Buffer.from(draft.lifts).toString("base64") },
-  }));
-  await page.visitWith(saveKey, { roll: { level: 1, samples: saved, answers }, record: {} });
 }
 
 // This runs in the page. It gives all of its markup, apart from the sample's yarn and the random ids.

@@ -33,11 +33,17 @@ pub view Thread(draft: Draft, fault: Fault, ...g) {
   </g>
 }
 
-// Each ring goes round its crossing, so that she can see which thread is on top there.
+// Each ring goes round its crossing, so that she can see which thread is on top there. No yarn has
+// its color, and its dark edge shows on the pale ones.
 pub view Rings(crossings: [Crossing]) {
-  <g class="chalk rings">
+  <Circles class="ring-edges" crossings={crossings}/>
+  <Circles class="rings" crossings={crossings}/>
+}
+
+view Circles(crossings: [Crossing], ...g) {
+  <g class="chalk" ...>
     for i, crossing in crossings key i {
-      <circle cx={middle(crossing.end)} cy={middle(crossing.pick)} r="4.8"/>
+      <circle cx={middle(crossing.end)} cy={middle(crossing.pick)} r="5.3"/>
     }
   </g>
 }

@@ -1,0 +1,71 @@
+#!/usr/bin/env node
+// Checks in Chromium's pictures that a verdict's rings stand out on each yarn of each dye.
+import assert from "node:assert/strict";
+import { openSite } from "./browser.mjs";
+import { dyes, openRoll, sampleOf } from "./samples.mjs";
+
+// This runs in the page. It goes out from the middle of each ring in eight directions, and finds the
+// most that any pixel on the way contrasts with the yarn in that middle, among those that the marks
+// changed. It gives the least of those contrasts.
+async function faintestRing(id, ...pngs) {
+  const [marked, bare] = await Promise.all(
+    pngs.map(async (png) => {
+      const picture = await createImageBitmap(new Blob([Uint8Array.from(atob(png), (letter) => letter.charCodeAt(0))]));
+      const context = new OffscreenCanvas(picture.width, picture.height).getContext("2d");
+      context.drawImage(picture, 0, 0);
+      return context.getImageData(0, 0, picture.width, picture.height);
+    }),
+  );
+
+  const linear = (channel) => ((channel / 255 + 0.055) / 1.055) ** 2.4;
+  function light({ data, width }, x, y) {
+    const at = 4 * (Math.floor(y * devicePixelRatio) * width + Math.floor(x * devicePixelRatio));
+    return 0.05 + 0.2126 * linear(data[at]) + 0.7152 * linear(data[at + 1]) + 0.0722 * linear(data[at + 2]);
+  }
+
+  const contrasts = [...document.querySelectorAll(`#${id} .rings circle`)].flatMap((ring) => {
+    const { x, y, width } = ring.getBoundingClientRect();
+    const yarn = light(bare, x + width / 2, y + width / 2);
+    return Array.from({ length: 8 }, (_, turn) => {
+      let most = 1;
+      for (let out = 0; out < width / 2 + 3; out += 0.25) {
+        const angle = (turn * Math.PI) / 4;
+        const place = [x + width / 2 + out * Math.cos(angle), y + width / 2 + out * Math.sin(angle)];
+        const mark = light(marked, ...place);
+        if (mark !== light(bare, ...place)) most = Math.max(most, mark / yarn, yarn / mark);
+      }
+      return most;
+    });
+  });
+  return contrasts.length > 0 ? Math.min(...contrasts) : 0;
+}
+
+// She has put a pick that was missed in the band down to one in the pattern. So her cloth has rings
+// on the band's weft and on the warp, and the sample has them on the pattern's weft.
+async function checkRingsStandOut(page, dye, grade) {
+  const sample = { ...sampleOf(dye, grade), fault: { missed_pick: 1 } };
+  const answer = { reject: { cause: "missed_pick", mark: { end: 0, pick: 6 } } };
+  await page.setDevice({ width: 1000, height: 700, pixelRatio: 2, scheme: "light" });
+  await openRoll(page, [sample, sampleOf(dye, 1), sampleOf(dye, 2)], 1, answer);
+  await page.click(".progress button");
+  await page.bringIntoView("#actual");
+  await page.run(() => document.querySelectorAll(".pick-outline").forEach((outline) => outline.remove()));
+
+  const pictures = [];
+  for (let turn = 0; turn < 2; turn++) {
+    await page.bringIntoView("#actual");
+    pictures.push(await page.picture());
+    await page.click(".comparison [role=switch]");
+  }
+
+  for (const id of ["actual", "woven"]) {
+    const least = await page.run(faintestRing, id, ...pictures);
+    assert(least >= 3, `a ring on #${id} in ${dye}, grade ${grade}, has a contrast of only ${least.toFixed(2)}`);
+  }
+}
+
+await openSite(async (page) => {
+  for (const dye of dyes) {
+    for (const grade of [1, 3, 5, 7]) await checkRingsStandOut(page, dye, grade);
+  }
+});
