@@ -5,4 +5,4 @@ h3 { margin: 0; font-size: 1.05rem; }
 p { margin: 0.35rem 0 0; }
 
 /* The shaft numbers run on a slant, so each has room to be taller than its row. */
-.pattern-card :global(.plan text) { fill: var(--foreground); font-size: 12px; font-weight: 600; }
+.pattern-card :global(.plan text) { font-size: 12px; }

@@ -5,4 +5,4 @@ circle { fill: var(--primary-text); }
 .gone { fill: none; stroke: var(--wrong); stroke-width: 1.2; }
 .astray { fill: var(--wrong); }
 
-text { fill: var(--muted-foreground); font-size: 7px; text-anchor: middle; dominant-baseline: central; }
+text { fill: var(--foreground); font-weight: 600; text-anchor: middle; dominant-baseline: central; }

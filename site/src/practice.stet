@@ -1,4 +1,5 @@
 // A loom to play with. She plants a fault of her own, and sees what it does to the cloth.
+import page
 import ./causes { CausePicker }
 import ./chalk { Target, Thread }
 import ./grades { Grade, finest_grade }
@@ -34,6 +35,14 @@ fn move_fault(crossing: Crossing) {
 }
 
 pub view PracticeLoom() {
+  var plan_pixels: F64? = none
+
+  task measure_plan {
+    await page.watch_rect("#practice", box => {
+      if box is some(seen) and seen.width > 0.0 { @plan_pixels = seen.width }
+    })
+  }
+
   <div class="practice">
     <header>
       <h2>"Make a fault yourself"</h2>
@@ -47,6 +56,7 @@ pub view PracticeLoom() {
         fault={@fault}
         ends={@draft.ends()}
         picks={@draft.picks()}
+        pixels={@plan_pixels}
       >
         <Thread draft={@draft} fault={@fault}/>
         <Target draft={@draft} on.point={move_fault(value)}/>

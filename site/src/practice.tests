@@ -1,4 +1,4 @@
-import test_tabs { BrowserTab, css, open_tab }
+import test_tabs { BrowserTab, css, open_tab, wait }
 import ./page_fixtures { dots, drawn_rows }
 
 with test_tabs
@@ -74,4 +74,26 @@ test "the drill's keys do nothing here" {
   tab.press_in("Missed pick", "p")
   tab.click("Inspect")
   expect tab.is_visible("Pass the cloth") and tab.is_visible("Sample 1 of 7")
+}
+
+test "the shaft numbers can be read on a phone, on eight shafts and at any fineness" {
+  set_time_limit(120s)
+  tab = open_loom()
+  tab.type("Pattern", "Star")
+  for width in [320, 360, 640, 844] {
+    tab.resize(width, 700)
+    for fineness in ["1", "4", "7"] {
+      tab.type("Fineness", fineness)
+      wait(100ms)
+      plan = tab.bounding_box(css("#practice"))
+      var right_of_last = plan.x
+      for named in 1..=8 {
+        number = tab.bounding_box(css("#practice text", text: "{named}"))
+        expect number.height >= 13.0 and number.x >= right_of_last  // That's 12-pixel type.
+        right_of_last = number.x + number.width
+      }
+
+      expect right_of_last <= plan.x + plan.width and not tab.overflows_horizontally(css("html"))
+    }
+  }
 }
