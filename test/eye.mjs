@@ -3,7 +3,7 @@
 // each crossing from the pixels. A page test can't see what a style sheet does to the drawing.
 import assert from "node:assert/strict";
 import { openSite } from "./browser.mjs";
-import { dyes, openRoll, sampleOf } from "./samples.mjs";
+import { dyes, openExam, openRoll, sampleOf } from "./samples.mjs";
 
 const grades = [1, 2, 3, 4, 5, 6, 7];
 
@@ -66,7 +66,7 @@ async function look(page, id, sample, where) {
 async function allButTheYarn() {
   await find("#sample");
   const page = document.body.cloneNode(true);
-  for (const path of page.querySelectorAll("#sample .weave path")) path.removeAttribute("d");
+  for (const path of page.querySelectorAll(":is(#sample, #glass) .weave path")) path.removeAttribute("d");
   return page.outerHTML.replace(/[0-9a-f]{8}(-[0-9a-f]+){4}/g, "");
 }
 
@@ -81,6 +81,32 @@ async function checkNothingTells(page) {
     pages.add(await page.run(allButTheYarn));
   }
   assert.equal(pages.size, 1, "something besides the yarn depends on the faults");
+}
+
+// The same goes for a test, though moving the faults makes her answers right or wrong, and changes
+// how many samples are flawless.
+async function checkTestIsBlind(page) {
+  const flawless = sampleOf("indigo", 1);
+  const faults = [null, { broken_end: [3, 0] }, { missed_pick: 7 }, { misdraw: [9, 0] }];
+  const broken = { reject: { cause: "broken_end", mark: { end: 3, pick: 7 } } };
+  const sittings = new Set();
+  for (const turn of faults.keys()) {
+    const samples = Array.from({ length: 20 }, (_, at) => ({ ...flawless, fault: faults[(at + turn) % 4] }));
+    samples[19].fault = null;
+    await openExam(page, samples, ["pass", broken]);
+
+    const pages = [];
+    const tag = (number) => `.tags li:nth-child(${number}) button`;
+    for (const control of [tag(1), tag(2), tag(3), ".ticket > button:last-child", ".hand-in button"]) {
+      await page.click(control);
+      await page.bringIntoView("#sample");
+      pages.push(await page.run(allButTheYarn));
+    }
+    assert.equal(new Set(pages).size, 5);
+    assert.match(pages[4], /17 samples are unanswered/);
+    sittings.add(pages.join());
+  }
+  assert.equal(sittings.size, 1, "in a test, something besides the yarn depends on the faults");
 }
 
 // This runs in the page. It gives the end and the pick of each ring that's wholly in its frame.
@@ -128,6 +154,7 @@ async function checkRingsHideNothing(page) {
 
 await openSite(async (page) => {
   await checkNothingTells(page);
+  await checkTestIsBlind(page);
   await checkRingsHideNothing(page);
 
   for (const dye of dyes) {

@@ -24,11 +24,17 @@ export function sampleOf(dye, grade) {
   return { pattern: "twill", dye, grade, draft, fault: faults[grade - 1] };
 }
 
+function asSaved({ draft, ...rest }) {
+  return { ...rest, draft: { ...draft, lifts: Buffer.from(draft.lifts).toString("base64") } };
+}
+
 export async function openRoll(page, samples, answered, answer = "pass") {
   const answers = Array(answered).fill(answer);
-  const saved = samples.map(({ draft, ...rest }) => ({
-    ...rest,
-    draft: { ...draft, lifts: Buffer.from(draft.lifts).toString("base64") },
-  }));
-  await page.visitWith(saveKey, { roll: { level: 1, samples: saved, answers }, record: {} });
+  await page.visitWith(saveKey, { roll: { level: 1, samples: samples.map(asSaved), answers }, record: {} });
+}
+
+export async function openExam(page, samples, answers) {
+  const saved = samples.map(asSaved);
+  const sitting = { level: 1, questions: saved.map((sample, at) => ({ sample, answer: answers[at] })) };
+  await page.visitWith(saveKey, { roll: { level: 1, samples: saved }, record: {}, standing: { sitting } });
 }

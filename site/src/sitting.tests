@@ -213,3 +213,8 @@ test "on a phone her last answer brings the way to hand in into view" {
   wait(1s)
   expect 0.0 <= tab.bounding_box("Hand in").y < 300.0
 }
+
+test "clicking and typing at random in a test breaks nothing" {
+  set_time_limit(120s)
+  open_small_exam().run_random_steps(80)
+}
