@@ -2,7 +2,7 @@
 // cloth.
 import random { Rng }
 import ./dyes { Dye }
-import ./exam { Exam, exam_size, least_flawless, least_of_each_cause }
+import ./exam { Exam, count_unmistakable, exam_size, least_flawless, least_of_each_cause }
 import ./grades { Grade, Level, contrast_percent, finest_grade }
 import ./loom { Cause }
 import ./patterns { Pattern }
@@ -32,11 +32,15 @@ pub fn causes_due(roll: Roll, from_exam: [Cause] = []) -> List<Cause> {
     if outcome is :wrong_cause(planted, named) { result.has(planted) and result.has(named) }
   }
 
-  claim every cause: Cause { result.has(cause) == (is_due(roll, cause) or from_exam.has(cause)) }
+  claim every cause: Cause {
+    result.has(cause) == (is_due(roll, cause) or from_exam.has(cause))
+  }
 
   outcomes = roll.outcomes()
   Cause.all.filter(cause => {
-    from_exam.has(cause) or outcomes.any(outcome => outcome.brings_back(cause)) or is_still_owed(roll, outcomes, cause)
+    from_exam.has(cause)
+      or outcomes.any(outcome => outcome.brings_back(cause))
+      or is_still_owed(roll, outcomes, cause)
   })
 }
 
@@ -84,6 +88,8 @@ pub spec fn has_unmistakable(samples: [Sample], grade: Int, cause: Cause) -> Boo
 data Order { cause: Cause?, may_look_alike: Bool = true }
 
 const flawless = Order { cause: none }
+
+fn unmistakable(cause: Cause) -> Order { Order { cause, may_look_alike: false } }
 
 // Each cause is as likely as a flawless sample.
 fn random_order(edit rng: Rng) -> Order {
@@ -189,8 +195,15 @@ spec fn has_read(roll: Roll, cause: Cause) -> Bool {
 }
 
 // `played` is the roll that was dealt after `last`, with any answers at all.
-pub proof fn she_cannot_climb_past_a_cause(last: Roll, from_exam: [Cause], seed: Int, played: Roll, cause: Cause) {
-  require played.samples == deal_after(last, seed, from_exam: from_exam).samples and played.level == last.level_reached()
+pub proof fn she_cannot_climb_past_a_cause(
+  last: Roll,
+  from_exam: [Cause],
+  seed: Int,
+  played: Roll,
+  cause: Cause,
+) {
+  require played.samples == deal_after(last, seed, from_exam: from_exam).samples
+    and played.level == last.level_reached()
   require any sample in played.samples {
     is_second_look(played, sample) and sample.cause() == cause
   }
@@ -235,10 +248,16 @@ pub fn deal_exam(level: Level, seed: Int) -> Exam {
   var rng = random.new(seed)
   var orders = List.filled(least_flawless, flawless)
   for cause in Cause.all {
-    orders.append(List.filled(least_of_each_cause, Order { cause, may_look_alike: false }))
+    orders.append(List.filled(least_of_each_cause, unmistakable(cause)))
   }
 
-  while orders.size < exam_size { orders.push(random_order(edit rng)) }
+  while orders.size < exam_size {
+    invariant orders.size <= exam_size and orders.count_of(flawless) >= least_flawless
+    invariant every cause: Cause { orders.count_of(unmistakable(cause)) >= least_of_each_cause }
+
+    orders.push(random_order(edit rng))
+  }
+
   Exam(level, weave_batch(level, level, orders, edit rng))
 }
 
@@ -257,6 +276,12 @@ fn weave_batch(
 
   claim every sample in result {
     any order in orders { fills(sample, order) }
+  }
+
+  claim result.size == orders.size
+  claim result.count(sample => sample.fault is none) >= orders.count_of(flawless)
+  claim every cause: Cause {
+    count_unmistakable(result, cause) >= orders.count_of(unmistakable(cause))
   }
 
   // A sample's pattern and dye say nothing of its cause, since what chooses them is never told it.
@@ -281,7 +306,22 @@ fn weave_batch(
 
   prove samples.map(sample => sample.cause()) == shuffled.map(order => order.cause)
   proof permutation_map(shuffled, old orders, order => order.cause)
+  proof each_order_is_counted(samples, shuffled, :misdraw)
+  prove every cause: Cause {
+    count_unmistakable(samples, cause) >= shuffled.count_of(unmistakable(cause))
+  } by {
+    each_order_is_counted(samples, shuffled, cause)
+  }
+
   samples
+}
+
+proof fn each_order_is_counted(samples: [Sample], orders: [Order], cause: Cause) {
+  require samples.size == orders.size and every at, order in orders { fills(samples[at], order) }
+  claim samples.count(sample => sample.fault is none) >= orders.count_of(flawless)
+  claim count_unmistakable(samples, cause) >= orders.count_of(unmistakable(cause))
+
+  if samples.size > 0 { each_order_is_counted(samples[1..], orders[1..], cause) }
 }
 
 spec fn fills(sample: Sample, order: Order) -> Bool {

@@ -3,7 +3,7 @@ import json { Json }
 import ./grades { Level }
 import ./loom { Cause }
 import ./sample { Sample }
-import ./verdict { Answer, Outcome, has_one_possible_cause, is_explained, judge }
+import ./verdict { Answer, Outcome, has_one_possible_cause, is_explained, is_unmistakable, judge }
 
 pub const exam_size = 20
 pub const least_of_each_cause = 4
@@ -30,13 +30,15 @@ pub fn can_only_be(sample: Sample, cause: Cause) -> Bool {
   sample.cause() == cause and has_one_possible_cause(sample)
 }
 
+pub fn count_unmistakable(samples: [Sample], cause: Cause) -> Int {
+  samples.count(sample => can_only_be(sample, cause))
+}
+
 // There are enough samples of each kind that the mistakes she's allowed can't cover for one.
 pub fn is_searching(samples: [Sample]) -> Bool {
   samples.size == exam_size
     and samples.count(sample => sample.fault is none) >= least_flawless
-    and Cause.all.all(cause => {
-      samples.count(sample => can_only_be(sample, cause)) >= least_of_each_cause
-    })
+    and Cause.all.all(cause => count_unmistakable(samples, cause) >= least_of_each_cause)
 }
 
 pub fn Exam.new(level: Level, samples: List<Sample>) -> Exam {
@@ -136,4 +138,46 @@ pub fn Score.signs_off(self) -> Bool {
     == (@unanswered == 0 and @false_alarms <= 1 and @misses <= 1 and @misses + @misreadings <= 2)
 
   @shortfalls().is_empty()
+}
+
+spec fn is_rightly_passed(question: Question) -> Bool {
+  question.sample.fault is none and question.answer is some(:pass)
+}
+
+// Whether she rightly named this cause, on cloth that no other could have woven.
+spec fn is_read_as(question: Question, cause: Cause) -> Bool {
+  question.answer is some(:reject(diagnosis))
+    and diagnosis.cause == cause
+    and is_explained(question.sample, diagnosis)
+    and question.sample.cause() == cause
+    and is_unmistakable(question.sample)
+}
+
+pub proof fn a_sign_off_is_earned(exam: Exam, cause: Cause) {
+  require exam.score().signs_off()
+  claim exam.questions.count(is_rightly_passed) >= 4
+  claim exam.questions.count(question => is_read_as(question, cause)) >= 2
+
+  prove count_unmistakable(exam.samples(), cause) >= least_of_each_cause
+
+  each_answer_is_right_or_counted(exam.questions, cause)
+}
+
+proof fn each_answer_is_right_or_counted(questions: [Question], cause: Cause) {
+  require every question in questions { question.answer is not none }
+
+  spec samples = questions.map(question => question.sample)
+  claim samples.count(sample => sample.fault is none)
+    == questions.count(is_rightly_passed) + questions.count(is_wrongly_rejected)
+  claim count_unmistakable(samples, cause)
+    <= questions.count(question => is_read_as(question, cause))
+      + questions.count(is_wrongly_passed)
+      + questions.count(is_misread)
+
+  first = questions.first() else return
+  prove if can_only_be(first.sample, cause) {
+    is_read_as(first, cause) or is_wrongly_passed(first) or is_misread(first)
+  }
+
+  each_answer_is_right_or_counted(questions[1..], cause)
 }

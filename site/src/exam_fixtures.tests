@@ -13,7 +13,8 @@ fn answer_with(blunder: Blunder, sample: Sample) -> Answer? {
     :blank => none
     :miss => Answer.pass
     :false_alarm | :wrong_thread => another_thread(sample)
-    :wrong_cause => reject(if sample.cause() == Cause.missed_pick { :misdraw } else { :missed_pick }, 0, 0)
+    :wrong_cause =>
+      reject(if sample.cause() == Cause.missed_pick { :misdraw } else { :missed_pick }, 0, 0)
   }
 }
 

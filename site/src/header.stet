@@ -24,14 +24,14 @@ pub view Heading(title: Str) {
 pub view SampleHeading(sample: Sample, at: Int, count: Int, is_second_look: Bool = false) {
   <hgroup>
     <h2>"Sample {at + 1} of {count}"</h2>
-    if is_second_look { <span class="badge warning">"Second look, in finer cloth"</span> }
+    if is_second_look {
+      <span class="badge warning">"Second look, in finer cloth"</span>
+    }
     <p>"{sample.pattern.title} in {sample.dye.title}, {sample.draft.ends()} threads wide"</p>
   </hgroup>
 }
 
-pub view Tags(children: view(), ...ol) {
-  <ol class="progress" ...>children()</ol>
-}
+pub view Tags(children: view(), ...ol) {<ol class="progress" ...>children()</ol>}
 
 // The tag of a sample that she has answered opens its verdict.
 pub view VerdictTag(at: Int, outcome: Outcome?, is_shown: Bool, on.review, is_finer: Bool = false) {

@@ -7,7 +7,8 @@ import ./wording
 
 pub type Shortcut = move(Direction) | choose(Cause) | reject | pass | go_on
 
-pub const all_commands = list_commands()
+// This never changes, but as a constant it holds up the proofs in app.stet.
+pub live all_commands = list_commands()
 
 fn list_commands() -> List<Command<Shortcut>> {
   var listed = List<Command<Shortcut>>()
@@ -28,7 +29,7 @@ fn list_commands() -> List<Command<Shortcut>> {
 
 // Those that apply now. The other keys are left to the browser, so that the arrows still scroll.
 fn commands_at(stage: Stage) -> List<Command<Shortcut>> {
-  all_commands.filter(command => {
+  @all_commands.filter(command => {
     if stage is :inspecting(_) { command.id != :go_on } else { command.id == :go_on }
   })
 }

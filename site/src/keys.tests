@@ -17,7 +17,7 @@ fn open_at(place: Place) -> BrowserTab {
 
 // Enter, and each shortcut that isn't an arrow, as it's typed with and without Caps Lock.
 fn single_keys() -> List<Text> {
-  listed = all_commands.filter(command => command.id is not :move(_))
+  listed = list_commands().filter(command => command.id is not :move(_))
   listed.flat_map(command => [command.keys, command.keys.upper_ascii()]) + ["enter"]
 }
 

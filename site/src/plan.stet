@@ -14,7 +14,15 @@ const shaft_pixels = 9.0
 // This shows the first `ends` and `picks` of the sample's draft, woven with `fault`. The children
 // are drawn over the cloth. If it's told how many `pixels` wide it is, it gives the shafts as much
 // of that as their numbers need.
-pub view Plan(sample: Sample, fault: Fault?, ends: Size, picks: Size, children: view(), pixels: F64? = none, ...svg) {
+pub view Plan(
+  sample: Sample,
+  fault: Fault?,
+  ends: Size,
+  picks: Size,
+  children: view(),
+  pixels: F64? = none,
+  ...svg,
+) {
   live pitch = pixels.map(room => shaft_pitch(ends, sample.draft.shafts, room)) else cell
   live shafts_size = sample.draft.shafts * @pitch + gap
   live number_size = pixels.map(room => {
@@ -73,7 +81,11 @@ view Lifting(draft: Draft, fault: Fault?, picks: Size, pitch: Int) {
     <Grid columns={draft.shafts} rows={picks} width={pitch} height={cell}/>
     for pick in 0..picks {
       for shaft in 0..draft.shafts if draft.is_lifted(shaft, pick) {
-        <Dot class.gone={fault == Fault.missed_pick(pick)} x={along(shaft, pitch)} y={middle(pick)}/>
+        <Dot
+          class.gone={fault == Fault.missed_pick(pick)}
+          x={along(shaft, pitch)}
+          y={middle(pick)}
+        />
       }
     }
   </g>
@@ -94,6 +106,4 @@ view Grid(columns: Int, rows: Int, width: Int, height: Int) {
   <path class="lines" d="{@across}{@down}"/>
 }
 
-view Dot(x: Int, y: Int, ...circle) {
-  <circle cx={x} cy={y} r="3" .../>
-}
+view Dot(x: Int, y: Int, ...circle) {<circle cx={x} cy={y} r="3" .../>}

@@ -43,9 +43,15 @@ pub view ExamReport(taken: Exam, is_still_due: Bool, on.review: Int) {
   live causes = wording.listed(taken.causes_brought_back(), "and")
 
   <div class="report long">
-    <section class="summary sheet" class.cleared={@score.signs_off()} aria-label="Your latest result">
+    <section
+      class="summary sheet"
+      class.cleared={@score.signs_off()}
+      aria-label="Your latest result"
+    >
       <div id="summary">
-        <h3>if @score.signs_off() { "Signed off at level {taken.level}" } else { "Not signed off" }</h3>
+        <h3>
+          if @score.signs_off() { "Signed off at level {taken.level}" } else { "Not signed off" }
+        </h3>
         for shortfall in @score.shortfalls() {
           <p class="shortfall">{shortfall_in_words(shortfall, @score)}</p>
         }
@@ -71,7 +77,12 @@ view Breakdown(samples: [Sample], outcomes: [Outcome?], on.review: Int) {
     for at, outcome in outcomes key at {
       sample = samples[at]
       <li>
-        <button class="plain" class.right={outcome?.is_right() == true} disabled={outcome is none} on.click={on.review(at)}>
+        <button
+          class="plain"
+          class.right={outcome?.is_right() == true}
+          disabled={outcome is none}
+          on.click={on.review(at)}
+        >
           <Towel sample={sample} fault={sample.fault} aria-label="Sample {at + 1}">
             if sample.fault is some(fault) {
               <Thread class="flaw" draft={sample.draft} fault={fault}/>
@@ -88,9 +99,11 @@ view Breakdown(samples: [Sample], outcomes: [Outcome?], on.review: Int) {
 fn shortfall_in_words(shortfall: Shortfall, score: Score) -> Text {
   match shortfall {
     :unanswered => "You left {score.unanswered.with_noun("sample", "samples")} unanswered, and all {exam.exam_size} need an answer."
-    :false_alarms => "You raised {score.false_alarms} false alarms, and the limit is {exam.false_alarms_allowed}."
+    :false_alarms =>
+      "You raised {score.false_alarms} false alarms, and the limit is {exam.false_alarms_allowed}."
     :misses => "You missed {score.misses} faults, and the limit is {exam.misses_allowed}."
-    :slips => "You missed or misread {score.slips()} faults in all, and the limit is {exam.slips_allowed}."
+    :slips =>
+      "You missed or misread {score.slips()} faults in all, and the limit is {exam.slips_allowed}."
   }
 }
 

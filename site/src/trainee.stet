@@ -1,7 +1,7 @@
 // All that's saved about a trainee. Her level isn't stored, since it follows from her roll.
 import json { Json }
-import ./dealing { deal, deal_after, deal_exam }
-import ./exam { exam_size }
+import ./dealing { deal, deal_after, deal_exam, is_second_look }
+import ./exam { Exam, exam_size }
 import ./grades { Level, top_level }
 import ./record { Record }
 import ./roll { Roll, meets_the_bar }
@@ -34,6 +34,42 @@ pub type Trainee {
   }
   claim every method {
     every outcome: Outcome { @record.times(outcome) >= old @record.times(outcome) }
+  }
+  // An exam keeps its samples until it ends, and it only ends by going on her list with the score
+  // that it had. Her list changes in no other way.
+  claim every method {
+    match (old @standing, @standing) {
+      (:sitting(before), :sitting(after)) => after.level == before.level
+        and after.samples() == before.samples()
+        and @results == old @results
+      (:sitting(exam), after) => after == :awaiting_roll(exam)
+        and @results.size == old @results.size + 1
+        and @results.starts_with(old @results)
+        and @results[old @results.size].level == exam.level
+        and @results[old @results.size].score == exam.score()
+      else => @results == old @results
+    }
+  }
+  // Her roll waits for an exam, which changes neither her level nor her record.
+  claim every method {
+    if old @standing.is_sitting() or @standing.is_sitting() {
+      identical(@roll, old @roll) and identical(@record, old @record)
+    }
+  }
+  // Between two exams, a roll is dealt that brings the first one's causes back, and then she clears
+  // a roll. She keeps that one try until she uses it.
+  claim every method {
+    match old @standing {
+      :untested | :has_try(_) => @standing == old @standing or @standing.is_sitting()
+      :sitting(_) => not @standing.may_start()
+      :awaiting_roll(exam) => (@standing == :awaiting_roll(exam)
+          and @roll.samples == old @roll.samples)
+        or (@standing == :earning_try(exam)
+          and old @roll.is_finished()
+          and is_dealt_for(@roll, exam))
+      :earning_try(exam) =>
+        @standing == :earning_try(exam) or (@standing == :has_try(exam) and meets_the_bar(@roll))
+    }
   }
 
 pub Trainee is Json
@@ -73,6 +109,10 @@ pub fn Trainee.answer(edit self, answer: Answer) {
     misses = if not is_flawless and answer is :pass { 1 } else { 0 }
     @record.false_alarms() == old @record.false_alarms() + alarms
       and @record.misses() == old @record.misses() + misses
+  }
+
+  claim if is_taken and old @standing is :earning_try(_) {
+    @standing.may_start() == meets_the_bar(@roll)
   }
 
   if @standing.is_sitting() { return }
@@ -133,6 +173,12 @@ pub fn after_starting_over(trainee: Trainee, seed: Int) -> Trainee {
   }
 
   if trainee.standing.is_sitting() { trainee } else { Trainee(seed) }
+}
+
+spec fn is_dealt_for(roll: Roll, exam: Exam) -> Bool {
+  roll.answers.is_empty() and every cause in exam.causes_brought_back() {
+    any sample in roll.samples { is_second_look(roll, sample) and sample.cause() == cause }
+  }
 }
 
 spec fn has_only_rejected(trainee: Trainee) -> Bool {
