@@ -10,6 +10,8 @@ that's threaded on the wrong shaft. The trainee says where it is, and what cause
   goes on.
 - **Practice loom.** Plant a fault of your own in any of eleven patterns, and see what it does.
 - **Record.** See your level, your misses and false alarms, and which causes you mix up.
+- **Sign-off.** Take a test of 20 samples that tells you nothing until you hand it in, and see how
+  each of your tests went.
 
 It has no server, and keeps your progress in the browser. It's written in Stet, whose pages are
 experimental, and it has only been tried in Chromium.
@@ -18,6 +20,13 @@ experimental, and it has only been tried in Chromium.
     stet test --scripts # the scripts need chromium on the PATH, or in CHROME_PATH
     stet prove
     stet release        # writes the site to site/dist
+
+## Open questions
+
+- Should a blank test cost her a try? It does, like any other, and "Start a test" doesn't ask first.
+  So a stray tap there means either sitting the test or having a failure on her list.
+- Should the result show what was in a sample that she left unanswered? It does, though that sample
+  has no verdict and isn't in the totals.
 
 ## The owner's rules
 
@@ -81,9 +90,9 @@ A roll that's already saved is finished as it was dealt, and the next one is dea
   crossings listed as different are just those that differ. Ringing them is only tested.
 
 **False alarms are tracked apart from misses.**
-- Proved: an answer goes into her roll, adds one to the count of its own outcome, and changes no
-  other count. Her false alarms go up just when she rejects a flawless sample, and her misses just
-  when she passes a flawed one.
+- Proved: an answer in the drill goes into her roll, adds one to the count of its own outcome, and
+  changes no other count. Her false alarms go up just when she rejects a flawless sample there, and
+  her misses just when she passes a flawed one.
 - Tested: the other totals, and the figures that the report and the record show.
 
 **Rejecting every sample never raises her level.**
@@ -98,7 +107,7 @@ A roll that's already saved is finished as it was dealt, and the next one is dea
   flawless one. If she named a wrong cause, it has that one too. They're all one grade finer than her
   level, or than the finest sample for which she named a wrong cause in the last roll if that's
   finer, up to the seventh and finest grade. A cause keeps returning until she catches it in a second
-  look, and no other cause gets one.
+  look, and no other cause gets one, apart from those that a test brings back.
 - Proved: every sample that's dealt has its grade's number of threads. So after a wrong cause, both
   causes and a flawless sample come with more threads both ways than the sample that confused her,
   and in a grade that keeps less of the weft's color, unless that sample was in the finest grade. A
@@ -122,9 +131,38 @@ A roll that's already saved is finished as it was dealt, and the next one is dea
 - Tested: look-alikes still come up among the first seven at every level, and a trainee who can't
   read a misdrawn end stays at level 2 for thirty rolls.
 
+**A test tells her nothing until she hands it in.**
+- Tested in Chromium: when the faults are moved, so that her answers turn right or wrong, all of the
+  page's markup but the sample's yarn stays the same, up to the question about handing in. Page tests
+  try the locked tabs, after a reload and in a second window.
+- Proved: its patterns and dyes are chosen as a roll's are, without their causes. Tested: over 2,000
+  tests, neither pattern, dye nor place says much about an answer.
+
+**A test ends only by being handed in, and then stays on her list.**
+- Proved of every method that changes a `Trainee`: a test keeps its samples until it ends, it ends
+  only by going on her list with its level and score, and the list changes in no other way. Her roll
+  and her record don't change meanwhile. The rule for starting over does nothing during a test.
+- Proved: the page only hands in after a yes in a dialog.
+- Tested: starting over follows that rule, and a window that hasn't caught up can't answer, hand in,
+  deal over a test or erase it. The list on the screen and its dates are only tested.
+
+**She's never signed off without passing four flawless samples and reading each cause twice.**
+- Proved: every test has five flawless samples and four of each cause with no other possible, and a
+  saved one is checked for this each time that it's read. Its score signs her off exactly when it
+  meets the bar. She has then passed four flawless samples, and rightly named each cause twice on
+  cloth that no other could have woven. Her highest sign-off is the highest such test on her list.
+- Tested: dealing always finds such samples, and what the result says and totals.
+
+**A test's causes come back, and the next test has to be earned.**
+- Proved: the next roll that's dealt has a second look at each cause that she missed, misread or
+  wrongly named for a fault in the test. She gets another try exactly when she clears that roll or a
+  later one, and keeps that one try until she starts a test.
+- Tested: the result and the waiting roll's report name those causes.
+
 **Only her answers change her level and her record, unless she chooses to start over.**
 - Checked by the compiler, for every handler: the page saves only to give an answer, to start the
-  next roll or to start over, and only the bench and the keys can ask `session` to give an answer.
+  next roll, to start or hand in a test, or to start over. Only the bench and the keys can ask
+  `session` to give an answer.
 - Proved: it only starts over after a yes in a dialog.
 - Tested: the few lines in `session` that save hand the rules her answer as she gave it, and do
   nothing else. One test compares every saved answer with the rules, from the first level to the
@@ -133,16 +171,20 @@ A roll that's already saved is finished as it was dealt, and the next one is dea
 - Tested: her answers outlast a browser that's killed three seconds later. What an earlier release
   saved is read until she next saves, but that release can't see what this one saves. If a save
   can't be read, she's told so, and goes on from the earlier release's or else starts again.
+- Not guarded against: the release just before this one shares its save but knows nothing of tests.
+  If she answers in a window that's still running that one, it drops them.
 
 **Where the proofs stop.** They share one definition of which thread is on top (`Draft.face`). What
 each fault does to it is proved, and it's tested against cloth worked out by hand. The claims about
-dealing are about calls that return, and two claims assume that `Pattern.border` and `deal_after` do,
-which is tested. The claims about handlers rest on Stet's experimental model of a page. Nothing on
-the screen is proved. Page tests read back the cloth, the marks, the words and the totals, and also
-try touch, zoom, held keys, reloads, and storage that's full or damaged. They measure the pile, the
-pattern card's numbers, and that a verdict's two cloths open whole and then move as one. Pictures
-from Chromium show that the focus can be seen at each stop on the first sample's bench, and that once
-she zooms in on a phone, no mark covers the middle of a ringed crossing.
+dealing are about calls that return, and three claims assume that `Pattern.border`, `deal_after` and
+`deal_exam` do, which is tested. The claims about handlers rest on Stet's experimental model of a
+page. Nothing on the screen is proved. Page tests read back the cloth, the marks, the words and the
+totals, and also try touch, zoom, held keys, reloads, and storage that's full or damaged. They measure
+the pile, the pattern card, the shaft numbers there and on the practice loom, the tabs and a test's
+tags on a phone, and that a verdict's two cloths open whole and then move as one. Pictures from
+Chromium show that the focus can be seen at each stop on the first sample's bench, that once she zooms
+in on a phone, no mark covers the middle of a ringed crossing, and that a ring or its dark edge has a
+contrast of at least 3 with each yarn of each dye, in grades 1, 3, 5 and 7.
 
 ## What the brief left open
 
@@ -155,13 +197,17 @@ she zooms in on a phone, no mark covers the middle of a ringed crossing.
 - She isn't asked where an end broke, or which shaft it's on.
 - Only the face of the cloth counts. A real broken end would also leave a gap, which isn't drawn.
 - Everyone's first roll is the same one.
+- In a test, the next unanswered sample is the first one after hers, or else the first of all. An
+  answer stands until she passes that sample or tells the fixer again.
+- A test's date is the day that she handed it in, in her device's time zone. The list has 25 tests to
+  a page, and isn't shown during a test.
 
 ## The code
 
 It's in site/src. The rules have no vars or views, and each builds on those before it: `loom`,
-`grades`, `patterns`, `dyes`, `sample`, `verdict`, `planting`, `roll`, `dealing`, `record` and
-`trainee`. `session` has the state, `floats` and `cloth` draw the yarn, and `drill`, `practice` and
-`history` are the three tabs.
+`grades`, `patterns`, `dyes`, `sample`, `verdict`, `planting`, `roll`, `exam`, `dealing`, `record`,
+`standing` and `trainee`. `session` has the state, `floats` and `cloth` draw the yarn, and `drill`,
+`practice`, `history` and `sign_off` are the four tabs. The code calls a sign-off test an exam.
 
 It uses Stet's look, icons, tabs, dialog, shortcuts, data table and zoomable frame. The pick glass is
 drawn by hand, since it follows the mark where a zoomable frame follows a gesture.
