@@ -147,10 +147,11 @@ A roll that's already saved is finished as it was dealt, and the next one is dea
   deal over a test or erase it. The list on the screen and its dates are only tested.
 
 **She's never signed off without passing four flawless samples and reading each cause twice.**
-- Proved: every test has five flawless samples and four of each cause with no other possible, and a
-  saved one is checked for this each time that it's read. Its score signs her off exactly when it
-  meets the bar. She has then passed four flawless samples, and rightly named each cause twice on
-  cloth that no other could have woven. Her highest sign-off is the highest such test on her list.
+- Proved: every test has at least five flawless samples and four of each cause with no other
+  possible, and a saved one is checked for this each time that it's read. Its score signs her off
+  exactly when it meets the bar. She has then passed four flawless samples, and rightly named each
+  cause twice on cloth that no other could have woven. Her highest sign-off is the highest such test
+  on her list.
 - Tested: dealing always finds such samples, and what the result says and totals.
 
 **A test's causes come back, and the next test has to be earned.**

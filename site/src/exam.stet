@@ -95,6 +95,7 @@ pub fn Exam.causes_brought_back(self) -> List<Cause> {
 }
 
 pub fn Exam.score(self) -> Score {
+  claim result.unanswered == @questions.count(question => question.answer is none)
   claim result.false_alarms == @questions.count(is_wrongly_rejected)
   claim result.misses == @questions.count(is_wrongly_passed)
   claim result.misreadings == @questions.count(is_misread)
