@@ -23,10 +23,10 @@ experimental, and it has only been tried in Chromium.
 
 ## Open questions
 
-- Should a blank test cost her a try? It does, like any other, and "Start a test" doesn't ask first.
-  So a stray tap there means either sitting the test or having a failure on her list.
-- Should the result show what was in a sample that she left unanswered? It does, though that sample
-  has no verdict and isn't in the totals.
+- Is it right that a test's pictures of the causes ignore the sample's fault? "Your answer, woven"
+  takes the real break or the real shaft when her diagnosis is right. A picture that did so would tell
+  her that she's right, and a test has to be blind. So there, even the right cause's picture may
+  differ from the sample, which it never does in a roll.
 
 ## The owner's rules
 
@@ -48,6 +48,17 @@ experimental, and it has only been tried in Chromium.
 
 A roll that's already saved is finished as it was dealt, and the next one is dealt by these rules.
 
+## The pictures of the causes
+
+1. **Once she has placed a mark on the bench,** each picture under "Pick its cause" shows her diagnosis
+   of that cause at that mark, as "Your answer, woven" would. It has the sample's pattern, dye and
+   grade, with the thread outlined and no rings. So it only shows cloth that its own cause could
+   weave, on the thread that she has marked.
+2. **It covers nine ends by seven picks** with her mark in the middle, and shifts inward at an edge.
+3. **The pictures follow the mark,** whichever cause she has picked. With no mark, and on the practice
+   loom, they're an indigo twill. Moving the mark saves nothing.
+4. **In a test, they're woven as if the sample were flawless,** so that they give nothing away.
+
 ## The sign-off test
 
 1. **The cloth.** A test has 20 samples in her level's grade, dealt afresh and shuffled: four of each
@@ -57,8 +68,11 @@ A roll that's already saved is finished as it was dealt, and the next one is dea
    is flawed, or an answer right. A tag shows only whether she has passed or rejected its sample, and
    opens it so that she can change her answer. The other three tabs are locked in every window, and
    her roll waits.
-3. **It ends only by being handed in,** which asks first. It then stays on her list, unchanged, unless
-   she starts over. Its result and its verdicts can be read until she starts another.
+3. **Starting asks first,** and nothing is dealt or saved until she agrees. **It ends only by being
+   handed in,** which asks too. Even a blank test then costs her a try and stays on her list,
+   unchanged, unless she starts over. Its result and its verdicts can be read until she starts
+   another. The result numbers every sample, as a roll's report does, and shows what an unanswered one
+   held.
 4. **The bar.** She's signed off at the test's level if she answered all 20, with at most one false
    alarm, at most one miss, and at most two faults missed or misread in all. An unanswered sample is
    neither a slip nor a false alarm. So she's never signed off without passing four flawless samples,
