@@ -37,7 +37,12 @@ view Ticket(sample: Sample) {
       on.move={session.move_mark(value)}
     />
     <h3><span class="step">"2"</span>"Pick its cause"</h3>
-    <CausePicker chosen={session.cause} on.choose={session.choose_cause(value)}/>
+    <CausePicker
+      chosen={session.cause}
+      marked={session.mark.map(mark => (sample, mark))}
+      is_blind={session.is_sitting}
+      on.choose={session.choose_cause(value)}
+    />
     <p class="message" class.muted={session.diagnosis is none} role="status">
       match (session.diagnosis, session.mark) {
         (some(diagnosis), _) => "“{wording.message(diagnosis)}”"

@@ -1,20 +1,19 @@
 // The three causes to choose from, each with a scrap of cloth that shows it.
 import ./chalk { Thread }
 import ./cloth { Weave }
-import ./loom { Cause, Fault }
-import ./patterns { Pattern }
+import ./floats { cell }
+import ./loom { Cause, Crossing }
 import ./sample { Sample }
+import ./scraps { Scrap, scrap_at, twill_scrap }
 import ./wording
 
-const swatch = Sample.flawless(:twill, :indigo, 1, Pattern.twill.border(1))
-
-table example(cause: Cause) -> Fault {
-  :broken_end  => :broken_end(12, 0)
-  :missed_pick => :missed_pick(7)
-  :misdraw     => :misdraw(12, 2)
-}
-
-pub view CausePicker(chosen: Cause?, on.choose: Cause) {
+// The scraps are of a twill, unless there's a marked sample to cut them from.
+pub view CausePicker(
+  chosen: Cause?,
+  on.choose: Cause,
+  marked: (Sample, Crossing)? = none,
+  is_blind: Bool = false,
+) {
   <div class="causes" role="group" aria-label="Cause">
     for cause in Cause.all {
       <button
@@ -23,12 +22,26 @@ pub view CausePicker(chosen: Cause?, on.choose: Cause) {
         aria-pressed={chosen == cause}
         on.click={on.choose(cause)}
       >
-        <svg viewBox="80 40 90 70" aria-hidden="true">
-          <Weave sample={swatch} fault={example(cause)}/>
-          <Thread draft={swatch.draft} fault={example(cause)}/>
-        </svg>
+        <Picture
+          scrap={match marked {
+            some((sample, mark)) => scrap_at(sample, mark, cause, is_blind)
+            none => twill_scrap(cause)
+          }}
+        />
         <span><b>{wording.title(cause)}</b><small>{wording.meaning(cause)}</small></span>
       </button>
     }
   </div>
+}
+
+view Picture(scrap: Scrap) {
+  live (ends, picks) = (scrap.ends, scrap.picks)
+
+  <svg
+    viewBox="{@ends.first * cell} {@picks.first * cell} {@ends.count * cell} {@picks.count * cell}"
+    aria-hidden="true"
+  >
+    <Weave sample={scrap.cloth} fault={scrap.fault}/>
+    <Thread draft={scrap.cloth.draft} fault={scrap.fault}/>
+  </svg>
 }

@@ -54,6 +54,40 @@ pub fn rows_in(tab: BrowserTab, place: Str) -> List<Text> {
   rows.map(row => row.utf8_lossy())
 }
 
+// What's in view in the picture of a cause. Its ends and picks count from 1, as on the page.
+pub data Picture { ends: (Int, Int), picks: (Int, Int), rows: List<Text>, yarns: Text, outline: Text }
+
+// The pictures of a broken end, a missed pick and a misdrawn end.
+pub fn pictures(tab: BrowserTab) -> List<Picture> {
+  [1, 2, 3].map(at => {
+    place = ".causes button:nth-child({at}) svg"
+    view_box = tab.attribute(css(place), "viewBox") else ""
+    expect not view_box.has('-')
+    [left, top, ends, picks] = numbers_in(view_box).map(units => units / 10) else panic("no view")
+    Picture {
+      ends: (left + 1, left + ends),
+      picks: (top + 1, top + picks),
+      rows: rows_in(tab, place)[top..top + picks].map(row => row[left..left + ends]),
+      yarns: yarns_in(tab, place),
+      outline: outline_in(tab, place),
+    }
+  })
+}
+
+pub fn yarns_in(tab: BrowserTab, place: Str) -> Text {
+  ["warp", "weft", "binding"]
+    .map(yarn => tab.attribute(css("{place} .{yarn}"), "stroke") else panic("no color"))
+    .join(" ")
+}
+
+// The one thread that's outlined there, such as "end 13".
+fn outline_in(tab: BrowserTab, place: Str) -> Text {
+  expect tab.count(css("{place} .over")) == 1 and tab.count(css("{place} circle")) == 0
+  (thread, axis) = if tab.count(css("{place} .end-outline")) == 1 { ("end", "x") } else { ("pick", "y") }
+  units = numbers_in(tab.attribute(css("{place} .over"), axis) else "")
+  "{thread} {units[0] / 10 + 1}"
+}
+
 pub fn numbers_in(path: Str) -> List<Int> {
   spaced = path.bytes.map(byte => if byte.is_digit() { byte } else { ' ' }).utf8_lossy()
   spaced.words().list().filter_map(word => word.to_int())

@@ -30,6 +30,8 @@ pub fn Sample.flawless(pattern: Pattern, dye: Dye, grade: Grade, draft: Draft) -
   Sample { pattern, dye, grade, draft, fault: none }
 }
 
+pub fn Sample.without_fault(self) -> Sample { Sample { ..self, fault: none } }
+
 // Some faults leave no trace, such as a break below an end's last rise, and those give none.
 pub fn Sample.with_fault(self, fault: Fault) -> Sample? {
   if not (@draft.allows(fault) and @draft.shows(fault)) { return none }

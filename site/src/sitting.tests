@@ -5,7 +5,7 @@ import ./fixtures { reject, right_answer, rows_of, sample_of, twill }
 import ./loom { Fault }
 import ./page_fixtures {
   diagnose, drawn_mark, drawn_rows, enter, hand_in, mark, open_saved, saved_in, small_samples,
-  start_exam,
+  pictures, start_exam,
 }
 import ./roll { Roll }
 
@@ -65,6 +65,18 @@ test "a tag opens its sample with her answer, which stands until she gives anoth
   tab.press("p")
   tab.click("Sample 1: passed")
   expect drawn_mark(tab) is none and tab.has_text(css("#given"), "You passed this one.")
+}
+
+test "the pictures of the causes are the same whatever the sample's fault, even on its thread" {
+  tab = open_small_exam()
+  (end, pick) = each((1, 2), (4, 0))
+  shown = List.filled_by(4, at => {
+    tab.click("Sample {at + 1}: unanswered")
+    mark(tab, end, pick)
+    pictures(tab)
+  })
+
+  expect shown.all(these => these == shown[0]) and shown[0][0].outline == "end {end + 1}"
 }
 
 test "a reload resumes the same test with her answers, and the other tabs stay locked" {

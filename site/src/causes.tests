@@ -1,0 +1,113 @@
+// The pictures of the causes, in everyone's first roll. `mark` counts from 0, and a Picture from 1.
+import test_tabs { BrowserTab, css, open_tab, wait }
+import ./page_fixtures { Picture, drawn_rows, mark, pictures, play, yarns_in }
+
+with test_tabs
+
+fn open_sample(number: Int) -> BrowserTab {
+  tab = open_tab("/")
+  for _ in 1..number { play(tab, [none]) }
+  tab
+}
+
+fn is_indigo_twill(shown: [Picture]) -> Bool {
+  shown.all(picture => picture.yarns.starts_with("rgb(39 67 127) rgb(244 236 216)"))
+    and covers(shown, (9, 17), (5, 11))
+    and shown.map(picture => picture.outline) == ["end 13", "pick 8", "end 13"]
+    and shown.map(picture => picture.rows[3]) == ["||---|--|", "|||||||||", "||---|--|"]
+    and shown.map(middle_end) == ["-------", "--||--|", "||--||-"]
+}
+
+fn covers(shown: [Picture], ends: (Int, Int), picks: (Int, Int)) -> Bool {
+  shown.all(picture => picture.ends == ends and picture.picks == picks)
+}
+
+fn middle_end(picture: Picture) -> Text { picture.rows.map(row => row[4..5]).join("") }
+
+// The part of the cloth with this id that the picture covers.
+fn same_part(tab: BrowserTab, id: Str, picture: Picture) -> List<Text> {
+  rows = drawn_rows(tab, id)[picture.picks.0 - 1..picture.picks.1]
+  rows.map(row => row[picture.ends.0 - 1..picture.ends.1])
+}
+
+test "a mark turns the twill into each diagnosis, as her answer will be woven" {
+  tab = open_sample(4)
+  expect tab.is_visible("Twill in madder, 25 threads wide") and is_indigo_twill(pictures(tab))
+  mark(tab, 12, 7)
+  shown = pictures(tab)
+  expect shown.all(picture => picture.yarns == yarns_in(tab, "#sample"))
+  expect covers(shown, (9, 17), (5, 11))
+  expect shown.map(picture => picture.outline) == ["end 13", "pick 8", "end 13"]
+  expect middle_end(shown[0]) == "-------" and shown[1].rows[3] == "|||||||||"
+  expect middle_end(shown[2]) == "|--||--"
+
+  at = each(0..3)
+  for key in ["{at + 1}", "t"] { tab.press(key) }
+  expect same_part(tab, "woven", shown[at]) == shown[at].rows
+}
+
+test "they follow the mark, but not the cause or the zoom, and nothing is saved" {
+  tab = open_sample(4)
+  saved = tab.stored(:unsent, "trainee")
+  mark(tab, 12, 7)
+  if each(true, false) { tab.press("right") } else { tab.click("Move the mark right") }
+  shown = pictures(tab)
+  expect covers(shown, (10, 18), (5, 11))
+  expect shown.map(picture => picture.outline) == ["end 14", "pick 8", "end 14"]
+  for control in ["Broken end", "Missed pick", "Misdrawn end", "Zoom in"] {
+    tab.click(control)
+    wait(1s)
+    expect pictures(tab) == shown
+  }
+
+  expect saved is not none and tab.stored(:unsent, "trainee") == saved
+}
+
+test "at a corner they shift inward, so that they're all border" {
+  tab = open_sample(2)
+  expect tab.is_visible("Chevron in henna, 25 threads wide")
+  mark(tab, 0, 0)
+  expect covers(pictures(tab), (1, 9), (1, 7))
+  expect pictures(tab).map(picture => picture.outline) == ["end 1", "pick 1", "end 1"]
+  mark(tab, 24, 14)
+  expect covers(pictures(tab), (17, 25), (9, 15))
+  expect pictures(tab).map(picture => picture.outline) == ["end 25", "pick 15", "end 25"]
+}
+
+test "the sample's missed pick is only in the picture of a missed pick" {
+  tab = open_sample(5)
+  mark(tab, 12, 10)
+  shown = pictures(tab)
+  expect covers(shown, (9, 17), (8, 14)) and shown[1].rows[3] == "|||||||||"
+  for picture in [shown[0], shown[2]] {
+    expect [9, 12, 17].all(end => picture.rows[3][end - 9] == '-')
+  }
+}
+
+test "in a roll, the right cause's picture has the sample's own break or shaft" {
+  (number, end, at) = each((1, 18, 0), (3, 5, 2), (6, 6, 0))
+  tab = open_sample(number)
+  mark(tab, end, 3)
+  shown = pictures(tab)
+  expect shown.filter(picture => picture.rows == same_part(tab, "sample", picture)) == [shown[at]]
+  for key in ["{at + 1}", "t"] { tab.press(key) }
+  expect same_part(tab, "woven", shown[at]) == shown[at].rows
+}
+
+test "the practice loom keeps the twill, and so does the next sample until she marks it" {
+  tab = open_sample(1)
+  mark(tab, 18, 7)
+  marked = pictures(tab)
+  tab.click("Practice loom")
+  for end in ["1", "19"] {
+    tab.type("End", end)
+    expect is_indigo_twill(pictures(tab))
+  }
+
+  tab.click("Inspect")
+  expect pictures(tab) == marked and not is_indigo_twill(marked)
+  for control in ["Broken end", "Tell the loom fixer", "Next sample"] { tab.click(control) }
+  expect is_indigo_twill(pictures(tab))
+  tab.press("left")
+  expect pictures(tab).all(picture => picture.yarns == yarns_in(tab, "#sample"))
+}
