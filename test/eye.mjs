@@ -84,10 +84,9 @@ async function checkNothingTells(page) {
 }
 
 // The same goes for a test, though moving the faults makes her answers right or wrong, and changes
-// how many samples are flawless.
-async function checkTestIsBlind(page) {
+// how many samples are flawless. Her mark is on end 4 at pick 8, so the causes are pictured there.
+async function checkTestIsBlind(page, faults) {
   const flawless = sampleOf("indigo", 1);
-  const faults = [null, { broken_end: [3, 0] }, { missed_pick: 7 }, { misdraw: [9, 0] }];
   const broken = { reject: { cause: "broken_end", mark: { end: 3, pick: 7 } } };
   const sittings = new Set();
   for (const turn of faults.keys()) {
@@ -154,7 +153,9 @@ async function checkRingsHideNothing(page) {
 
 await openSite(async (page) => {
   await checkNothingTells(page);
-  await checkTestIsBlind(page);
+  await checkTestIsBlind(page, [null, { broken_end: [3, 0] }, { missed_pick: 7 }, { misdraw: [9, 0] }]);
+  // A picture only has this break or this shaft if it has looked at the sample's fault.
+  await checkTestIsBlind(page, [null, { broken_end: [3, 7] }, { missed_pick: 7 }, { misdraw: [3, 2] }]);
   await checkRingsHideNothing(page);
 
   for (const dye of dyes) {
