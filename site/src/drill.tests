@@ -2,8 +2,8 @@ import test_tabs { BrowserTab, css, open_tab }
 import ./fixtures { sample_of, twill }
 import ./loom { Fault }
 import ./page_fixtures {
-  diagnose, drawn_mark, drawn_rows, mark, numbers_in, open_roll, play, rows_in, small_samples,
-  tallies,
+  expect_numbered_samples, diagnose, drawn_mark, drawn_rows, mark, numbers_in, open_roll, play,
+  rows_in, small_samples, tallies,
 }
 
 with test_tabs
@@ -59,6 +59,12 @@ test "the report lists each sample, and counts misses apart from misreadings" {
   expect heading(tab) == "Sample 3 of 4" and tab.is_visible("“Pick 4 was missed.”")
   tab.click("See the report")
   expect heading(tab) == "The end of the roll"
+}
+
+test "the report numbers its samples" {
+  tab = open_tab("/")
+  for _ in 0..7 { play(tab, [none]) }
+  expect_numbered_samples(tab, 7)
 }
 
 test "confused causes return in finer, fainter cloth, with flawless samples among them" {

@@ -146,6 +146,10 @@ pub fn tallies(tab: BrowserTab) -> List<Int> {
   tab.texts(css(".tallies dd")).filter_map(figure => figure.to_int())
 }
 
+pub fn expect_numbered_samples(tab: BrowserTab, count: Int) {
+  expect tab.texts(css(".samples .number")) == List.filled_by(count, at => "Sample {at + 1}")
+}
+
 // Answers each sample in turn, and leaves its verdict. None stands for a pass.
 pub fn play(tab: BrowserTab, answers: [(Str, Int, Int)?]) {
   for answer in answers {

@@ -88,6 +88,8 @@ view Breakdown(samples: [Sample], outcomes: [Outcome?], on.review: Int) {
               <Thread class="flaw" draft={sample.draft} fault={fault}/>
             }
           </Towel>
+          // The cloth's label already says this to a screen reader.
+          <span class="number" aria-hidden="true">"Sample {at + 1}"</span>
           <b>{sample.cause().map(cause => wording.title(cause)) else "Flawless"}</b>
           <small>{outcome.map(judged => wording.headline(judged)) else "Unanswered"}</small>
         </button>

@@ -1,11 +1,15 @@
 import json
 import test_tabs { BrowserTab, css, open_blank_tab, open_tab, wait }
 import time
+import ./dealing { deal }
 import ./exam { can_only_be }
 import ./exam_fixtures { Blunder, answers_with, open_exam, sit }
 import ./fixtures { reject, right_answer, rows_of }
 import ./loom { Cause }
-import ./page_fixtures { drawn_rows, enter, hand_in, open_saved, saved_in, start_exam, tallies }
+import ./page_fixtures {
+  drawn_rows, enter, expect_numbered_samples, hand_in, mark, open_saved, pictures, saved_in,
+  start_exam, tallies, yarns_in,
+}
 import ./sample { Sample }
 import ./trainee { Trainee }
 
@@ -159,6 +163,31 @@ test "a miss that she mends after a reload isn't counted" {
 
   hand_in(tab)
   expect headline(tab) == "Signed off at level 1" and tallies(tab) is [_, 0, 0, _, 0]
+}
+
+fn open_at_level_6() -> BrowserTab {
+  open_saved(json.fill(`{"roll": ?, "record": {}}`, deal(6, [], 7, 0)))
+}
+
+test "a tag brings back the pictures at her mark, and the result is numbered and fits a phone" {
+  tab = open_at_level_6()
+  tab.resize(360, 640)
+  samples = begin(tab)
+  at = samples.find_where(sample => sample.fault is none) else panic("none is flawless")
+  tab.click("Sample {at + 1}: unanswered")
+  mark(tab, 27, 13)
+  shown = pictures(tab)
+  expect shown.all(picture => picture.yarns == yarns_in(tab, "#sample"))
+  expect shown[1].rows
+    == rows_of(samples[at].draft, :missed_pick(13))[10..17].map(row => copy row[23..32])
+  for key in ["1", "t"] { tab.press(key) }
+  expect pictures(tab) != shown
+  tab.click("Sample {at + 1}: rejected")
+  expect pictures(tab) == shown
+
+  hand_in(tab)
+  expect_numbered_samples(tab, 20)
+  expect not tab.overflows_horizontally(css("html"))
 }
 
 fn listed(tab: BrowserTab) -> List<Text> {
