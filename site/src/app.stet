@@ -11,8 +11,8 @@ import ./session
 import ./sign_off { SignOff }
 import ./trainee { Trainee }
 
-// What's saved only changes by an answer, by the next roll, by starting an exam, or by handing it
-// in or starting over once she has agreed.
+// What's saved only changes by an answer, by the next roll, or once she has agreed, by starting an
+// exam, handing it in or starting over.
 claim never uses Storage.set except [
   session.save_answer,
   session.save_next_roll,
@@ -25,6 +25,8 @@ claim never uses Storage.set except [
 claim never uses session.save_answer except [session.pass, session.reject]
 claim never uses Trainee.answer except [session.save_answer]
 claim never uses session.give_in_exam except [session.pass, session.reject]
+claim never uses Trainee.start_exam except [session.start_exam]
+claim before session.start_exam(_) { dialog.confirm returned true }
 claim never uses Trainee.hand_in except [session.hand_in]
 claim before session.hand_in(_) { dialog.confirm returned true }
 claim never uses Trainee.new except [session.start_over]

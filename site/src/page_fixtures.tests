@@ -132,7 +132,7 @@ pub fn enter(tab: BrowserTab, answer: Answer) {
 }
 
 pub fn start_exam(tab: BrowserTab) {
-  for control in ["Sign-off", "Start a test"] { tab.click(control) }
+  for control in ["Sign-off", "Start a test", "Start the test"] { tab.click(control) }
 }
 
 pub fn hand_in(tab: BrowserTab) {

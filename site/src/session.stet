@@ -138,9 +138,10 @@ fn save_next_roll(seen: Trainee, seed: Int) {
   _ = save_step(seen, (edit latest) => latest.start_next_roll(seed))
 }
 
-pub fn start_exam() {
+// `seen` is how things stood when she was asked.
+pub fn start_exam(seen: Trainee) {
   seed = new_seed()
-  _ = save_step(copy @progress, (edit latest) => latest.start_exam(seed))
+  _ = save_step(seen, (edit latest) => latest.start_exam(seed))
   open_in_exam(none)
 }
 

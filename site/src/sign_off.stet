@@ -2,6 +2,7 @@
 import fields
 import locale
 import extra/data_table
+import widgets/dialog
 import ./comparison { Comparison }
 import ./exam { Exam, exam_size, false_alarms_allowed, misses_allowed, slips_allowed }
 import ./header { Header, Heading, SampleHeading, Tags, VerdictTag }
@@ -76,6 +77,26 @@ view Review(exam: Exam, at: Int) {
   </div>
 }
 
+action ask_to_start() {
+  skip if running
+
+  seen = copy session.progress
+  is_sure = await dialog.confirm(
+    "Start a test?",
+    detail: "The other tabs stay locked until you hand it in. Even a blank test goes on your list.",
+    accept: "Start the test",
+    decline: "Not now",
+  )
+  if is_sure { session.start_exam(seen) }
+}
+
+// A step in another window puts that question out of date.
+task withdraw_question {
+  restart on session.progress
+
+  ask_to_start.stop()
+}
+
 view NextExam() {
   <section class="next sheet" aria-label="Your next test">
     <div>
@@ -92,7 +113,7 @@ view NextExam() {
       class="primary"
       disabled={not session.standing.may_start()}
       aria-describedby="try"
-      on.click={session.start_exam()}
+      on.click={ask_to_start()}
     >
       "Start a test"
     </button>

@@ -169,6 +169,50 @@ fn open_at_level_6() -> BrowserTab {
   open_saved(json.fill(`{"roll": ?, "record": {}}`, deal(6, [], 7, 0)))
 }
 
+test "starting asks first, and nothing is locked or saved until she agrees" {
+  tab = open_at_level_6()
+  saved = tab.stored(:unsent, "trainee")
+  for control in ["Sign-off", "Start a test"] { tab.click(control) }
+  for words in ["other tabs stay locked until you hand it in", "blank test goes on your list"] {
+    expect tab.has_text(css("dialog"), words)
+  }
+
+  expect tab.stored(:unsent, "trainee") == saved
+  if each(true, false) { tab.click("Not now") } else { tab.press("escape") }
+  expect ["Inspect", "Practice loom", "Record"].all(screen => tab.is_enabled(screen))
+  expect tab.stored(:unsent, "trainee") == saved
+
+  for control in ["Start a test", "Start the test"] { tab.click(control) }
+  expect tab.is_visible("Sample 1 of 20") and tab.is_disabled("Inspect")
+  expect open_exam(saved_in(tab)).level == 6
+}
+
+test "neither a double click nor a held key agrees to start a test" {
+  tab = open_tab("/")
+  tab.click("Sign-off")
+  if each(true, false) {
+    _ = tab.bounding_box("Start a test")  // Where the second click lands depends on the layout.
+    tab.double_click("Start a test")
+  } else {
+    tab.focus("Start a test")
+    tab.key_down("enter")
+    for _ in 0..3 { tab.key_repeat("enter") }
+  }
+
+  expect tab.is_visible("Start the test") and tab.stored(:unsent, "trainee") is none
+}
+
+test "the question about starting goes when another window agrees, and there's one test" {
+  (first, second) = (open_at_level_6(), open_tab("/"))
+  for control in ["Sign-off", "Start a test"] { second.click(control) }
+  expect second.is_visible("Start the test")
+  samples = begin(first)
+  expect not second.is_visible("Start the test") and second.is_visible("Sample 1 of 20")
+  expect drawn_rows(second, "sample") == rows_of(samples[0].draft, samples[0].fault)
+  hand_in(second)
+  expect saved_in(first).results.size == 1 and not first.is_visible("Sample 1 of 20")
+}
+
 test "a tag brings back the pictures at her mark, and the result is numbered and fits a phone" {
   tab = open_at_level_6()
   tab.resize(360, 640)

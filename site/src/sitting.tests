@@ -116,7 +116,7 @@ test "the roll's mark waits with the roll, and the keys here never reach that" {
   tab.click("Sign-off")
   for key in ["up", "1", "t", "p", "n"] { tab.press(key) }
   expect tab.stored(:unsent, "trainee") is none
-  tab.click("Start a test")
+  for control in ["Start a test", "Start the test"] { tab.click(control) }
   expect drawn_mark(tab) is none
   mark(tab, 9, 9)
   hand_in(tab)
