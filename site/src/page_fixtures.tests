@@ -55,7 +55,13 @@ pub fn rows_in(tab: BrowserTab, place: Str) -> List<Text> {
 }
 
 // What's in view in the picture of a cause. Its ends and picks count from 1, as on the page.
-pub data Picture { ends: (Int, Int), picks: (Int, Int), rows: List<Text>, yarns: Text, outline: Text }
+pub data Picture {
+  ends: (Int, Int),
+  picks: (Int, Int),
+  rows: List<Text>,
+  yarns: Text,
+  outline: Text,
+}
 
 // The pictures of a broken end, a missed pick and a misdrawn end.
 pub fn pictures(tab: BrowserTab) -> List<Picture> {
@@ -83,7 +89,12 @@ pub fn yarns_in(tab: BrowserTab, place: Str) -> Text {
 // The one thread that's outlined there, such as "end 13".
 fn outline_in(tab: BrowserTab, place: Str) -> Text {
   expect tab.count(css("{place} .over")) == 1 and tab.count(css("{place} circle")) == 0
-  (thread, axis) = if tab.count(css("{place} .end-outline")) == 1 { ("end", "x") } else { ("pick", "y") }
+  (thread, axis) = if tab.count(css("{place} .end-outline")) == 1 {
+    ("end", "x")
+  } else {
+    ("pick", "y")
+  }
+
   units = numbers_in(tab.attribute(css("{place} .over"), axis) else "")
   "{thread} {units[0] / 10 + 1}"
 }
