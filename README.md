@@ -103,6 +103,14 @@ A roll that's already saved is finished as it was dealt, and the next one is dea
 - Proved: her diagnosis is woven so that it shows, if any fault that it could mean would. The
   crossings listed as different are just those that differ. Ringing them is only tested.
 
+**A picture of a cause shows only what that cause could weave, on the thread that she has marked.**
+- Proved: the fault chosen for it has that cause, is on that thread, and is one that the loom allows.
+  Every other thread is woven flawless, in the sample's pattern, dye and grade. In a roll, it's the
+  fault that "Your answer, woven" would have. The part that's shown is nine ends by seven picks of
+  border, or all of a smaller cloth, and has her mark in the middle unless an edge is in the way.
+- Tested: the bench draws that for her mark, whichever cause she has picked, and shows the twill when
+  there's no mark.
+
 **False alarms are tracked apart from misses.**
 - Proved: an answer in the drill goes into her roll, adds one to the count of its own outcome, and
   changes no other count. Her false alarms go up just when she rejects a flawless sample there, and
@@ -131,9 +139,9 @@ A roll that's already saved is finished as it was dealt, and the next one is dea
 - Proved: the samples in each part of a roll get the patterns and dyes that were chosen for them by a
   function that isn't given their causes.
 - Tested: over 2,000 rolls, neither pattern, dye nor place in the roll says much about a sample's
-  cause, or whether it has one. Nothing on the bench but the yarn depends on the faults, and each
-  new roll is dealt afresh. Each grade has less measured contrast than the last, in its yarns, in the
-  drawing and in the pictures.
+  cause, or whether it has one. Nothing on the bench but the yarn depends on the faults, though in a
+  roll that includes the yarn in the pictures of the causes. Each new roll is dealt afresh. Each grade
+  has less measured contrast than the last, in its yarns, in the drawing and in Chromium's pictures.
 
 **She can't climb past a cause that she can't read.**
 - Proved: whatever she answers, she can't clear a newly dealt roll that has a second look at a cause
@@ -149,6 +157,8 @@ A roll that's already saved is finished as it was dealt, and the next one is dea
 - Tested in Chromium: when the faults are moved, so that her answers turn right or wrong, all of the
   page's markup but the sample's yarn stays the same, up to the question about handing in. Page tests
   try the locked tabs, after a reload and in a second window.
+- Proved: a picture of a cause that's woven for a test is the same whatever fault the sample has, or
+  none. That the bench asks for such pictures throughout a test is only tested.
 - Proved: its patterns and dyes are chosen as a roll's are, without their causes. Tested: over 2,000
   tests, neither pattern, dye nor place says much about an answer.
 
@@ -156,7 +166,8 @@ A roll that's already saved is finished as it was dealt, and the next one is dea
 - Proved of every method that changes a `Trainee`: a test keeps its samples until it ends, it ends
   only by going on her list with its level and score, and the list changes in no other way. Her roll
   and her record don't change meanwhile. The rule for starting over does nothing during a test.
-- Proved: the page only hands in after a yes in a dialog.
+- Proved: the page only starts a test, or hands one in, after a yes in a dialog. Tested: either
+  question goes when another window saves.
 - Tested: starting over follows that rule, and a window that hasn't caught up can't answer, hand in,
   deal over a test or erase it. The list on the screen and its dates are only tested.
 
@@ -221,8 +232,9 @@ contrast of at least 3 with each yarn of each dye, in grades 1, 3, 5 and 7.
 
 It's in site/src. The rules have no vars or views, and each builds on those before it: `loom`,
 `grades`, `patterns`, `dyes`, `sample`, `verdict`, `planting`, `roll`, `exam`, `dealing`, `record`,
-`standing` and `trainee`. `session` has the state, `floats` and `cloth` draw the yarn, and `drill`,
-`practice`, `history` and `sign_off` are the four tabs. The code calls a sign-off test an exam.
+`standing` and `trainee`. `scraps` has the rules for the pictures of the causes. `session` has the
+state, `floats` and `cloth` draw the yarn, and `drill`, `practice`, `history` and `sign_off` are the
+four tabs. The code calls a sign-off test an exam.
 
 It uses Stet's look, icons, tabs, dialog, shortcuts, data table and zoomable frame. The pick glass is
 drawn by hand, since it follows the mark where a zoomable frame follows a gesture.
