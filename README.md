@@ -85,6 +85,9 @@ A roll that's already saved is finished as it was dealt, and the next one is dea
 
 ## The rules, and how they're checked
 
+The proofs that her level, her record and her tests are kept leave out starting over, which erases
+them, and the browser's storage, which is only tested.
+
 **Every planted fault changes at least one visible crossing.**
 - Proved: no sample can hold a fault that leaves the same thread on top everywhere. A saved sample
   is checked for this each time that it's read.
@@ -96,20 +99,23 @@ A roll that's already saved is finished as it was dealt, and the next one is dea
 
 **Causes that would produce identical cloth are all accepted.**
 - Proved: a diagnosis of a flawed sample is right exactly when some fault of that cause, on the
-  marked thread, weaves the same cloth, and the fault chosen to weave beside it matches in just those
-  cases. So the true answer is never refused, and a mark is never accepted unless its thread runs
-  through every changed crossing. This really comes up: some looms have a shaft that rests during the
-  border, and an end that's threaded on it looks broken.
-- Proved: her diagnosis is woven so that it shows, if any fault that it could mean would. The
-  crossings listed as different are just those that differ. Ringing them is only tested.
+  marked thread, weaves the same cloth. So the true answer is never refused, and a mark is never
+  accepted unless its thread runs through every changed crossing. Look-alikes really come up: some
+  looms have a shaft that rests during the border, and an end that's threaded on it looks broken.
+- Proved: her diagnosis of a flawed sample, once it's woven, matches the sample just when she's right.
+  It shows a flaw somewhere, if that cause could show one on that thread. The crossings listed as
+  different are just those that differ. Ringing them is only tested.
 
 **A picture of a cause shows only what that cause could weave, on the thread that she has marked.**
 - Proved: the fault chosen for it has that cause, is on that thread, and is one that the loom allows.
-  Every other thread is woven flawless, in the sample's pattern, dye and grade. In a roll, it's the
-  fault that "Your answer, woven" would have. The part that's shown is nine ends by seven picks of
-  border, or all of a smaller cloth, and has her mark in the middle unless an edge is in the way.
-- Tested: the bench draws that for her mark, whichever cause she has picked, and shows the twill when
-  there's no mark.
+  Every other thread is woven flawless, in the sample's pattern, dye and grade. The part that's shown
+  is nine ends by seven picks of border, and has her mark in the middle unless an edge is in the way.
+- The flaw may lie outside that part, and then the picture looks flawless. That happens well above a
+  break, and in a basket, where some misdrawn ends only show in the plain bands.
+- Proved: there are two kinds of picture. A roll's kind has the fault that "Your answer, woven" would
+  have. A test's kind is the same whatever fault the sample has, or none.
+- Tested: the bench draws the right kind for her mark, whichever cause she has picked, and shows the
+  twill when there's no mark.
 
 **False alarms are tracked apart from misses.**
 - Proved: an answer in the drill goes into her roll, adds one to the count of its own outcome, and
@@ -121,51 +127,54 @@ A roll that's already saved is finished as it was dealt, and the next one is dea
 - Proved: below the top level, an answer moves her up exactly when it finishes a roll in which she
   passed every flawless sample, and missed or misread at most one fault. Every roll has a flawless
   sample and two flawed ones, so neither rejecting nor passing them all will do.
-- Proved of every method that changes a `Trainee`, even one that's added later: her level moves in no
-  other way, no answer is taken back while its roll lasts, and no count goes down.
+- Proved of every step that she can take: her level moves in no other way, no answer is taken back
+  while its roll lasts, and no count goes down.
 
 **Missed and confused causes return in finer, lower-contrast cloth, mixed with flawless samples.**
 - Proved: when she misses or misreads a fault, the next roll has a second look at its cause, and a
-  flawless one. If she named a wrong cause, it has that one too. They're all one grade finer than her
-  level, or than the finest sample for which she named a wrong cause in the last roll if that's
-  finer, up to the seventh and finest grade. A cause keeps returning until she catches it in a second
-  look, and no other cause gets one, apart from those that a test brings back.
+  flawless one. If she named a wrong cause for it, that returns too. A cause keeps returning until she
+  catches it in a second look, and no other cause gets one, apart from those that a test brings back.
+- Proved: second looks are one grade finer than her level. If she named a wrong cause in finer cloth
+  than her level's in the last roll, they're one grade finer than the finest such cloth. They stop at
+  grade 7, the finest.
 - Proved: every sample that's dealt has its grade's number of threads. So after a wrong cause, both
   causes and a flawless sample come with more threads both ways than the sample that confused her,
   and in a grade that keeps less of the weft's color, unless that sample was in the finest grade. A
   saved sample's threads aren't checked against its grade, so that old records stay readable if the
   grades change.
 - Tested: what the verdict and the report say will come back.
-- Proved: the samples in each part of a roll get the patterns and dyes that were chosen for them by a
-  function that isn't given their causes.
-- Tested: over 2,000 rolls, neither pattern, dye nor place in the roll says much about a sample's
-  cause, or whether it has one. Nothing on the bench but the yarn depends on the faults, though in a
-  roll that includes the yarn in the pictures of the causes. Each new roll is dealt afresh. Each grade
-  has less measured contrast than the last, in its yarns, in the drawing and in Chromium's pictures.
+- Tested: each grade has less measured contrast than the last, in its yarns, in the drawing and in
+  Chromium's pictures.
+
+**Pattern, dye and place give no answer away, in a roll or in a test.**
+- Only tested: over 2,000 rolls and 2,000 tests, none of the three says much about a sample's cause,
+  or whether it has one. It's proved that what chooses the patterns and dyes isn't told the causes,
+  but the rule also needs a fair shuffle, which isn't proved.
+- Tested: each roll and each test is dealt afresh. Nothing on the bench but the yarn depends on the
+  faults, though in a roll that includes the yarn in the pictures of the causes.
 
 **She can't climb past a cause that she can't read.**
 - Proved: whatever she answers, she can't clear a newly dealt roll that has a second look at a cause
   unless she rightly names that cause in it, on cloth that no other cause could have woven. Each
   flawed second look is such cloth, and so is a sample of its cause among the first seven. A roll
   that an earlier release saved may have neither.
-- Planting checks each of those samples for a second possible cause, by a test that's proved, and
-  would stop with an error if no fault passed. Tested: one passes for every pattern, cause and grade.
-- Tested: look-alikes still come up among the first seven at every level, and a trainee who can't
-  read a misdrawn end stays at level 2 for thirty rolls.
+- Each of those samples is checked for a second possible cause as it's planted, and the check is
+  proved right. Planting would stop with an error if no fault passed it. Tested: one passes for every
+  pattern, cause and grade.
+- Tested: look-alikes still come up among the first seven at every level. One slip is forgiven, so a
+  trainee who can't read a misdrawn end can move up once before it returns. She then stays at level 2
+  for thirty rolls.
 
 **A test tells her nothing until she hands it in.**
 - Tested in Chromium: when the faults are moved, so that her answers turn right or wrong, all of the
   page's markup but the sample's yarn stays the same, up to the question about handing in. Page tests
   try the locked tabs, after a reload and in a second window.
-- Proved: a picture of a cause that's woven for a test is the same whatever fault the sample has, or
-  none. That the bench asks for such pictures throughout a test is only tested.
-- Proved: its patterns and dyes are chosen as a roll's are, without their causes. Tested: over 2,000
-  tests, neither pattern, dye nor place says much about an answer.
+- Its pictures of the causes, and its patterns, dyes and order, are covered above.
 
 **A test ends only by being handed in, and then stays on her list.**
-- Proved of every method that changes a `Trainee`: a test keeps its samples until it ends, it ends
-  only by going on her list with its level and score, and the list changes in no other way. Her roll
-  and her record don't change meanwhile. The rule for starting over does nothing during a test.
+- Proved of every step that she can take: a test keeps its samples until it ends, it ends only by
+  going on her list with its level and score, and the list changes in no other way. Her roll and her
+  record don't change meanwhile. The rule for starting over does nothing during a test.
 - Proved: the page only starts a test, or hands one in, after a yes in a dialog. Tested: either
   question goes when another window saves.
 - Tested: starting over follows that rule, and a window that hasn't caught up can't answer, hand in,
@@ -173,10 +182,11 @@ A roll that's already saved is finished as it was dealt, and the next one is dea
 
 **She's never signed off without passing four flawless samples and reading each cause twice.**
 - Proved: every test has at least five flawless samples and four of each cause with no other
-  possible, and a saved one is checked for this each time that it's read. Its score signs her off
-  exactly when it meets the bar. She has then passed four flawless samples, and rightly named each
-  cause twice on cloth that no other could have woven. Her highest sign-off is the highest such test
-  on her list.
+  possible, and a saved one is checked for this each time that it's read. The answers that a test
+  holds sign her off exactly when they meet the bar. They then pass four flawless samples, and rightly
+  name each cause twice on cloth that no other could have woven. Her highest sign-off is the highest
+  such test on her list.
+- Only tested: a test holds each answer as she gave it, for the sample that she gave it for.
 - Tested: dealing always finds such samples, and what the result says and totals.
 
 **A test's causes come back, and the next test has to be earned.**
@@ -194,23 +204,26 @@ A roll that's already saved is finished as it was dealt, and the next one is dea
   nothing else. One test compares every saved answer with the rules, from the first level to the
   last. A tab that has missed another's save drops her step, and catches up. The browser has no
   lock, so if two tabs save within a few milliseconds, one answer may be lost.
-- Tested: her answers outlast a browser that's killed three seconds later. What an earlier release
-  saved is read until she next saves, but that release can't see what this one saves. If a save
-  can't be read, she's told so, and goes on from the earlier release's or else starts again.
-- Not guarded against: the release just before this one shares its save but knows nothing of tests.
-  If she answers in a window that's still running that one, it drops them.
+- Tested: her answers outlast a browser that's killed three seconds later. The first releases saved in
+  another place, which is read until she next saves, and they can't see what this one saves. If a save
+  can't be read, she's told so, and goes on from that older one or else starts again.
+- Not guarded against: if the site is put back to the last release from before the sign-off test, her
+  next answer erases her tests and sign-offs, with no warning.
 
 **Where the proofs stop.** They share one definition of which thread is on top (`Draft.face`). What
 each fault does to it is proved, and it's tested against cloth worked out by hand. The claims about
-dealing are about calls that return, and three claims assume that `Pattern.border`, `deal_after` and
-`deal_exam` do, which is tested. The claims about handlers rest on Stet's experimental model of a
-page. Nothing on the screen is proved. Page tests read back the cloth, the marks, the words and the
-totals, and also try touch, zoom, held keys, reloads, and storage that's full or damaged. They measure
-the pile, the pattern card, the shaft numbers there and on the practice loom, the tabs and a test's
-tags on a phone, and that a verdict's two cloths open whole and then move as one. Pictures from
-Chromium show that the focus can be seen at each stop on the first sample's bench, that once she zooms
-in on a phone, no mark covers the middle of a ringed crossing, and that a ring or its dark edge has a
-contrast of at least 3 with each yarn of each dye, in grades 1, 3, 5 and 7.
+dealing take it that dealing ends without an error, which is tested. The claims about when the page
+saves rest on Stet's experimental model of a page.
+
+**Nothing on the screen is proved.**
+- Page tests read back the cloth, the marks, the words and the totals, and also try touch, zoom, held
+  keys, reloads, and storage that's full or damaged.
+- They measure the pile, the pattern card, the shaft numbers there and on the practice loom, and the
+  tabs and a test's tags on a phone. They check that a verdict's two cloths open whole and then move
+  as one.
+- Pictures from Chromium show that the focus can be seen at each stop on the first sample's bench.
+  Once she zooms in on a phone, no mark covers the middle of a ringed crossing. A ring or its dark
+  edge has a contrast of at least 3 with each yarn of each dye, in grades 1, 3, 5 and 7.
 
 ## What the brief left open
 
@@ -234,7 +247,7 @@ It's in site/src. The rules have no vars or views, and each builds on those befo
 `grades`, `patterns`, `dyes`, `sample`, `verdict`, `planting`, `roll`, `exam`, `dealing`, `record`,
 `standing` and `trainee`. `scraps` has the rules for the pictures of the causes. `session` has the
 state, `floats` and `cloth` draw the yarn, and `drill`, `practice`, `history` and `sign_off` are the
-four tabs. The code calls a sign-off test an exam.
+four tabs. The code calls a sign-off test an exam. A step that she can take is a method of `Trainee`.
 
 It uses Stet's look, icons, tabs, dialog, shortcuts, data table and zoomable frame. The pick glass is
 drawn by hand, since it follows the mark where a zoomable frame follows a gesture.
