@@ -1,0 +1,70 @@
+// What a test says about her saved answer, and about a change that she hasn't sent.
+import test_tabs { BrowserTab, css, open_tab }
+import ./fixtures { reject }
+import ./page_fixtures { diagnose, drawn_mark, mark, saved_in, start_exam }
+
+with test_tabs
+
+const not_sent = "This change isn't sent."
+const last_chance = "No samples are unanswered. You can't change an answer afterwards."
+
+// She has rejected the first sample as a missed pick, passed the rest, and opened the first again.
+fn reopen_first() -> BrowserTab {
+  tab = open_tab("/")
+  start_exam(tab)
+  diagnose(tab, "Missed pick", 12, 7)
+  for _ in 0..19 { tab.press("p") }
+  tab.click("Sample 1: rejected")
+  tab
+}
+
+fn saved_answer(tab: BrowserTab) -> Text { tab.texts(css("#given")).join("") }
+
+// She reads the question about handing in, and keeps working.
+fn warning_read(tab: BrowserTab) -> Text {
+  tab.click("Hand in")
+  words = tab.texts(css("dialog p")).join("")
+  tab.click("Keep working")
+  words
+}
+
+test "her saved answer is stated, and a change is said to be unsent until she tells the fixer" {
+  tab = reopen_first()
+  missed_pick = "You told the fixer “Pick 8 was missed.” You can answer again."
+  expect saved_answer(tab) == missed_pick and not tab.is_visible(not_sent)
+
+  tab.click("Broken end")
+  expect saved_answer(tab) == missed_pick and tab.has_text(css(".ticket"), not_sent)
+  expect warning_read(tab) == "Your change to sample 1 isn't sent, so it won't count. {last_chance}"
+  expect tab.is_visible(not_sent)
+
+  tab.click("Tell the loom fixer")
+  expect saved_answer(tab) == "You told the fixer “End 13 has broken.” You can answer again."
+  expect not tab.is_visible(not_sent) and warning_read(tab) == last_chance
+}
+
+test "only another message is a change, and leaving the sample or handing in drops it" {
+  tab = reopen_first()
+  for key in ["1", "t", "down"] { tab.press(key) }
+  expect not tab.is_visible(not_sent) and warning_read(tab) == last_chance
+  tab.press("right")
+  expect tab.is_visible(not_sent)
+
+  tab.click("Sample 2: passed")
+  expect saved_answer(tab) == "You passed this one. You can answer again."
+  expect not tab.is_visible(not_sent)
+  tab.click("Sample 1: rejected")
+  expect drawn_mark(tab) == (12, 7) and not tab.is_visible(not_sent)
+
+  tab.click("Sample 2: passed")
+  mark(tab, 3, 3)
+  expect not tab.is_visible(not_sent)
+  tab.click("Misdrawn end")
+  tab.click("Hand in")
+  expect tab.has_text(css("dialog"), "Your change to sample 2 isn't sent, so it won't count.")
+  tab.click("Hand it in")
+  exam = saved_in(tab).standing.handed_in() else panic("it wasn't handed in")
+  expect exam.questions[0].answer == reject(:broken_end, 12, 7)
+  expect exam.questions[1].answer == :pass
+  expect tab.texts(css(".samples small"))[1] is "Rightly passed" | "A fault got past you"
+}
