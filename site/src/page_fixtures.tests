@@ -1,6 +1,7 @@
 // Opens the page on a roll that a test has made, and reads cloth back from what's drawn.
 import json
 import test_tabs { BrowserTab, TabStorageArea, css, open_tab }
+import ./exam { Exam }
 import ./fixtures { sample_of, twill, twill_with_resting_shaft }
 import ./grades { Level }
 import ./loom { Fault }
@@ -21,6 +22,19 @@ pub fn small_samples() -> List<Sample> {
 
 pub fn open_roll(samples: List<Sample> = small_samples(), level: Level = 1) -> BrowserTab {
   open_saved(json.fill(`{"roll": ?, "record": {}}`, Roll(level, samples)))
+}
+
+// Its samples are flawless, broken, missed and misdrawn by turns, starting `shift` along.
+pub fn open_small_exam(shift: Int = 0) -> BrowserTab {
+  faults: List<Fault?> = [none, Fault.broken_end(1, 1), Fault.missed_pick(2), Fault.misdraw(1, 3)]
+  exam = Exam(1, List.filled_by(20, at => sample_of(twill(), faults[(at + shift) % 4])))
+  open_saved(
+    json.fill(
+      `{"roll": ?, "record": {}, "standing": {"sitting": ?}}`,
+      Roll(1, small_samples()),
+      exam,
+    )
+  )
 }
 
 // Earlier releases saved in the area `:local`.

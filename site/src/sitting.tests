@@ -1,13 +1,12 @@
 import json
 import test_tabs { BrowserTab, css, open_tab, wait }
 import ./exam_fixtures { open_exam }
-import ./fixtures { reject, right_answer, rows_of, sample_of, twill }
+import ./fixtures { reject, right_answer, rows_of }
 import ./loom { Fault }
 import ./page_fixtures {
-  diagnose, drawn_mark, drawn_rows, enter, hand_in, mark, open_saved, saved_in, small_samples,
-  pictures, start_exam,
+  diagnose, drawn_mark, drawn_rows, enter, hand_in, mark, open_small_exam, saved_in, pictures,
+  start_exam,
 }
-import ./roll { Roll }
 
 with test_tabs
 
@@ -15,19 +14,6 @@ fn open_new_exam() -> BrowserTab {
   tab = open_tab("/")
   start_exam(tab)
   tab
-}
-
-// Its samples are flawless, broken, missed and misdrawn by turns, starting `shift` along.
-fn open_small_exam(shift: Int = 0) -> BrowserTab {
-  faults: List<Fault?> = [none, Fault.broken_end(1, 1), Fault.missed_pick(2), Fault.misdraw(1, 3)]
-  exam = Exam(1, List.filled_by(20, at => sample_of(twill(), faults[(at + shift) % 4])))
-  open_saved(
-    json.fill(
-      `{"roll": ?, "record": {}, "standing": {"sitting": ?}}`,
-      Roll(1, small_samples()),
-      exam,
-    )
-  )
 }
 
 fn is_locked(tab: BrowserTab) -> Bool {

@@ -1,7 +1,11 @@
 // What a test says about her saved answer, and about a change that she hasn't sent.
 import test_tabs { BrowserTab, css, open_tab }
+import ./exam_fixtures { open_exam }
 import ./fixtures { reject }
-import ./page_fixtures { diagnose, drawn_mark, mark, saved_in, start_exam }
+import ./page_fixtures {
+  diagnose, drawn_mark, mark, numbers_in, open_small_exam, saved_in, start_exam,
+}
+import ./wording
 
 with test_tabs
 
@@ -67,4 +71,52 @@ test "only another message is a change, and leaving the sample or handing in dro
   expect exam.questions[0].answer == reject(:broken_end, 12, 7)
   expect exam.questions[1].answer == :pass
   expect tab.texts(css(".samples small"))[1] is "Rightly passed" | "A fault got past you"
+}
+
+type Step = left | right | up | down | broken | missed | misdrawn | tell | pass | first | second
+
+fn take_step(tab: BrowserTab, step: Step) {
+  match step {
+    :left | :right | :up | :down => tab.press(step.name)
+    :broken => tab.press("1")
+    :missed => tab.press("2")
+    :misdrawn => tab.press("3")
+    :tell => tab.press("t")
+    :pass => tab.press("p")
+    :first => tab.click(css(".tags li:nth-child(1) button"))
+    :second => tab.click(css(".tags li:nth-child(2) button"))
+  }
+}
+
+// The page states the answer that's saved, and warns her just when the ticket says something else.
+// This returns whether it does.
+fn expect_no_surprise(tab: BrowserTab, number: Int) -> Bool {
+  saved = open_exam(saved_in(tab)).questions[number - 1].answer
+  words: Text = match saved {
+    none => "The other tabs are locked"
+    some(:pass) => "You passed this one."
+    some(:reject(given)) => "“{wording.message(given)}”"
+  }
+
+  ticket = tab.texts(css(".message")).join("")
+  differs = saved is not none and ticket.starts_with("“") and ticket != words
+  expect saved_answer(tab).contains(words) and tab.is_visible(not_sent) == differs
+  differs
+}
+
+test "whatever she does, the page says which answer she'd be judged on" (steps: [Step; 10]) {
+  set_time_limit(120s)
+  tab = open_small_exam()
+  for key in ["left", "1", "t", "p"] { tab.press(key) }
+  take_step(tab, :first)
+  var number = 1, differs = expect_no_surprise(tab, 1)
+  for step in steps {
+    take_step(tab, step)
+    number = numbers_in(tab.texts(css("h2"))[0])[0]
+    differs = expect_no_surprise(tab, number)
+  }
+
+  warning = warning_read(tab)
+  expect warning.contains("change to sample") == differs
+  expect warning.contains("sample {number} isn't sent") == differs
 }
