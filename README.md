@@ -82,6 +82,10 @@ A roll that's already saved is finished as it was dealt, and the next one is dea
    roll's do, in the next roll that's dealt, along with any that the waiting roll brings back.
 6. **She earns each test after the first,** by clearing a roll that was dealt after the last one. She
    keeps that try until she uses it, but tries don't add up.
+7. **An answered sample states her saved answer,** which stands until she passes that sample or tells
+   the fixer again. While its ticket has a mark and a cause that would tell him something else, the
+   ticket says that the change isn't sent. The question about handing in then names the sample, and
+   says that the change won't count. Opening another sample drops the change.
 
 ## The rules, and how they're checked
 
@@ -171,6 +175,12 @@ them, and the browser's storage, which is only tested.
   try the locked tabs, after a reload and in a second window.
 - Its pictures of the causes, and its patterns, dyes and order, are covered above.
 
+**She's never judged on an answer that she didn't give.**
+- Proved: a filled-in ticket that doesn't count as a change would be judged just as her saved answer
+  is.
+- Tested on random steps in a test: the page states the answer that's saved, and the ticket and the
+  question warn her just when the ticket's words differ from it.
+
 **A test ends only by being handed in, and then stays on her list.**
 - Proved of every step that she can take: a test keeps its samples until it ends, it ends only by
   going on her list with its level and score, and the list changes in no other way. Her roll and her
@@ -236,8 +246,7 @@ saves rest on Stet's experimental model of a page.
 - She isn't asked where an end broke, or which shaft it's on.
 - Only the face of the cloth counts. A real broken end would also leave a gap, which isn't drawn.
 - Everyone's first roll is the same one.
-- In a test, the next unanswered sample is the first one after hers, or else the first of all. An
-  answer stands until she passes that sample or tells the fixer again.
+- In a test, the next unanswered sample is the first one after hers, or else the first of all.
 - A test's date is the day that she handed it in, in her device's time zone. The list has 25 tests to
   a page, and isn't shown during a test.
 

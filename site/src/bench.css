@@ -35,6 +35,9 @@ h3 { display: flex; align-items: center; gap: 0.5rem; margin: 0; font-size: 1.05
 
 .message.muted { font: 0.9rem/1.47rem var(--font-sans); }
 
+/* It keeps its room while it's empty, so that nothing moves under her finger as it comes and goes. */
+.unsent { display: flex; align-items: center; justify-content: center; gap: 0.4rem; min-height: 1lh; margin: 0; font-weight: 600; }
+
 .or { display: flex; align-items: center; gap: 0.75rem; color: var(--muted-foreground); font-size: 0.85rem; }
 .or::before, .or::after { content: ""; flex: 1; border-top: 1px solid var(--rule); }
 

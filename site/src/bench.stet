@@ -50,6 +50,13 @@ view Ticket(sample: Sample) {
         (none, none) => "Nothing is marked yet."
       }
     </p>
+    if session.saved_answer is not none {
+      <p class="unsent warning" role="status">
+        if session.is_change_unsent {
+          <Icon name={icons.triangle_alert}/>"This change isn't sent."
+        }
+      </p>
+    }
     <button class="primary" disabled={session.diagnosis is none} on.click={session.reject()}>
       <Icon name={icons.wrench}/>"Tell the loom fixer"
     </button>

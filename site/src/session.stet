@@ -78,6 +78,15 @@ pub live diagnosis: Diagnosis? = match (@cause, @mark) {
   else => none
 }
 
+// Her answer to the exam's open sample, which stands whatever its ticket says.
+pub live saved_answer: Answer? = match (@standing, @exam_stage) {
+  (:sitting(exam), :inspecting(at)) => exam.questions[at].answer
+  else => none
+}
+
+pub live is_change_unsent =
+  @saved_answer is some(given) and @diagnosis is some(diagnosis) and given.is_changed_by(diagnosis)
+
 pub fn place_mark(crossing: Crossing) { fill_in(Ticket { ..@ticket, mark: crossing }) }
 
 pub fn move_mark(direction: Direction) {

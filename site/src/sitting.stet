@@ -6,6 +6,7 @@ import ./exam { Exam, exam_size }
 import ./header { Header, SampleHeading }
 import ./session
 import ./verdict { Answer }
+import ./wording
 
 pub view Sitting(exam: Exam, at: Int) {
   live question = exam.questions[at]
@@ -15,7 +16,7 @@ pub view Sitting(exam: Exam, at: Int) {
     // The key brings this into view after her last answer too, when the sample stays the same.
     <Header key={@answers} stage={session.exam_stage}>
       <SampleHeading sample={@question.sample} at={at} count={exam_size}/>
-      <HandIn unanswered={exam.unanswered()}/>
+      <HandIn unanswered={exam.unanswered()} shown={at}/>
     </Header>
     <div class="answers">
       <AnswerTags answers={@answers} shown={at}/>
@@ -32,8 +33,11 @@ table state(answer: Answer?) -> Literal {
 }
 
 fn reminder(answer: Answer?) -> Text {
-  if answer is none { return "The other tabs are locked until you hand in." }
-  "You {state(answer)} this one. Answer again to change that."
+  match answer {
+    none => "The other tabs are locked until you hand in."
+    some(:pass) => "You passed this one. You can answer again."
+    some(:reject(given)) => "Your saved answer: “{wording.message(given)}”"
+  }
 }
 
 view AnswerTags(answers: [Answer?], shown: Int) {
@@ -55,13 +59,19 @@ view AnswerTags(answers: [Answer?], shown: Int) {
   </ol>
 }
 
-action ask_to_hand_in(unanswered: Int) {
+action ask_to_hand_in(unanswered: Int, shown: Int) {
   skip if running
 
   seen = copy session.progress
+  unsent: Text = if session.is_change_unsent {
+    "Your change to sample {shown + 1} isn't sent, so it won't count. "
+  } else {
+    ""
+  }
+
   is_sure = await dialog.confirm(
     "Hand in your test?",
-    detail: warning(unanswered),
+    detail: unsent + warning(unanswered),
     accept: "Hand it in",
     decline: "Keep working",
   )
@@ -75,10 +85,12 @@ task withdraw_question {
   ask_to_hand_in.stop()
 }
 
-view HandIn(unanswered: Int) {
+view HandIn(unanswered: Int, shown: Int) {
   <div class="hand-in">
     <span>"{exam_size - unanswered} of {exam_size} answered"</span>
-    <button class.primary={unanswered == 0} on.click={ask_to_hand_in(unanswered)}>"Hand in"</button>
+    <button class.primary={unanswered == 0} on.click={ask_to_hand_in(unanswered, shown)}>
+      "Hand in"
+    </button>
   </div>
 }
 

@@ -1,4 +1,5 @@
 // What a test says about her saved answer, and about a change that she hasn't sent.
+import random
 import test_tabs { BrowserTab, css, open_tab }
 import ./exam_fixtures { open_exam }
 import ./fixtures { reject }
@@ -34,7 +35,7 @@ fn warning_read(tab: BrowserTab) -> Text {
 
 test "her saved answer is stated, and a change is said to be unsent until she tells the fixer" {
   tab = reopen_first()
-  missed_pick = "You told the fixer “Pick 8 was missed.” You can answer again."
+  missed_pick = "Your saved answer: “Pick 8 was missed.”"
   expect saved_answer(tab) == missed_pick and not tab.is_visible(not_sent)
 
   tab.click("Broken end")
@@ -43,7 +44,7 @@ test "her saved answer is stated, and a change is said to be unsent until she te
   expect tab.is_visible(not_sent)
 
   tab.click("Tell the loom fixer")
-  expect saved_answer(tab) == "You told the fixer “End 13 has broken.” You can answer again."
+  expect saved_answer(tab) == "Your saved answer: “End 13 has broken.”"
   expect not tab.is_visible(not_sent) and warning_read(tab) == last_chance
 }
 
@@ -90,7 +91,8 @@ fn take_step(tab: BrowserTab, step: Step) {
 
 // The page states the answer that's saved, and warns her just when the ticket says something else.
 // This returns whether it does.
-fn expect_no_surprise(tab: BrowserTab, number: Int) -> Bool {
+fn expect_no_surprise(tab: BrowserTab) -> Bool {
+  number = numbers_in(tab.texts(css("h2"))[0])[0]
   saved = open_exam(saved_in(tab)).questions[number - 1].answer
   words: Text = match saved {
     none => "The other tabs are locked"
@@ -101,22 +103,21 @@ fn expect_no_surprise(tab: BrowserTab, number: Int) -> Bool {
   ticket = tab.texts(css(".message")).join("")
   differs = saved is not none and ticket.starts_with("“") and ticket != words
   expect saved_answer(tab).contains(words) and tab.is_visible(not_sent) == differs
-  differs
-}
-
-test "whatever she does, the page says which answer she'd be judged on" (steps: [Step; 10]) {
-  set_time_limit(120s)
-  tab = open_small_exam()
-  for key in ["left", "1", "t", "p"] { tab.press(key) }
-  take_step(tab, :first)
-  var number = 1, differs = expect_no_surprise(tab, 1)
-  for step in steps {
-    take_step(tab, step)
-    number = numbers_in(tab.texts(css("h2"))[0])[0]
-    differs = expect_no_surprise(tab, number)
-  }
-
   warning = warning_read(tab)
   expect warning.contains("change to sample") == differs
   expect warning.contains("sample {number} isn't sent") == differs
+  differs
+}
+
+test "whatever she does, the page says which answer she'd be judged on" {
+  set_time_limit(120s)
+  var rng = random.new(each(0..2)), warnings = 0
+  tab = open_small_exam()
+  for _ in 0..each(0, 18) { tab.press("p") }
+  for _ in 0..100 {
+    take_step(tab, Step.all[rng.below(Step.all.size)])
+    if expect_no_surprise(tab) { warnings += 1 }
+  }
+
+  expect warnings > 0
 }

@@ -20,6 +20,14 @@ pub type Outcome =
 pub Answer is Json
 pub Outcome is Json
 
+// Whether this diagnosis would tell the fixer something else. Its place along the thread doesn't.
+pub fn Answer.is_changed_by(self, diagnosis: Diagnosis) -> Bool {
+  :reject(given) = self else return true
+  given.cause != diagnosis.cause or given.thread() != diagnosis.thread()
+}
+
+fn Diagnosis.thread(self) -> Size { if @cause == :missed_pick { @mark.pick } else { @mark.end } }
+
 pub fn Outcome.is_right(self) -> Bool { self is :passed | :caught(_) }
 
 pub fn Outcome.brings_back(self, cause: Cause) -> Bool {
@@ -183,4 +191,10 @@ pub proof fn judging_is_fair(sample: Sample, diagnosis: Diagnosis, end: Size, pi
       diagnosis.mark.end == end
     }
   }
+}
+
+// A ticket that doesn't count as a change would be judged just as her saved answer is.
+pub proof fn no_change_is_overlooked(sample: Sample, saved: Answer, ticket: Diagnosis) {
+  require not saved.is_changed_by(ticket)
+  claim judge(sample, saved) == judge(sample, :reject(ticket))
 }
