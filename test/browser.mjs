@@ -5,6 +5,7 @@ import { mkdtemp, readFile, rm } from "node:fs/promises";
 import { createServer } from "node:http";
 import { tmpdir } from "node:os";
 import { extname, join } from "node:path";
+import { setTimeout as sleep } from "node:timers/promises";
 
 const timeLimit = 180_000;
 
@@ -121,6 +122,20 @@ async function openPage(chromium, address) {
         await send("Input.dispatchKeyEvent", { type, key, code: key, windowsVirtualKeyCode: keyCodes[key] });
       }
     },
+
+    // Taps each point in turn, `gap` milliseconds apart. Like a finger, it doesn't wait for the page.
+    async tap(points, gap = 0) {
+      const handled = [];
+      for (const [at, point] of points.entries()) {
+        if (at > 0) await sleep(gap);
+        handled.push(send("Input.dispatchTouchEvent", { type: "touchStart", touchPoints: [point] }));
+        handled.push(send("Input.dispatchTouchEvent", { type: "touchEnd", touchPoints: [] }));
+      }
+      await Promise.all(handled);
+    },
+
+    addTouchScreen: () => send("Emulation.setTouchEmulationEnabled", { enabled: true }),
+    slowDown: (rate) => send("Emulation.setCPUThrottlingRate", { rate }),
 
     async visitWith(key, saved) {
       await run((key, text) => localStorage.setItem(key, text), key, JSON.stringify(saved));

@@ -28,13 +28,13 @@ function asSaved({ draft, ...rest }) {
   return { ...rest, draft: { ...draft, lifts: Buffer.from(draft.lifts).toString("base64") } };
 }
 
-export async function openRoll(page, samples, answered, answer = "pass") {
+export async function openRoll(page, samples, answered, answer = "pass", level = 1) {
   const answers = Array(answered).fill(answer);
-  await page.visitWith(saveKey, { roll: { level: 1, samples: samples.map(asSaved), answers }, record: {} });
+  await page.visitWith(saveKey, { roll: { level, samples: samples.map(asSaved), answers }, record: {} });
 }
 
-export async function openExam(page, samples, answers) {
+export async function openExam(page, samples, answers, level = 1) {
   const saved = samples.map(asSaved);
-  const sitting = { level: 1, questions: saved.map((sample, at) => ({ sample, answer: answers[at] })) };
-  await page.visitWith(saveKey, { roll: { level: 1, samples: saved }, record: {}, standing: { sitting } });
+  const sitting = { level, questions: saved.map((sample, at) => ({ sample, answer: answers[at] })) };
+  await page.visitWith(saveKey, { roll: { level, samples: saved }, record: {}, standing: { sitting } });
 }

@@ -1,0 +1,68 @@
+#!/usr/bin/env node
+// Taps the built page as a finger does, on a tablet that may be too slow to keep up. A page test
+// can't do that, since it waits for the page after each step.
+import assert from "node:assert/strict";
+import { setTimeout as sleep } from "node:timers/promises";
+import { openSite } from "./browser.mjs";
+import { openExam, openRoll, sampleOf } from "./samples.mjs";
+
+const faults = [null, { broken_end: [3, 0] }, { missed_pick: 7 }, { misdraw: [9, 0] }];
+const samples = Array.from({ length: 20 }, (_, at) => ({ ...sampleOf("indigo", 6), fault: faults[at % 4] }));
+
+const passTheCloth = ".ticket > button:last-child";
+
+const textOf = (page, selector) => page.run(async (selector) => (await find(selector)).textContent, selector);
+
+// Lets the page handle what it has been sent, and draw that.
+const settle = (page) => page.bringIntoView("h1");
+
+async function middleOf(page, selector) {
+  await settle(page);
+  const box = await page.run(async (selector) => (await find(selector)).getBoundingClientRect().toJSON(), selector);
+  assert(box.bottom < 820, `${selector} is out of reach`);
+  return { x: box.x + box.width / 2, y: box.y + box.height / 2 };
+}
+
+async function tapOneSpot(page, selector, { times, gap, slowness }) {
+  const spot = await middleOf(page, selector);
+  await page.slowDown(slowness);
+  await page.tap(Array(times).fill(spot), gap);
+  await settle(page);
+  await page.slowDown(1);
+}
+
+async function checkDoubleTapCountsOnce(page, slowness) {
+  await openExam(page, samples, [], 6);
+  await tapOneSpot(page, passTheCloth, { times: 2, gap: 200, slowness });
+  assert.equal(await textOf(page, ".hand-in span"), "1 of 20 answered", `at 1/${slowness} speed`);
+
+  await openRoll(page, samples.slice(0, 7), 6, "pass", 6);
+  await page.click(passTheCloth);
+  await tapOneSpot(page, ".verdict button", { times: 2, gap: 200, slowness });
+  assert.equal(await textOf(page, "h2"), "The end of the roll", `at 1/${slowness} speed`);
+}
+
+async function checkOtherTapsCount(page, slowness) {
+  await openExam(page, samples, [], 6);
+  if (slowness === 1) {
+    await tapOneSpot(page, passTheCloth, { times: 2, gap: 1000, slowness });
+  } else {
+    await tapOneSpot(page, passTheCloth, { times: 1, slowness });
+    await sleep(1000);
+    await tapOneSpot(page, passTheCloth, { times: 1, slowness });
+  }
+  assert.equal(await textOf(page, ".hand-in span"), "2 of 20 answered", `at 1/${slowness} speed`);
+
+  for (let end = 26; end >= 13; end--) await page.press("ArrowLeft");
+  await tapOneSpot(page, "[aria-label='Move the mark right']", { times: 3, gap: 200, slowness });
+  assert.match(await textOf(page, ".message"), /^End 16,/, `at 1/${slowness} speed`);
+}
+
+await openSite(async (page) => {
+  await page.setDevice({ width: 1180, height: 820, pixelRatio: 1, scheme: "light" });
+  await page.addTouchScreen();
+  for (const slowness of [1, 20]) {
+    await checkOtherTapsCount(page, slowness);
+    await checkDoubleTapCountsOnce(page, slowness);
+  }
+});
