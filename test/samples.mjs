@@ -2,7 +2,7 @@
 export const dyes = ["indigo", "madder", "peacock", "mulberry", "henna"];
 
 // Where Stet keeps the slot "trainee" of the area `:unsent`.
-const saveKey = "stet-account/:unsent/trainee";
+export const saveKey = "stet-account/:unsent/trainee";
 
 // A 2/2 twill. The breaks and the misdraws reach the binding, and one missed pick is in it.
 export function sampleOf(dye, grade) {
