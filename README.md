@@ -87,6 +87,17 @@ A roll that's already saved is finished as it was dealt, and the next one is dea
    ticket says that the change isn't sent. The question about handing in then names the sample, and
    says that the change won't count. Opening another sample drops the change.
 
+## Double taps
+
+**When a tap takes its own button from under her finger, that spot ignores taps until the next screen
+has shown for half a second.** The spot reaches 100 pixels each way. This goes by when she tapped, and
+not by when the page got round to it, so it holds however slow the device is. Quick taps on a button
+that stays put all count, as on the pick glass's arrows, and so do keys. Stet itself drops the rest of
+a mouse's double click.
+
+The page can't tell what she meant, so the rule has a limit both ways. A second tap that comes later
+than that, or lands farther off, counts. A deliberate one that comes sooner has to be made again.
+
 ## The rules, and how they're checked
 
 The proofs that her level, her record and her tests are kept leave out starting over, which erases
@@ -180,6 +191,10 @@ them, and the browser's storage, which is only tested.
   is.
 - Tested on random steps in a test: the page states the answer that's saved, and the ticket and the
   question warn her just when the ticket's words differ from it.
+- Tested in Chromium: a double tap counts once on every screen, with the page stalled between its
+  halves and another button moved under her finger. It does on a test's bench and before a report
+  with the processor slowed 20 times, where a later tap and quick taps on an arrow still count. No
+  real tablet was tried.
 
 **A test ends only by being handed in, and then stays on her list.**
 - Proved of every step that she can take: a test keeps its samples until it ends, it ends only by
@@ -256,7 +271,8 @@ It's in site/src. The rules have no vars or views, and each builds on those befo
 `grades`, `patterns`, `dyes`, `sample`, `verdict`, `planting`, `roll`, `exam`, `dealing`, `record`,
 `standing` and `trainee`. `scraps` has the rules for the pictures of the causes. `session` has the
 state, `floats` and `cloth` draw the yarn, and `drill`, `practice`, `history` and `sign_off` are the
-four tabs. The code calls a sign-off test an exam. A step that she can take is a method of `Trainee`.
+four tabs. `taps` drops the second half of a double tap, for all of them. The code calls a sign-off
+test an exam. A step that she can take is a method of `Trainee`.
 
 It uses Stet's look, icons, tabs, dialog, shortcuts, data table and zoomable frame. The pick glass is
 drawn by hand, since it follows the mark where a zoomable frame follows a gesture.

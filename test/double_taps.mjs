@@ -23,7 +23,7 @@ const walk = [
   [leaveReport, pass, "Mark the flaw"],
   [tab(3), startOver, "Your level"],
   [startOver, agree, "Start over?"],
-  [decline, tab(4), "Your level"],
+  [decline, startOver, "Your level"],
   [tab(4), startTest, "You aren't signed off yet"],
   [startTest, agree, "Start a test?"],
   [agree, pass, "0 of 20 answered"],
@@ -46,7 +46,8 @@ async function lieInWait(first, second, drift, saveKey) {
     const button = document.querySelector(second);
     const from = middle(button.getBoundingClientRect());
     window.moved = button.closest("dialog") ?? button;
-    Object.assign(moved.style, { translate: `${spot.x - from.x}px ${spot.y + drift - from.y}px`, zIndex: 9, transition: "none" });
+    moved.style.cssText = `translate: ${spot.x - from.x}px ${spot.y + drift - from.y}px; transition: none`;
+    if (moved === button) moved.style.cssText += "position: relative; z-index: 9";
     window.afterFirstHalf = state();
     window.isUnderFinger = button.contains(document.elementFromPoint(spot.x, spot.y + drift));
     for (const start = performance.now(); performance.now() < start + 700; );

@@ -9,6 +9,7 @@ import ./keys
 import ./practice { PracticeLoom }
 import ./session
 import ./sign_off { SignOff }
+import ./taps
 import ./trainee { Trainee }
 
 // What's saved only changes by an answer, by the next roll, or once she has agreed, by starting an
@@ -54,6 +55,7 @@ task follow_exam {
 view Page() {
   <div
     class="page"
+    on.mount={taps.drop_second_halves()}
     on.keydown={
       if @screen is :drill | :sign_off { keys.press(event, is_exam: @screen == :sign_off) }
     }

@@ -26,7 +26,9 @@ pub fn Answer.is_changed_by(self, diagnosis: Diagnosis) -> Bool {
   given.cause != diagnosis.cause or given.thread() != diagnosis.thread()
 }
 
-fn Diagnosis.thread(self) -> Size { if @cause == :missed_pick { @mark.pick } else { @mark.end } }
+fn Diagnosis.thread(self) -> Size {
+  if @cause == :missed_pick { @mark.pick } else { @mark.end }
+}
 
 pub fn Outcome.is_right(self) -> Bool { self is :passed | :caught(_) }
 
