@@ -230,6 +230,19 @@ test "a tab that hasn't heard of another's new roll doesn't deal over it" {
   expect heading(tab) == "Sample 1 of 7" and level(tab) == "Level 1 of 6"
 }
 
+test "a double tap that makes a tab catch up doesn't pass the sample or report that it shows" {
+  is_at_report = each(true, false)
+  elsewhere = saved_after([none, none, none, none], starts_next_roll: not is_at_report)
+  tab = open_roll()
+  if is_at_report { play_perfectly(tab) }
+  tab.store(:unsent, "trainee", elsewhere, is_heard: false)
+  for _ in 0..2 {
+    tab.tap(if is_at_report { "Start the next roll" } else { "Pass the cloth" })
+  }
+
+  expect saved(tab) == elsewhere
+}
+
 test "her record is kept when the next roll starts, and looking around changes nothing" {
   tab = open_roll()
   play(tab, [none, ("Broken end", 1, 0), ("Missed pick", 0, 2), none])

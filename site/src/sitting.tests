@@ -174,6 +174,14 @@ test "a window that hasn't heard of a test can't deal over it, or go on with the
   expect tab.stored(:unsent, "trainee") == sitting and tab.is_visible("0 of 20 answered")
 }
 
+test "a double tap that makes a window catch up doesn't answer a later test's sample" {
+  later = json.encode(saved_in(open_small_exam(shift: 1)))
+  tab = open_small_exam()
+  tab.store(:unsent, "trainee", later, is_heard: false)
+  for _ in 0..2 { tab.tap("Pass the cloth") }
+  expect tab.stored(:unsent, "trainee") == later
+}
+
 test "the question about handing in goes when another window answers or hands in" {
   (first, second) = (open_small_exam(), open_tab("/"))
   second.click("Hand in")
