@@ -50,8 +50,9 @@ pub view Drill() {
         }
       </Tags>
     </Header>
+    // A new key makes new buttons, which is how `taps` knows that she hasn't seen them.
     match session.stage {
-      :inspecting(at) => <Bench key={at} sample={@roll.samples[at]}/>
+      :inspecting(at) => <Bench key={(at, @roll.samples[at])} sample={@roll.samples[at]}/>
       :comparing(at) => <Comparison
         key={at}
         sample={@roll.samples[at]}
@@ -60,6 +61,7 @@ pub view Drill() {
         on.next={session.go_on()}
       />
       :finished => <Report
+        key={@roll}
         roll={@roll}
         from_exam={session.standing.causes_due()}
         on.review={session.review(value)}

@@ -22,7 +22,7 @@ pub view Sitting(exam: Exam, at: Int) {
       <AnswerTags answers={@answers} shown={at}/>
       <p id="given" role="status">{reminder(@question.answer)}</p>
     </div>
-    <Bench key={at} sample={@question.sample}/>
+    <Bench key={(at, @question.sample)} sample={@question.sample}/>
   </div>
 }
 
