@@ -1,6 +1,8 @@
 // The pictures of the causes, in everyone's first roll. `mark` counts from 0, and a Picture from 1.
 import test_tabs { BrowserTab, css, open_tab, wait }
-import ./page_fixtures { Picture, drawn_rows, mark, pictures, play, yarns_in }
+import ./page_fixtures {
+  Picture, drawn_rows, hand_in, mark, open_small_exam, pictures, play, yarns_in,
+}
 
 with test_tabs
 
@@ -110,4 +112,26 @@ test "the practice loom keeps the twill, and so does the next sample until she m
   expect is_indigo_twill(pictures(tab))
   tab.press("left")
   expect pictures(tab).all(picture => picture.yarns == yarns_in(tab, "#sample"))
+}
+
+const only_examples =
+  "In a test, each picture is just an example of its cause. The right one may not match the sample."
+
+test "each sample of a test says that its pictures are only examples, and no other screen does" {
+  tab = open_small_exam()
+  tab.resize(360, 640)
+  for number in 1..=20 {
+    expect tab.is_visible("Sample {number} of 20")
+    for key in ["left", "3", "t"] {
+      expect tab.texts(css(".ticket .examples")) == [only_examples]
+      expect not tab.overflows_horizontally(css("html"))
+      tab.press(key)
+    }
+  }
+
+  hand_in(tab)
+  for screen in ["Inspect", "Practice loom"] {
+    tab.click(screen)
+    expect tab.is_visible("Misdrawn end") and not tab.has_text(css("main"), "example")
+  }
 }
