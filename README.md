@@ -21,13 +21,6 @@ experimental, and it has only been tried in Chromium.
     stet prove
     stet release        # writes the site to site/dist
 
-## Open questions
-
-- Is it right that a test's pictures of the causes ignore the sample's fault? "Your answer, woven"
-  takes the real break or the real shaft when her diagnosis is right. A picture that did so would tell
-  her that she's right, and a test has to be blind. So there, even the right cause's picture may
-  differ from the sample, which it never does in a roll.
-
 ## The owner's rules
 
 1. **Every slip brings its cause back.** When she passes a flawed sample, or names the right cause on
@@ -57,7 +50,9 @@ A roll that's already saved is finished as it was dealt, and the next one is dea
 2. **It covers nine ends by seven picks** with her mark in the middle, and shifts inward at an edge.
 3. **The pictures follow the mark,** whichever cause she has picked. With no mark, and on the practice
    loom, they're an indigo twill. Moving the mark saves nothing.
-4. **In a test, they're woven as if the sample were flawless,** so that they give nothing away.
+4. **In a test, they're woven as if the sample were flawless,** so that they give nothing away. Even
+   the right cause's picture may then differ from the sample. A line under them says so, in the same
+   words for every sample, and only in a test.
 
 ## The sign-off test
 
@@ -130,7 +125,7 @@ them, and the browser's storage, which is only tested.
 - Proved: there are two kinds of picture. A roll's kind has the fault that "Your answer, woven" would
   have. A test's kind is the same whatever fault the sample has, or none.
 - Tested: the bench draws the right kind for her mark, whichever cause she has picked, and shows the
-  twill when there's no mark.
+  twill when there's no mark. Each sample of a test says that its pictures are only examples.
 
 **False alarms are tracked apart from misses.**
 - Proved: an answer in the drill goes into her roll, adds one to the count of its own outcome, and

@@ -11,6 +11,10 @@ details { padding-inline: 1rem; border: 0; }
 
 .ticket { display: grid; gap: 0.6rem; }
 
+/* A test's ticket has more to say, and its buttons should still be in view on a tablet. */
+.tight { gap: 0.45rem; padding-block: 0.75rem; }
+.tight :global(.glass) { height: 8rem; }
+
 h3 { display: flex; align-items: center; gap: 0.5rem; margin: 0; font-size: 1.05rem; }
 
 .step {

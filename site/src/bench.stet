@@ -28,7 +28,11 @@ pub view Bench(sample: Sample) {
 }
 
 view Ticket(sample: Sample) {
-  <section class="ticket sheet" aria-label="Ticket for the loom fixer">
+  <section
+    class="ticket sheet"
+    class.tight={session.is_sitting}
+    aria-label="Ticket for the loom fixer"
+  >
     <h3><span class="step">"1"</span>"Mark the flaw"</h3>
     <PickGlass
       sample={sample}

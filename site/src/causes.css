@@ -24,3 +24,4 @@ svg :global(.under) { display: none; }
 svg :global(.chalk .over) { stroke-width: 1; }
 span { display: grid; line-height: 1.3; }
 small { color: var(--muted-foreground); font-weight: 400; }
+.examples { color: inherit; line-height: 1.3; }

@@ -31,6 +31,12 @@ pub view CausePicker(
         <span><b>{wording.title(cause)}</b><small>{wording.meaning(cause)}</small></span>
       </button>
     }
+    if is_blind {
+      <small class="examples">
+        "In a test, each picture is just an example of its cause. "
+        "The right one may not match the sample."
+      </small>
+    }
   </div>
 }
 
