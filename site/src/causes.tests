@@ -1,8 +1,10 @@
 // The pictures of the causes, in everyone's first roll. `mark` counts from 0, and a Picture from 1.
 import test_tabs { BrowserTab, css, open_tab, wait }
+import ./fixtures { rows_of }
 import ./page_fixtures {
   Picture, drawn_rows, hand_in, mark, open_small_exam, pictures, play, yarns_in,
 }
+import ./trainee { Trainee }
 
 with test_tabs
 
@@ -94,6 +96,41 @@ test "in a roll, the right cause's picture has the sample's own break or shaft" 
   expect shown.filter(picture => picture.rows == same_part(tab, "sample", picture)) == [shown[at]]
   for key in ["{at + 1}", "t"] { tab.press(key) }
   expect same_part(tab, "woven", shown[at]) == shown[at].rows
+}
+
+fn end_of(rows: [Text], at: Int) -> Text { rows.map(row => row[at..at + 1]).join("") }
+
+test "a misdrawn end's picture isn't flawless, though the first shaft only shows in the bands" {
+  tab = open_sample(3)
+  mark(tab, 0, 7)
+  shown = pictures(tab)[2]
+  sample = same_part(tab, "sample", shown)
+  expect covers([shown], (1, 9), (5, 11)) and end_of(shown.rows, 0).has('|')
+  for at in 0..9 {
+    expect (end_of(shown.rows, at) != end_of(sample, at)) == (at == 0)
+  }
+
+  for key in ["3", "t"] { tab.press(key) }
+  expect same_part(tab, "woven", shown) == shown.rows
+}
+
+test "her right diagnosis of that basket still matches it, wherever on the end she marks" {
+  tab = open_sample(3)
+  mark(tab, 5, each(1, 7))
+  shown = pictures(tab)[2]
+  expect shown.rows == same_part(tab, "sample", shown)
+  for key in ["3", "t"] { tab.press(key) }
+  expect tab.is_visible("Well read")
+}
+
+test "in a test, the picture of that basket's misdrawn end isn't flawless" {
+  basket = Trainee(101).roll.samples[2]
+  expect basket.fault is some(:misdraw(5, _))
+  tab = open_small_exam(shift: 3, first: basket)
+  mark(tab, 5, 7)
+  shown = pictures(tab)[2]
+  flawless = rows_of(basket.draft, none)[4..11]
+  expect covers([shown], (2, 10), (5, 11)) and end_of(shown.rows, 4) != end_of(flawless, 5)
 }
 
 test "the practice loom keeps the twill, and so does the next sample until she marks it" {

@@ -25,9 +25,12 @@ pub fn open_roll(samples: List<Sample> = small_samples(), level: Level = 1) -> B
 }
 
 // Its samples are flawless, broken, missed and misdrawn by turns, starting `shift` along.
-pub fn open_small_exam(shift: Int = 0) -> BrowserTab {
+// Another sample can take the place of the first.
+pub fn open_small_exam(shift: Int = 0, first: Sample? = none) -> BrowserTab {
   faults: List<Fault?> = [none, Fault.broken_end(1, 1), Fault.missed_pick(2), Fault.misdraw(1, 3)]
-  exam = Exam(1, List.filled_by(20, at => sample_of(twill(), faults[(at + shift) % 4])))
+  var samples = List.filled_by(20, at => sample_of(twill(), faults[(at + shift) % 4]))
+  if first is some(sample) { samples[0] = sample }
+  exam = Exam(1, samples)
   open_saved(
     json.fill(
       `{"roll": ?, "record": {}, "standing": {"sitting": ?}}`,
