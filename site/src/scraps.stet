@@ -1,8 +1,8 @@
 // The scrap of cloth that pictures a cause: what's woven, and which part of it is shown.
-import ./loom { Cause, Crossing, Fault }
+import ./loom { Cause, Crossing, Draft, Fault, Shaft }
 import ./patterns { Pattern }
 import ./sample { Sample }
-import ./verdict { Diagnosis }
+import ./verdict { Diagnosis, is_explained }
 
 const ends_shown = 9
 const picks_shown = 7
@@ -23,6 +23,20 @@ pub fn scrap_at(sample: Sample, mark: Crossing, cause: Cause, is_blind: Bool) ->
     result.fault == Diagnosis { cause, mark }.woven(sample)
   }
 
+  // Unless it's her right diagnosis in a roll, a misdrawn end looks like one if any shaft would.
+  claim if cause == :misdraw
+      and mark.end < sample.draft.ends()
+      and (is_blind
+        or sample.fault is none
+        or not is_explained(sample, Diagnosis { cause, mark })) {
+    every shaft: Shaft {
+      if shaft < sample.draft.shafts
+          and looks_misdrawn(sample.draft, Fault.misdraw(mark.end, shaft), mark.end, result.picks) {
+        looks_misdrawn(sample.draft, result.fault, mark.end, result.picks)
+      }
+    }
+  }
+
   claim is_around(result.ends, mark.end, 9, sample.draft.ends())
   claim is_around(result.picks, mark.pick, 7, sample.draft.picks())
 
@@ -39,6 +53,14 @@ spec fn is_around(shown: Threads, marked: Size, wanted: Size, threads: Size) -> 
     and (marked >= threads or (before >= 0 and after >= 0))
     and (before >= after or shown.first == 0)
     and (after >= before or shown.first + shown.count == threads)
+}
+
+// In these picks the end has a changed crossing, and still comes up, as a broken one wouldn't.
+spec fn looks_misdrawn(draft: Draft, fault: Fault, end: Size, picks: Threads) -> Bool {
+  (any pick in picks.first..picks.first + picks.count {
+    draft.face(fault, end, pick) != draft.face(none, end, pick)
+  })
+    and any pick in picks.first..picks.first + picks.count { draft.face(fault, end, pick) == :warp }
 }
 
 // Whatever fault a sample has, or none, its blind scraps are the same.
