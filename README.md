@@ -53,6 +53,10 @@ A roll that's already saved is finished as it was dealt, and the next one is dea
 4. **In a test, they're woven as if the sample were flawless,** so that they give nothing away. Even
    the right cause's picture may then differ from the sample. A line under them says so, in the same
    words for every sample, and only in a test.
+5. **A misdrawn end's picture always has a changed crossing.** The end is put on the lowest-numbered
+   shaft that changes one in the picture's seven picks, and that rises in at least one of them. So
+   it's never a resting shaft, which would look like a break. "Your answer, woven" uses the same one.
+   The exception is her right diagnosis in a roll, which has the shaft that weaves the sample.
 
 ## The sign-off test
 
@@ -120,8 +124,10 @@ them, and the browser's storage, which is only tested.
 - Proved: the fault chosen for it has that cause, is on that thread, and is one that the loom allows.
   Every other thread is woven flawless, in the sample's pattern, dye and grade. The part that's shown
   is nine ends by seven picks of border, and has her mark in the middle unless an edge is in the way.
-- The flaw may lie outside that part, and then the picture looks flawless. That happens well above a
-  break, and in a basket, where some misdrawn ends only show in the plain bands.
+- Proved: a misdrawn end has a changed crossing in that part, and still comes up in it, if any shaft
+  would give both. Tested: one does, at every mark in every pattern and grade.
+- That leaves out her right diagnosis in a roll. It matches the sample, and so looks flawless where
+  the sample does: well above a break, or in a basket whose misdrawn end only shows in the plain bands.
 - Proved: there are two kinds of picture. A roll's kind has the fault that "Your answer, woven" would
   have. A test's kind is the same whatever fault the sample has, or none.
 - Tested: the bench draws the right kind for her mark, whichever cause she has picked, and shows the
@@ -263,11 +269,11 @@ saves rest on Stet's experimental model of a page.
 ## The code
 
 It's in site/src. The rules have no vars or views, and each builds on those before it: `loom`,
-`grades`, `patterns`, `dyes`, `sample`, `verdict`, `planting`, `roll`, `exam`, `dealing`, `record`,
-`standing` and `trainee`. `scraps` has the rules for the pictures of the causes. `session` has the
-state, `floats` and `cloth` draw the yarn, and `drill`, `practice`, `history` and `sign_off` are the
-four tabs. `taps` drops the second half of a double tap, for all of them. The code calls a sign-off
-test an exam. A step that she can take is a method of `Trainee`.
+`grades`, `patterns`, `dyes`, `sample`, `marks`, `verdict`, `planting`, `roll`, `exam`, `dealing`,
+`record`, `standing` and `trainee`. `scraps` has the rules for the pictures of the causes. `session`
+has the state, `floats` and `cloth` draw the yarn, and `drill`, `practice`, `history` and `sign_off`
+are the four tabs. `taps` drops the second half of a double tap, for all of them. The code calls a
+sign-off test an exam. A step that she can take is a method of `Trainee`.
 
 It uses Stet's look, icons, tabs, dialog, shortcuts, data table and zoomable frame. The pick glass is
 drawn by hand, since it follows the mark where a zoomable frame follows a gesture.

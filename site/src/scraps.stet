@@ -1,13 +1,9 @@
 // The scrap of cloth that pictures a cause: what's woven, and which part of it is shown.
-import ./loom { Cause, Crossing, Draft, Fault, Shaft }
+import ./loom { Cause, Crossing, Fault, Shaft }
+import ./marks { Threads, ends_around, picks_around }
 import ./patterns { Pattern }
 import ./sample { Sample }
-import ./verdict { Diagnosis, is_explained }
-
-const ends_shown = 9
-const picks_shown = 7
-
-pub data Threads { first: Size, count: Size }
+import ./verdict { Diagnosis, is_explained, looks_misdrawn }
 
 // `cloth` is flawless, and is woven with `fault`.
 pub data Scrap { cloth: Sample, fault: Fault, ends: Threads, picks: Threads }
@@ -55,14 +51,6 @@ spec fn is_around(shown: Threads, marked: Size, wanted: Size, threads: Size) -> 
     and (after >= before or shown.first + shown.count == threads)
 }
 
-// In these picks the end has a changed crossing, and still comes up, as a broken one wouldn't.
-spec fn looks_misdrawn(draft: Draft, fault: Fault, end: Size, picks: Threads) -> Bool {
-  (any pick in picks.first..picks.first + picks.count {
-    draft.face(fault, end, pick) != draft.face(none, end, pick)
-  })
-    and any pick in picks.first..picks.first + picks.count { draft.face(fault, end, pick) == :warp }
-}
-
 // Whatever fault a sample has, or none, its blind scraps are the same.
 pub proof fn a_blind_scrap_tells_nothing(one: Sample, other: Sample, mark: Crossing, cause: Cause) {
   require one.pattern == other.pattern and one.dye == other.dye and one.grade == other.grade
@@ -102,13 +90,7 @@ fn cut(cloth: Sample, fault: Fault, middle: Crossing) -> Scrap {
   Scrap {
     cloth,
     fault,
-    ends: threads_around(middle.end, ends_shown, cloth.draft.ends()),
-    picks: threads_around(middle.pick, picks_shown, cloth.draft.picks()),
+    ends: ends_around(cloth.draft, middle),
+    picks: picks_around(cloth.draft, middle),
   }
-}
-
-// They shift inward at an edge of the cloth, which has `threads` in all.
-fn threads_around(middle: Size, wanted: Size, threads: Size) -> Threads {
-  count = min(wanted, threads)
-  Threads { first: (middle - count / 2).clamp(0, threads - count), count }
 }
