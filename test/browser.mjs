@@ -142,9 +142,10 @@ async function openPage(chromium, address) {
       await visit();
     },
 
-    async setDevice({ width, height, pixelRatio, scheme }) {
+    async setDevice({ width, height, pixelRatio, scheme, forcedColors = "none" }) {
       await send("Emulation.setDeviceMetricsOverride", { width, height, deviceScaleFactor: pixelRatio, mobile: false });
-      await send("Emulation.setEmulatedMedia", { features: [{ name: "prefers-color-scheme", value: scheme }] });
+      const features = [{ name: "prefers-color-scheme", value: scheme }, { name: "forced-colors", value: forcedColors }];
+      await send("Emulation.setEmulatedMedia", { features });
     },
 
     // Skips to the end of the page's animations, and says where the element then is in the window.
