@@ -250,6 +250,8 @@ saves rest on Stet's experimental model of a page.
 - Pictures from Chromium show that the focus can be seen at each stop on the first sample's bench.
   Once she zooms in on a phone, no mark covers the middle of a ringed crossing. A ring or its dark
   edge has a contrast of at least 3 with each yarn of each dye, in grades 1, 3, 5 and 7.
+- With forced colors emulated, light and dark, the words on each screen have a contrast of at least
+  4.5, apart from disabled controls. The picked cause is filled in, and the other two aren't.
 
 ## What the brief left open
 

@@ -25,3 +25,9 @@ svg :global(.chalk .over) { stroke-width: 1; }
 span { display: grid; line-height: 1.3; }
 small { color: var(--muted-foreground); font-weight: 400; }
 .examples { color: inherit; line-height: 1.3; }
+
+/* The look exempts a pressed button from forced colors, so all of its colors have to be set here. */
+@media (forced-colors: active) {
+  button[aria-pressed="true"] { border-color: Highlight; background: Highlight; color: HighlightText; box-shadow: none; }
+  button[aria-pressed="true"] small { color: inherit; }
+}
