@@ -53,7 +53,7 @@ A roll that's already saved is finished as it was dealt, and the next one is dea
 4. **In a test, they're woven as if the sample were flawless,** so that they give nothing away. Even
    the right cause's picture may then differ from the sample. A line under them says so, in the same
    words for every sample, and only in a test.
-5. **A misdrawn end's picture always has a changed crossing.** The end is put on the lowest-numbered
+5. **A misdrawn end's picture has a changed crossing in it.** The end is put on the lowest-numbered
    shaft that changes one in the picture's seven picks, and that rises in at least one of them. So
    it's never a resting shaft, which would look like a break. "Your answer, woven" uses the same one.
    The exception is her right diagnosis in a roll, which has the shaft that weaves the sample.
@@ -189,7 +189,7 @@ them, and the browser's storage, which is only tested.
 
 **She's never judged on an answer that she didn't give.**
 - Proved: a filled-in ticket that doesn't count as a change would be judged just as her saved answer
-  is.
+  is. What the page says about it is only tested.
 - Tested on random steps in a test: the page states the answer that's saved, and the ticket and the
   question warn her just when the ticket's words differ from it.
 - Tested in Chromium: a double tap counts once on every screen, with the page stalled between its

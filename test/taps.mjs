@@ -23,38 +23,42 @@ async function middleOf(page, selector) {
   return { x: box.x + box.width / 2, y: box.y + box.height / 2 };
 }
 
-async function tapOneSpot(page, selector, { times, gap, slowness }) {
+async function tapQuickly(page, selector, { times, slowness }) {
   const spot = await middleOf(page, selector);
   await page.slowDown(slowness);
-  await page.tap(Array(times).fill(spot), gap);
+  await page.tap(Array(times).fill(spot), 200);
   await settle(page);
   await page.slowDown(1);
 }
 
 async function checkDoubleTapCountsOnce(page, slowness) {
   await openExam(page, samples, [], 6);
-  await tapOneSpot(page, passTheCloth, { times: 2, gap: 200, slowness });
+  await tapQuickly(page, passTheCloth, { times: 2, slowness });
   assert.equal(await textOf(page, ".hand-in span"), "1 of 20 answered", `at 1/${slowness} speed`);
 
   await openRoll(page, samples.slice(0, 7), 6, "pass", 6);
   await page.click(passTheCloth);
-  await tapOneSpot(page, ".verdict button", { times: 2, gap: 200, slowness });
+  await tapQuickly(page, ".verdict button", { times: 2, slowness });
   assert.equal(await textOf(page, "h2"), "The end of the roll", `at 1/${slowness} speed`);
 }
 
 async function checkOtherTapsCount(page, slowness) {
   await openExam(page, samples, [], 6);
-  if (slowness === 1) {
-    await tapOneSpot(page, passTheCloth, { times: 2, gap: 1000, slowness });
-  } else {
-    await tapOneSpot(page, passTheCloth, { times: 1, slowness });
-    await sleep(1000);
-    await tapOneSpot(page, passTheCloth, { times: 1, slowness });
-  }
+  const spot = await middleOf(page, passTheCloth);
+  await page.slowDown(slowness);
+
+  // Her taps are a second apart, unless the next screen is late, as it also is on a busy machine.
+  const aSecond = sleep(1000);
+  await page.tap([spot]);
+  await settle(page);
+  await Promise.all([aSecond, sleep(700)]);
+  await page.tap([spot]);
+  await settle(page);
+  await page.slowDown(1);
   assert.equal(await textOf(page, ".hand-in span"), "2 of 20 answered", `at 1/${slowness} speed`);
 
   for (let end = 26; end >= 13; end--) await page.press("ArrowLeft");
-  await tapOneSpot(page, "[aria-label='Move the mark right']", { times: 3, gap: 200, slowness });
+  await tapQuickly(page, "[aria-label='Move the mark right']", { times: 3, slowness });
   assert.match(await textOf(page, ".message"), /^End 16,/, `at 1/${slowness} speed`);
 }
 
