@@ -2,8 +2,8 @@ import test_tabs { BrowserTab, css, open_tab }
 import ./fixtures { sample_of, twill }
 import ./loom { Fault }
 import ./page_fixtures {
-  expect_numbered_samples, diagnose, drawn_mark, drawn_rows, mark, numbers_in, open_roll, play,
-  rows_in, small_samples, tallies,
+  expect_numbered_samples, diagnose, double_tap, drawn_mark, drawn_rows, mark, numbers_in,
+  open_roll, play, rows_in, small_samples, tallies,
 }
 
 with test_tabs
@@ -236,10 +236,7 @@ test "a double tap that makes a tab catch up doesn't pass the sample or report t
   tab = open_roll()
   if is_at_report { play_perfectly(tab) }
   tab.store(:unsent, "trainee", elsewhere, is_heard: false)
-  for _ in 0..2 {
-    tab.tap(if is_at_report { "Start the next roll" } else { "Pass the cloth" })
-  }
-
+  double_tap(tab, if is_at_report { "Start the next roll" } else { "Pass the cloth" })
   expect saved(tab) == elsewhere
 }
 

@@ -1,6 +1,6 @@
 // Opens the page on a roll that a test has made, and reads cloth back from what's drawn.
 import json
-import test_tabs { BrowserTab, TabStorageArea, css, open_tab }
+import test_tabs { BrowserTab, TabStorageArea, css, open_tab, wait }
 import ./exam { Exam }
 import ./fixtures { sample_of, twill, twill_with_resting_shaft }
 import ./grades { Level }
@@ -157,6 +157,13 @@ pub fn enter(tab: BrowserTab, answer: Answer) {
   mark(tab, given.mark.end, given.mark.pick)
   tab.press("{Int(given.cause) + 1}")
   tab.press("t")
+}
+
+// In a page test, a tap is stamped with the real time, and a frame with the simulated time. Putting
+// that far ahead makes the second tap a quick one, however slow the machine is.
+pub fn double_tap(tab: BrowserTab, control: Str) {
+  wait(10m)
+  for _ in 0..2 { tab.tap(control) }
 }
 
 pub fn start_exam(tab: BrowserTab) {

@@ -4,8 +4,8 @@ import ./exam_fixtures { open_exam }
 import ./fixtures { reject, right_answer, rows_of }
 import ./loom { Fault }
 import ./page_fixtures {
-  diagnose, drawn_mark, drawn_rows, enter, hand_in, mark, open_small_exam, saved_in, pictures,
-  start_exam,
+  diagnose, double_tap, drawn_mark, drawn_rows, enter, hand_in, mark, open_small_exam, saved_in,
+  pictures, start_exam,
 }
 
 with test_tabs
@@ -178,7 +178,7 @@ test "a double tap that makes a window catch up doesn't answer a later test's sa
   later = json.encode(saved_in(open_small_exam(shift: 1)))
   tab = open_small_exam()
   tab.store(:unsent, "trainee", later, is_heard: false)
-  for _ in 0..2 { tab.tap("Pass the cloth") }
+  double_tap(tab, "Pass the cloth")
   expect tab.stored(:unsent, "trainee") == later
 }
 
