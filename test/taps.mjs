@@ -62,9 +62,22 @@ async function checkOtherTapsCount(page, slowness) {
   assert.match(await textOf(page, ".message"), /^End 16,/, `at 1/${slowness} speed`);
 }
 
+async function checkFarTapCounts(page) {
+  const brokenEnd = ".causes [aria-label='Broken end']";
+  await openExam(page, samples, [], 6);
+  const [first, second] = [await middleOf(page, passTheCloth), await middleOf(page, brokenEnd)];
+  assert(Math.hypot(first.x - second.x, first.y - second.y) > 100);
+  await page.tap([first, second], 200);
+  await settle(page);
+  assert.equal(await textOf(page, ".hand-in span"), "1 of 20 answered");
+  assert.equal(await textOf(page, "h2"), "Sample 2 of 20");
+  assert.equal(await textOf(page, ".causes [aria-pressed=true] b"), "Broken end");
+}
+
 await openSite(async (page) => {
   await page.setDevice({ width: 1180, height: 820, pixelRatio: 1, scheme: "light" });
   await page.addTouchScreen();
+  await checkFarTapCounts(page);
   for (const slowness of [1, 20]) {
     await checkOtherTapsCount(page, slowness);
     await checkDoubleTapCountsOnce(page, slowness);

@@ -15,6 +15,20 @@ test "a newcomer's first sample has a broken end" {
   expect rows[3..].all(row => row[18] == '-')
 }
 
+test "she marks that end by the arrow keys, and is only right if she says that it broke" {
+  (key, headline, difference) = each(
+    ("1", "Well read", "are the same at every crossing"),
+    ("3", "Wrong cause", "differ at 10 ringed crossings"),
+  )
+  tab = open_tab("/")
+  for _ in 0..7 { tab.press("right") }
+  expect tab.is_visible("End 19, pick 8. Now pick a cause.")
+  tab.press(key)
+  tab.press("t")
+  expect tab.texts(css("#verdict h3")) == [headline] and tab.is_visible("End 19 broke at pick 4.")
+  expect tab.is_visible("The two cloths {difference}.")
+}
+
 test "the arrow keys change tabs without moving the mark" {
   tab = open_roll()
   tab.press_in("Inspect", "right")

@@ -1,9 +1,11 @@
 // The pictures of the causes, in everyone's first roll. `mark` counts from 0, and a Picture from 1.
 import test_tabs { BrowserTab, css, open_tab, wait }
 import ./fixtures { rows_of }
+import ./loom { Fault }
 import ./page_fixtures {
-  Picture, drawn_rows, hand_in, mark, open_small_exam, pictures, play, yarns_in,
+  Picture, diagnose, drawn_rows, hand_in, mark, open_small_exam, pictures, play, yarns_in,
 }
+import ./patterns { Pattern }
 import ./trainee { Trainee }
 
 with test_tabs
@@ -112,6 +114,15 @@ test "a misdrawn end's picture isn't flawless, though the first shaft only shows
 
   for key in ["3", "t"] { tab.press(key) }
   expect same_part(tab, "woven", shown) == shown.rows
+}
+
+test "on the wrong end of that basket, her answer's shaft depends on the pick that she marks" {
+  (pick, shaft, rings) = each((7, 2, 15), (1, 1, 8))
+  tab = open_sample(3)
+  diagnose(tab, "Misdrawn end", 0, pick)
+  expect tab.texts(css("#verdict h3")) == ["Right cause, wrong thread"]
+  expect drawn_rows(tab, "woven") == rows_of(Pattern.basket.border(1), Fault.misdraw(0, shaft))
+  expect tab.is_visible("The two cloths differ at {rings} ringed crossings.")
 }
 
 test "her right diagnosis of that basket still matches it, wherever on the end she marks" {

@@ -3,6 +3,7 @@ import test_tabs { BrowserTab, css, open_tab }
 import ./page_fixtures {
   hand_in, open_roll, play, rows_in, saved_in, small_samples, start_exam, tallies,
 }
+import ./sample { Sample }
 
 with test_tabs
 
@@ -51,6 +52,22 @@ test "starting over asks first" {
   expect tab.is_visible("Level 1 of 6") and tab.count(css(".tallies")) == 0
   tab.click("Inspect")
   expect tab.is_visible("Sample 1 of 7") and tab.is_visible("Pass the cloth")
+}
+
+test "starting over welcomes her again, and deals a fresh roll each time" {
+  tab = open_tab("/")
+  var rolls = Set<List<Sample>>()
+  tab.click("Pass the cloth")
+  rolls.add(saved_in(tab).roll.samples)
+  for _ in 0..4 {
+    for control in ["Record", "Start over", "Erase my record", "Inspect"] { tab.click(control) }
+    expect tab.is_visible("Level 1 of 6") and tab.is_visible("Sample 1 of 7")
+    expect tab.has_text(css("main"), "You're the new inspector")
+    tab.click("Pass the cloth")
+    rolls.add(saved_in(tab).roll.samples)
+  }
+
+  expect rolls.size == 5
 }
 
 test "starting over erases her tests and says so, even if they're all that she has done" {

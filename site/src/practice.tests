@@ -69,6 +69,24 @@ test "a click puts the fault under the pointer" {
   expect effect(tab).starts_with("End 4 broke at pick 5.")
 }
 
+test "the loom is as she left it until a reload, and nothing is saved" {
+  tab = open_tab("/")
+  tab.click("Practice loom")
+  expect effect(tab).starts_with("End 11 broke at pick 6. It changes 5 crossings.")
+  at_first = tab.screen()
+
+  tab.type("Pattern", "Twill")
+  tab.click("Missed pick")
+  missed = effect(tab)
+  expect missed.starts_with("Pick 6 was missed. It changes 13 crossings.")
+  for screen in ["Record", "Practice loom"] { tab.click(screen) }
+  expect effect(tab) == missed
+  expect tab.stored_keys(:unsent).is_empty() and tab.stored_keys(:local).is_empty()
+  tab.reload()
+  tab.click("Practice loom")
+  expect tab.screen() == at_first and tab.value("Pattern") == "chevron"
+}
+
 test "the drill's keys do nothing here" {
   tab = open_loom()
   tab.press_in("Missed pick", "p")
