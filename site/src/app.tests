@@ -66,6 +66,10 @@ test "on a phone, a finger makes the mark, and the verdict is brought into view"
   tab.finger_up()
   wait(1s)
   expect drawn_mark(tab) == (18, 7)
+
+  // This just brings both buttons into view. Otherwise each tap would scroll its own to the same
+  // spot, and they could be taken for a double tap, since `wait` doesn't move a tap's time stamp.
+  tab.scroll_by(css("html"), 0.0, 490.0)
   tab.tap("Broken end")
   wait(1s)
   tab.tap("Tell the loom fixer")
