@@ -7,7 +7,7 @@ import ./grades { top_level }
 import ./history { History }
 import ./keys
 import ./practice { PracticeLoom }
-import ./session
+import ./session { Screen }
 import ./sign_off { SignOff }
 import ./taps
 import ./trainee { Trainee }
@@ -15,17 +15,17 @@ import ./trainee { Trainee }
 // What's saved only changes by an answer, by the next roll, or once she has agreed, by starting an
 // exam, handing it in or starting over.
 claim never uses Storage.set except [
-  session.save_answer,
-  session.save_next_roll,
+  session.answer_in_roll,
+  session.start_next_roll,
   session.start_exam,
-  session.give_in_exam,
+  session.answer_in_exam,
   session.hand_in,
   session.start_over,
 ]
 
-claim never uses session.save_answer except [session.pass, session.reject]
-claim never uses Trainee.answer except [session.save_answer]
-claim never uses session.give_in_exam except [session.pass, session.reject]
+claim never uses session.answer_in_roll except [session.pass, session.reject]
+claim never uses Trainee.answer except [session.answer_in_roll]
+claim never uses session.answer_in_exam except [session.pass, session.reject]
 claim never uses Trainee.start_exam except [session.start_exam]
 claim before session.start_exam(_) { dialog.confirm returned true }
 claim never uses Trainee.hand_in except [session.hand_in]
@@ -33,32 +33,20 @@ claim before session.hand_in(_) { dialog.confirm returned true }
 claim never uses Trainee.new except [session.start_over]
 claim before session.start_over() { dialog.confirm returned true }
 
-table Screen | label: Str {
-  drill      | "Inspect"
-  practice   | "Practice loom"
-  history    | "Record"
-  sign_off   | "Sign-off"
+table title(screen: Screen) -> Str {
+  :drill    => "Inspect"
+  :practice => "Practice loom"
+  :history  => "Record"
+  :sign_off => "Sign-off"
 }
 
-var chosen = Screen.drill
-
-live screen = if session.is_sitting { Screen.sign_off } else { @chosen }
 live locked = Screen.all.filter(other => session.is_sitting and other != :sign_off)
-
-// A window that an exam has drawn to its tab stays there for the result.
-task follow_exam {
-  run while session.is_sitting
-
-  @chosen = :sign_off
-}
 
 view Page() {
   <div
     class="page"
     on.mount={taps.drop_second_halves()}
-    on.keydown={
-      if @screen is :drill | :sign_off { keys.press(event, is_exam: @screen == :sign_off) }
-    }
+    on.keydown={if session.screen is :drill | :sign_off { keys.press(event) }}
   >
     <Textures/>
     <header class="masthead">
@@ -69,11 +57,11 @@ view Page() {
           id="screens"
           aria-label="Screens"
           items={Screen.all}
-          selected={@screen}
+          selected={session.screen}
           disabled={@locked.map(other => Int(other))}
-          on.select={@chosen = value}
+          on.select={session.choose_screen(value)}
         >
-          view label(screen) { {screen.label} }
+          view label(screen) { {title(screen)} }
         </Tabs>
       </nav>
       <p class="level">
@@ -85,7 +73,7 @@ view Page() {
     </header>
     <main>
       <Panel id="screens">
-        match @screen {
+        match session.screen {
           :drill => <Drill/>
           :practice => <PracticeLoom/>
           :history => <History/>

@@ -45,7 +45,7 @@ pub view Drill() {
             outcome={@outcomes.get(at)}
             is_shown={@shown == at}
             is_finer={is_second_look(@roll, sample)}
-            on.review={session.review(at)}
+            on.review={session.open(at)}
           />
         }
       </Tags>
@@ -64,7 +64,7 @@ pub view Drill() {
         key={@roll}
         roll={@roll}
         from_exam={session.standing.causes_due()}
-        on.review={session.review(value)}
+        on.review={session.open(value)}
         on.next={session.go_on()}
       />
     }

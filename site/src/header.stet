@@ -1,7 +1,7 @@
 // What stands above a run of samples: which one she's looking at, and a tag for each.
 import icons { Icon }
+import ./place { Stage }
 import ./sample { Sample }
-import ./session { Stage }
 import ./verdict { Outcome }
 import ./wording
 

@@ -2,7 +2,8 @@
 import widgets/shortcuts { Command, Listener }
 import ./loom { Cause }
 import ./marks { Direction }
-import ./session { Stage }
+import ./place { Stage }
+import ./session
 import ./wording
 
 pub type Shortcut = move(Direction) | choose(Cause) | reject | pass | go_on
@@ -36,20 +37,19 @@ fn commands_at(stage: Stage) -> List<Command<Shortcut>> {
 
 var listener = Listener()
 
-pub fn press(event: KeyEvent, is_exam: Bool = false) {
+pub fn press(event: KeyEvent) {
   // A key that's held down would otherwise race through the verdict and the report.
   if event.repeat and event.key == "Enter" { return event.prevent_default() }
-  stage = if is_exam { session.exam_stage } else { session.stage }
-  shortcut = @listener.press(event, commands_at(stage)) else return
-  if shortcut is :move(_) or not event.repeat { run(shortcut, is_exam) }
+  shortcut = @listener.press(event, commands_at(session.stage)) else return
+  if shortcut is :move(_) or not event.repeat { run(shortcut) }
 }
 
-fn run(shortcut: Shortcut, is_exam: Bool) {
+fn run(shortcut: Shortcut) {
   match shortcut {
     :move(direction) => session.move_mark(direction)
     :choose(cause) => session.choose_cause(cause)
     :reject => session.reject()
     :pass => session.pass()
-    :go_on => if is_exam { session.open_in_exam(none) } else { session.go_on() }
+    :go_on => session.go_on()
   }
 }

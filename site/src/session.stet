@@ -1,21 +1,26 @@
-// The trainee's saved progress, and what she's doing with the sample in front of her.
+// The page's state, in four parts: what's saved, where she is, her ticket, and the steps that save.
 import storage
+import ./exam { Question }
 import ./loom { Cause, Crossing }
 import ./marks { Direction, moved }
-import ./roll { Roll }
+import ./place { Place, Stage, Ticket, stage_in_exam, stage_in_roll, ticket_for }
 import ./trainee { Trainee, after_starting_over }
-import ./verdict { Answer, Diagnosis }
+import ./verdict { Answer }
+
+// ---- What's saved
 
 // Everyone starts on the same roll, which opens with a fault that's easy to see.
 const newcomer = Trainee(101)
 
-// Earlier releases saved here. It stands in until she next saves.
-live older_save = storage.slot("trainee", newcomer, on.outside_change: clear_bench())
+const save_key = "trainee"
 
-// The area `:unsent` outlasts a crash. When another tab moves on, a mark that was made here is
+// Earlier releases saved in the area `:local`. That save stands in until she next saves.
+live older_save = storage.slot(save_key, newcomer, on.outside_change: forget_places())
+
+// The area `:unsent` outlasts a crash. When another window moves on, a mark that was made here is
 // about a sample that has gone.
 live saved =
-  storage.slot("trainee", @older_save.value, area: :unsent, on.outside_change: clear_bench())
+  storage.slot(save_key, @older_save.value, area: :unsent, on.outside_change: forget_places())
 
 pub live progress = @saved.value
 pub live level = @progress.level()
@@ -28,61 +33,69 @@ pub live is_sitting = @standing.is_sitting()
 pub live is_save_unreadable =
   @saved.is_unreadable or (@saved.found is none and @older_save.is_unreadable)
 
-// The answered sample whose verdict she's reading.
-var reviewed: Int? = none
+// ---- Where she is
 
-// The exam's sample that she has gone to, to answer it or to read its verdict.
-var opened: Int? = none
+pub type Screen = drill | practice | history | sign_off
 
-pub type Stage = inspecting(at: Int) | comparing(at: Int) | finished
+var chosen_screen = Screen.drill
 
-pub live stage: Stage = match @reviewed {
-  some(at) if at < @roll.answers.size => :comparing(at)
-  else => if @roll.is_finished() { :finished } else { :inspecting(@roll.answers.size) }
+pub live screen = if @is_sitting { Screen.sign_off } else { @chosen_screen }
+
+pub fn choose_screen(chosen: Screen) { @chosen_screen = chosen }
+
+// A window that an exam has drawn to its tab stays there for the result.
+task follow_exam {
+  run while @is_sitting
+
+  @chosen_screen = :sign_off
 }
 
-pub live exam_stage: Stage = match @standing {
-  :sitting(exam) => :inspecting(@opened else exam.next_unanswered(0) else 0)
-  else => match (@standing.handed_in(), @opened) {
-    (some(exam), some(at)) if exam.questions[at].answer is not none => :comparing(at)
-    else => :finished
-  }
+// She keeps a place in each run. The screen says which of them `stage` and her ticket are about.
+var roll_place = Place {}
+var exam_place = Place {}
+
+live is_at_exam = @screen == :sign_off
+live place = if @is_at_exam { @exam_place } else { @roll_place }
+
+pub live stage: Stage = if @is_at_exam {
+  stage_in_exam(@standing, @place.opened)
+} else {
+  stage_in_roll(@roll, @place.opened)
 }
 
-data Ticket { mark: Crossing? = none, cause: Cause? = none }
-
-// The roll's ticket waits with the roll. An exam's shows the answer that she gave, until she
-// touches it.
-var roll_ticket = Ticket {}
-var exam_ticket: Ticket? = none
-
-live ticket = match (@standing, @exam_stage) {
-  (:sitting(exam), :inspecting(at)) => @exam_ticket else ticket_for(exam.questions[at].answer)
-  else => @roll_ticket
+// A roll's ticket waits while she reads a verdict. An exam's was about the sample that she leaves.
+pub fn open(at: Int?) {
+  if @is_at_exam { @exam_place = Place { opened: at } } else { @roll_place.opened = at }
 }
 
-fn ticket_for(answer: Answer?) -> Ticket {
-  some(:reject(given)) = answer else return Ticket {}
-  Ticket { mark: given.mark, cause: given.cause }
+// Leaves a verdict for wherever its run has got to, or a roll's report for a new roll.
+pub fn go_on() {
+  is_at_report = @stage == :finished and not @is_at_exam
+  open(none)
+  if is_at_report { start_next_roll() }
 }
 
-fn fill_in(filled: Ticket) {
-  if @is_sitting { @exam_ticket = filled } else { @roll_ticket = filled }
+fn forget_places() {
+  @roll_place = Place {}
+  @exam_place = Place {}
 }
+
+// ---- Her ticket
+
+// Only an exam's sample can be on the bench with an answer, which stands whatever the ticket says.
+live on_bench: Question? = match (@standing, @stage) {
+  (:sitting(exam), :inspecting(at)) => exam.questions[at]
+  (_, :inspecting(at)) => Question { sample: @roll.samples[at] }
+  else => none
+}
+
+pub live saved_answer: Answer? = @on_bench?.answer
+
+live ticket = @place.ticket else ticket_for(@saved_answer)
 
 pub live mark = @ticket.mark
 pub live cause = @ticket.cause
-
-pub live diagnosis: Diagnosis? = match (@cause, @mark) {
-  (some(cause), some(mark)) => Diagnosis { cause, mark }
-  else => none
-}
-
-// Her answer to the exam's open sample, which stands whatever its ticket says.
-pub live saved_answer: Answer? = match (@standing, @exam_stage) {
-  (:sitting(exam), :inspecting(at)) => exam.questions[at].answer
-  else => none
-}
+pub live diagnosis = @ticket.diagnosis()
 
 pub live is_change_unsent =
   @saved_answer is some(given) and @diagnosis is some(diagnosis) and given.is_changed_by(diagnosis)
@@ -90,16 +103,14 @@ pub live is_change_unsent =
 pub fn place_mark(crossing: Crossing) { fill_in(Ticket { ..@ticket, mark: crossing }) }
 
 pub fn move_mark(direction: Direction) {
-  sample = match (@standing, @exam_stage, @stage) {
-    (:sitting(exam), :inspecting(at), _) => exam.questions[at].sample
-    (_, _, :inspecting(at)) => @roll.samples[at]
-    else => return
-  }
-
-  place_mark(moved(sample.draft, @mark, direction))
+  if @on_bench is some(question) { place_mark(moved(question.sample.draft, @mark, direction)) }
 }
 
 pub fn choose_cause(chosen: Cause) { fill_in(Ticket { ..@ticket, cause: chosen }) }
+
+fn fill_in(filled: Ticket) {
+  if @is_at_exam { @exam_place.ticket = filled } else { @roll_place.ticket = filled }
+}
 
 pub fn pass() { give(:pass) }
 
@@ -108,21 +119,59 @@ pub fn reject() {
 }
 
 fn give(answer: Answer) {
-  if @exam_stage is :inspecting(at) { return give_in_exam(at, answer) }
   :inspecting(at) = @stage else return
-
-  is_taken = save_answer(copy @progress, answer)
-  clear_bench()
-  if is_taken { @reviewed = at }
+  if @is_at_exam { answer_in_exam(at, answer) } else { answer_in_roll(at, answer) }
 }
 
-fn give_in_exam(at: Int, answer: Answer) {
+// ---- The steps that save
+//
+// Each has a function of its own, which saves and then says where that leaves her. The claims in
+// app.stet name those six, to say that nothing else saves, and what may call them.
+
+fn answer_in_roll(at: Int, answer: Answer) {
+  is_taken = save_step(copy @progress, (edit latest) => latest.answer(answer))
+  forget_places()
+  if is_taken { open(at) }
+}
+
+fn start_next_roll() {
+  seed = new_seed()
+  _ = save_step(copy @progress, (edit latest) => latest.start_next_roll(seed))
+}
+
+// `seen` is how things stood when she was asked.
+pub fn start_exam(seen: Trainee) {
+  seed = new_seed()
+  _ = save_step(seen, (edit latest) => latest.start_exam(seed))
+  @exam_place = Place {}
+}
+
+fn answer_in_exam(at: Int, answer: Answer) {
   is_taken = save_step(copy @progress, (edit latest) => latest.answer_exam(at, answer))
-  if is_taken and @standing is :sitting(exam) { open_in_exam(exam.next_unanswered(at + 1) else at) }
+  if is_taken and @standing is :sitting(exam) { open(exam.next_unanswered(at + 1) else at) }
 }
 
-// Another tab may have moved on from what she saw here, and then her step is dropped. It would be
-// about another sample, or skip a report, or hand in answers that she hasn't seen.
+// `seen` is how things stood when she was asked.
+pub fn hand_in(seen: Trainee) {
+  now = Clock.now()
+  _ = save_step(seen, (edit latest) => latest.hand_in(now))
+  @exam_place = Place {}
+}
+
+// This erases even what she hasn't seen, unless another window has started an exam.
+pub fn start_over() {
+  seed = new_seed()
+  @saved.change(latest => latest = after_starting_over(latest, seed))
+  if @is_sitting { return }
+  erase_older_save()
+  forget_places()
+}
+
+// Otherwise her old record would come back if the new save were ever lost.
+fn erase_older_save() { _ = Storage.set(:local, save_key, none) }
+
+// Another window may have moved on from what she saw here, and then her step is dropped. It would
+// be about another sample, or skip a report, or hand in answers that she hasn't seen.
 fn save_step(seen: Trainee, step: pure fn(edit Trainee)) -> Bool {
   @saved.change(latest => {
     is_current = latest == seen
@@ -131,54 +180,4 @@ fn save_step(seen: Trainee, step: pure fn(edit Trainee)) -> Bool {
   })
 }
 
-fn save_answer(seen: Trainee, answer: Answer) -> Bool {
-  save_step(seen, (edit latest) => latest.answer(answer))
-}
-
-pub fn review(at: Int) { @reviewed = at }
-
-// Leaves a verdict for the bench or the report, or the report for a new roll.
-pub fn go_on() {
-  if @stage == :finished { save_next_roll(copy @progress, new_seed()) }
-  @reviewed = none
-}
-
-fn save_next_roll(seen: Trainee, seed: Int) {
-  _ = save_step(seen, (edit latest) => latest.start_next_roll(seed))
-}
-
-// `seen` is how things stood when she was asked.
-pub fn start_exam(seen: Trainee) {
-  seed = new_seed()
-  _ = save_step(seen, (edit latest) => latest.start_exam(seed))
-  open_in_exam(none)
-}
-
-pub fn open_in_exam(at: Int?) {
-  @opened = at
-  @exam_ticket = none
-}
-
-// `seen` is how things stood when she was asked.
-pub fn hand_in(seen: Trainee) {
-  now = Clock.now()
-  _ = save_step(seen, (edit latest) => latest.hand_in(now))
-  open_in_exam(none)
-}
-
-// Another tab may have started an exam that this one hasn't heard of.
-pub fn start_over() {
-  seed = new_seed()
-  @saved.change(latest => latest = after_starting_over(latest, seed))
-  if @is_sitting { return }
-  _ = Storage.set(:local, "trainee", none)
-  clear_bench()
-}
-
 fn new_seed() -> Int { Random.below(1 << 30) }
-
-fn clear_bench() {
-  @roll_ticket = Ticket {}
-  @reviewed = none
-  open_in_exam(none)
-}

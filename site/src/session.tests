@@ -5,6 +5,8 @@ import ./fixtures { right_answer }
 import ./grades { top_level }
 import ./loom { Fault }
 import ./page_fixtures { diagnose, drawn_rows, enter, open_saved, saved_in, tallies }
+import ./roll { Roll }
+import ./verdict { Diagnosis }
 
 with test_tabs
 

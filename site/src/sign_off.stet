@@ -14,7 +14,7 @@ import ./standing { Result, Standing, highest_sign_off }
 live is_still_due = session.standing is :awaiting_roll(_)
 
 pub view SignOff() {
-  match (session.standing, session.exam_stage) {
+  match (session.standing, session.stage) {
     (:sitting(exam), :inspecting(at)) => <Sitting exam={exam} at={at}/>
     (_, :comparing(at)) => if session.standing.handed_in() is some(exam) {
       <Review exam={exam} at={at}/>
@@ -30,17 +30,13 @@ view Overview() {
   }
 
   <div class="sign-off">
-    <Header stage={session.exam_stage}>
+    <Header stage={session.stage}>
       <Heading title={@title}/>
     </Header>
     <NextExam/>
     if session.standing.handed_in() is some(exam) {
       <h2>"Your latest test"</h2>
-      <ExamReport
-        taken={exam}
-        is_still_due={@is_still_due}
-        on.review={session.open_in_exam(value)}
-      />
+      <ExamReport taken={exam} is_still_due={@is_still_due} on.review={session.open(value)}/>
       <h2>"Your tests"</h2>
       <div class="sheet"><ResultTable results={session.results}/></div>
     }
@@ -51,7 +47,7 @@ view Review(exam: Exam, at: Int) {
   live question = exam.questions[at]
 
   <div class="sign-off">
-    <Header stage={session.exam_stage}>
+    <Header stage={session.stage}>
       <SampleHeading sample={@question.sample} at={at} count={exam_size}/>
       <Tags aria-label="This test">
         for place, outcome in exam.outcomes() key place {
@@ -59,7 +55,7 @@ view Review(exam: Exam, at: Int) {
             at={place}
             outcome={outcome}
             is_shown={place == at}
-            on.review={session.open_in_exam(place)}
+            on.review={session.open(place)}
           />
         }
       </Tags>
@@ -71,7 +67,7 @@ view Review(exam: Exam, at: Int) {
         answer={answer}
         is_still_due={@is_still_due}
         next_step="See the result"
-        on.next={session.open_in_exam(none)}
+        on.next={session.open(none)}
       />
     }
   </div>

@@ -14,7 +14,7 @@ pub view Sitting(exam: Exam, at: Int) {
 
   <div class="sitting">
     // The key brings this into view after her last answer too, when the sample stays the same.
-    <Header key={@answers} stage={session.exam_stage}>
+    <Header key={@answers} stage={session.stage}>
       <SampleHeading sample={@question.sample} at={at} count={exam_size}/>
       <HandIn unanswered={exam.unanswered()} shown={at}/>
     </Header>
@@ -47,7 +47,7 @@ view AnswerTags(answers: [Answer?], shown: Int) {
         <button
           class="plain {state(answer)}"
           aria-label="Sample {at + 1}: {state(answer)}"
-          on.click={session.open_in_exam(at)}
+          on.click={session.open(at)}
         >
           "{at + 1}"
           if answer is some(given) {
