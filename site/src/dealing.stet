@@ -2,14 +2,14 @@
 // cloth.
 import random { Rng }
 import ./dyes { Dye }
-import ./exam { Exam, count_unmistakable, exam_size, least_flawless, least_of_each_cause }
+import ./exam { Exam, exam_size, least_flawless, least_of_each_cause }
 import ./grades { Grade, Level, contrast_percent, finest_grade }
 import ./loom { Cause }
 import ./patterns { Pattern }
 import ./planting { weave }
 import ./roll { Roll, is_mixed }
 import ./sample { Sample, is_true_to_grade }
-import ./verdict { Outcome, is_explained, is_unmistakable }
+import ./verdict { Outcome, count_unmistakable, is_explained, is_unmistakable }
 
 // A second look is a sample in finer cloth than her level's.
 pub fn is_second_look(roll: Roll, sample: Sample) -> Bool { sample.grade > roll.level }

@@ -3,7 +3,9 @@ import json { Json }
 import ./grades { Level }
 import ./loom { Cause }
 import ./sample { Sample }
-import ./verdict { Answer, Outcome, has_one_possible_cause, is_explained, is_unmistakable, judge }
+import ./verdict {
+  Answer, Outcome, count_unmistakable, is_explained, is_unmistakable, is_unmistakable_as, judge,
+}
 
 pub const exam_size = 20
 pub const least_of_each_cause = 4
@@ -11,7 +13,7 @@ pub const least_flawless = 5
 
 pub const false_alarms_allowed = 1
 pub const misses_allowed = 1
-pub const slips_allowed = 2
+pub const exam_slips_allowed = 2
 
 pub data Question { sample: Sample, answer: Answer? = none }
 
@@ -25,14 +27,6 @@ pub Score is Json
 
 // A reason why she isn't signed off.
 pub type Shortfall = unanswered | false_alarms | misses | slips
-
-pub fn can_only_be(sample: Sample, cause: Cause) -> Bool {
-  sample.cause() == cause and has_one_possible_cause(sample)
-}
-
-pub fn count_unmistakable(samples: [Sample], cause: Cause) -> Int {
-  samples.count(sample => can_only_be(sample, cause))
-}
 
 // There are enough samples of each kind that the mistakes she's allowed can't cover for one.
 pub fn is_searching(samples: [Sample]) -> Bool {
@@ -130,7 +124,7 @@ pub fn Score.shortfalls(self) -> List<Shortfall> {
     :unanswered => @unanswered > 0
     :false_alarms => @false_alarms > false_alarms_allowed
     :misses => @misses > misses_allowed
-    :slips => @slips() > slips_allowed
+    :slips => @slips() > exam_slips_allowed
   })
 }
 
@@ -176,7 +170,7 @@ proof fn each_answer_is_right_or_counted(questions: [Question], cause: Cause) {
       + questions.count(is_misread)
 
   first = questions.first() else return
-  prove if can_only_be(first.sample, cause) {
+  prove if is_unmistakable_as(first.sample, cause) {
     is_read_as(first, cause) or is_wrongly_passed(first) or is_misread(first)
   }
 

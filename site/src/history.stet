@@ -7,7 +7,7 @@ import ./grades { Level, ends_in, top_level }
 import ./loom { Cause }
 import ./patterns { Pattern }
 import ./record { Record }
-import ./roll { slips_allowed }
+import ./roll { roll_slips_allowed }
 import ./sample { Sample }
 import ./session
 import ./tallies { Tallies }
@@ -20,7 +20,7 @@ pub view History() {
     <h2>"Your level"</h2>
     <p>
       "You move up by clearing a roll: raise no false alarm, and miss or misread at most "
-      "{slips_allowed.with_noun("fault", "faults")}. Every roll has flawless samples, so rejecting them all never works."
+      "{roll_slips_allowed.with_noun("fault", "faults")}. Every roll has flawless samples, so rejecting them all never works."
     </p>
     <Ladder reached={session.level}/>
     <h2>"All that you've inspected"</h2>

@@ -5,7 +5,7 @@ import ./grades { Grade, ends_in, picks_in }
 import ./loom { Cause, Draft, Fault }
 import ./patterns { Pattern }
 import ./sample { Sample }
-import ./verdict { has_one_possible_cause, is_unmistakable }
+import ./verdict { is_unmistakable, is_unmistakable_as }
 
 // Weaves a sample with a fault of this cause, or a flawless one if there's no cause.
 pub fn weave(
@@ -22,11 +22,12 @@ pub fn weave(
   claim if cause is not none and not may_look_alike { is_unmistakable(result) }
 
   flawless = Sample.flawless(pattern, dye, grade, pattern.border(grade))
-  var faults = plantable(flawless.draft, cause else return flawless)
+  planted = cause else return flawless
+  var faults = plantable(flawless.draft, planted)
   rng.shuffle(edit faults)
   for fault in faults {
     sample = flawless.with_fault(fault) else continue
-    if may_look_alike or has_one_possible_cause(sample) { return sample }
+    if may_look_alike or is_unmistakable_as(sample, planted) { return sample }
   }
 
   panic("every border in the pattern book can show every cause, with no other possible")

@@ -4,11 +4,13 @@ import icons { Icon }
 import ./chalk { Thread }
 import ./cloth { Towel }
 import ./dealing { causes_due }
-import ./exam { Exam, Score, Shortfall }
+import ./exam {
+  Exam, Score, Shortfall, exam_size, exam_slips_allowed, false_alarms_allowed, misses_allowed,
+}
 import ./grades { top_level }
 import ./loom { Cause }
 import ./record { Record }
-import ./roll { Roll, slips_allowed }
+import ./roll { Roll, roll_slips_allowed }
 import ./sample { Sample }
 import ./tallies { Tallies }
 import ./verdict { Outcome }
@@ -100,12 +102,12 @@ view Breakdown(samples: [Sample], outcomes: [Outcome?], on.review: Int) {
 
 fn shortfall_in_words(shortfall: Shortfall, score: Score) -> Text {
   match shortfall {
-    :unanswered => "You left {score.unanswered.with_noun("sample", "samples")} unanswered, and all {exam.exam_size} need an answer."
+    :unanswered => "You left {score.unanswered.with_noun("sample", "samples")} unanswered, and all {exam_size} need an answer."
     :false_alarms =>
-      "You raised {score.false_alarms} false alarms, and the limit is {exam.false_alarms_allowed}."
-    :misses => "You missed {score.misses} faults, and the limit is {exam.misses_allowed}."
+      "You raised {score.false_alarms} false alarms, and the limit is {false_alarms_allowed}."
+    :misses => "You missed {score.misses} faults, and the limit is {misses_allowed}."
     :slips =>
-      "You missed or misread {score.slips()} faults in all, and the limit is {exam.slips_allowed}."
+      "You missed or misread {score.slips()} faults in all, and the limit is {exam_slips_allowed}."
   }
 }
 
@@ -124,5 +126,5 @@ fn reason(roll: Roll) -> Text {
   alarms = roll.false_alarms().with_noun("false alarm", "false alarms")
   slips = roll.slips().with_noun("fault", "faults")
   "You raised {alarms}, and missed or misread {slips}. "
-    + "To clear a roll, raise no false alarm, and miss or misread at most {slips_allowed}."
+    + "To clear a roll, raise no false alarm, and miss or misread at most {roll_slips_allowed}."
 }

@@ -6,7 +6,7 @@ import ./sample { Sample }
 import ./verdict { Answer, Outcome, judge }
 
 // She can miss or misread this many faults in a roll and still move up. No false alarm is allowed.
-pub const slips_allowed = 1
+pub const roll_slips_allowed = 1
 
 pub type Roll {
   pub readonly level: Level,
@@ -21,7 +21,7 @@ pub Roll is Json
 // A roll has both kinds of sample, so that neither rejecting nor passing them all can clear it.
 pub fn is_mixed(samples: [Sample]) -> Bool {
   samples.any(sample => sample.fault is none)
-    and samples.count(sample => sample.fault is not none) > slips_allowed
+    and samples.count(sample => sample.fault is not none) > roll_slips_allowed
 }
 
 pub fn Roll.new(level: Level, samples: List<Sample>) -> Roll {
@@ -71,7 +71,7 @@ pub spec fn meets_the_bar(roll: Roll) -> Bool {
 pub fn Roll.is_cleared(self) -> Bool {
   claim result == meets_the_bar(self)
 
-  @is_finished() and @false_alarms() == 0 and @slips() <= slips_allowed
+  @is_finished() and @false_alarms() == 0 and @slips() <= roll_slips_allowed
 }
 
 // Her level now, which is the roll's own until she has cleared it.

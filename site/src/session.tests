@@ -168,3 +168,14 @@ test "with such a save she can start a test at once, in her level's grade" {
   (before, after) = (json.decode<Trainee>(level_4_save), saved_in(tab))
   expect after.roll == before.roll and after.record == before.record and after.results.is_empty()
 }
+
+// An earlier release saved this, three samples into her first test.
+const sitting_save: Str = embed "sitting_save.json"
+
+test "a test that an earlier release saved goes on with the same samples and answers" {
+  tab = open_saved(sitting_save)
+  expect tab.is_visible("Sample 4 of 20") and tab.is_visible("3 of 20 answered")
+  tab.click("Sample 2: rejected")
+  expect tab.is_visible("Your saved answer: “End 13 has broken.”")
+  expect json.encode(saved_in(tab)) == sitting_save.replace("\n", "")
+}

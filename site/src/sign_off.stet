@@ -4,7 +4,7 @@ import locale
 import extra/data_table
 import widgets/dialog
 import ./comparison { Comparison }
-import ./exam { Exam, exam_size, false_alarms_allowed, misses_allowed, slips_allowed }
+import ./exam { Exam, exam_size, false_alarms_allowed, misses_allowed, exam_slips_allowed }
 import ./header { Header, Heading, SampleHeading, Tags, VerdictTag }
 import ./report { ExamReport }
 import ./session
@@ -102,7 +102,7 @@ view NextExam() {
         "and the other tabs are locked until then. To be signed off, answer them all, with at most "
         "{false_alarms_allowed.with_noun("false alarm", "false alarms")}, "
         "at most {misses_allowed.with_noun("miss", "misses")}, "
-        "and at most {slips_allowed} faults missed or misread in all."
+        "and at most {exam_slips_allowed} faults missed or misread in all."
       </p>
     </div>
     <button

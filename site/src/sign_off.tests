@@ -2,7 +2,6 @@ import json
 import test_tabs { BrowserTab, css, open_blank_tab, open_tab, wait }
 import time
 import ./dealing { deal }
-import ./exam { can_only_be }
 import ./exam_fixtures { Blunder, answers_with, open_exam, sit }
 import ./fixtures { reject, right_answer, rows_of }
 import ./loom { Cause }
@@ -12,6 +11,7 @@ import ./page_fixtures {
 }
 import ./sample { Sample }
 import ./trainee { Trainee }
+import ./verdict { is_unmistakable_as }
 
 with test_tabs
 
@@ -119,7 +119,7 @@ test "its slips are named by the result and the waiting roll's report, and come 
   tab = open_tab("/")
   samples = begin(tab)
   passed = samples.find_where(sample => sample.cause() == Cause.missed_pick)
-  confused = samples.find_where(sample => can_only_be(sample, :misdraw))
+  confused = samples.find_where(sample => is_unmistakable_as(sample, :misdraw))
   for at, sample in samples {
     enter(
       tab,

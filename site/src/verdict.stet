@@ -76,7 +76,7 @@ proof fn no_meaning_is_left_out(diagnosis: Diagnosis, draft: Draft, fault: Fault
 }
 
 // A fault that the diagnosis could mean, and that weaves exactly this flawed sample.
-fn Diagnosis.explanation(self, sample: Sample) -> Fault? {
+pub fn Diagnosis.explanation(self, sample: Sample) -> Fault? {
   require sample.fault is not none
   claim match result {
     some(fault) =>
@@ -170,7 +170,7 @@ pub fn possible_causes(sample: Sample) -> List<Cause> {
   Cause.all.filter(cause => Diagnosis { cause, mark }.explains(sample))
 }
 
-// Whether no fault of any other cause could have woven this sample.
+// Whether no fault of any other cause could have woven this sample. Otherwise it's a look-alike.
 pub spec fn is_unmistakable(sample: Sample) -> Bool {
   every fault: Fault {
     if sample.draft.allows(fault) and are_alike(sample.draft, fault, sample.fault) {
@@ -179,11 +179,14 @@ pub spec fn is_unmistakable(sample: Sample) -> Bool {
   }
 }
 
-pub fn has_one_possible_cause(sample: Sample) -> Bool {
-  require sample.fault is not none
-  claim result == is_unmistakable(sample)
+pub fn is_unmistakable_as(sample: Sample, cause: Cause) -> Bool {
+  claim result == (sample.cause() == cause and is_unmistakable(sample))
 
-  possible_causes(sample).all(cause => sample.cause() == cause)
+  sample.cause() == cause and possible_causes(sample).all(possible => possible == cause)
+}
+
+pub fn count_unmistakable(samples: [Sample], cause: Cause) -> Int {
+  samples.count(sample => is_unmistakable_as(sample, cause))
 }
 
 pub fn judge(sample: Sample, answer: Answer) -> Outcome {
