@@ -108,13 +108,13 @@ test "the arrow keys still move the mark when the cloth is zoomed in" {
   expect drawn_mark(tab) == (3, 1)
 }
 
-test "the scrap beside each cause shows that cause" {
+test "the picture beside each cause shows that cause" {
   tab = open_roll()
-  scraps = [1, 2, 3].map(at => rows_in(tab, ".causes button:nth-child({at})"))
-  has_end = scraps.map(rows => rows.any(row => row[12] == '|'))
-  has_pick = scraps.map(rows => rows[7].has('-'))
+  pictured = [1, 2, 3].map(at => rows_in(tab, ".causes button:nth-child({at})"))
+  has_end = pictured.map(rows => rows.any(row => row[12] == '|'))
+  has_pick = pictured.map(rows => rows[7].has('-'))
   expect has_end == [false, true, true] and has_pick == [true, false, true]
-  expect scraps[2][7] == "||--||--||---|--||--||--|"
+  expect pictured[2][7] == "||--||--||---|--||--||--|"
 }
 
 // All that the bench shows of a sample, apart from which threads are on top.

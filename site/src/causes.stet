@@ -1,13 +1,13 @@
-// The three causes to choose from, each with a scrap of cloth that shows it.
+// The three causes to choose from, each with its picture.
 import ./chalk { Thread }
 import ./cloth { Weave }
 import ./floats { cell }
 import ./loom { Cause, Crossing }
+import ./pictures { Picture, picture_at, twill_picture }
 import ./sample { Sample }
-import ./scraps { Scrap, scrap_at, twill_scrap }
 import ./wording
 
-// The scraps are of a twill, unless there's a marked sample to cut them from.
+// The pictures are of a twill, unless there's a marked sample to cut them from.
 pub view CausePicker(
   chosen: Cause?,
   on.choose: Cause,
@@ -22,10 +22,10 @@ pub view CausePicker(
         aria-pressed={chosen == cause}
         on.click={on.choose(cause)}
       >
-        <Picture
-          scrap={match marked {
-            some((sample, mark)) => scrap_at(sample, mark, cause, is_blind)
-            none => twill_scrap(cause)
+        <CausePicture
+          picture={match marked {
+            some((sample, mark)) => picture_at(sample, mark, cause, is_blind)
+            none => twill_picture(cause)
           }}
         />
         <span><b>{wording.title(cause)}</b><small>{wording.meaning(cause)}</small></span>
@@ -40,14 +40,14 @@ pub view CausePicker(
   </div>
 }
 
-view Picture(scrap: Scrap) {
-  live (ends, picks) = (scrap.ends, scrap.picks)
+view CausePicture(picture: Picture) {
+  live (ends, picks) = (picture.ends, picture.picks)
 
   <svg
     viewBox="{@ends.first * cell} {@picks.first * cell} {@ends.count * cell} {@picks.count * cell}"
     aria-hidden="true"
   >
-    <Weave sample={scrap.cloth} fault={scrap.fault}/>
-    <Thread draft={scrap.cloth.draft} fault={scrap.fault}/>
+    <Weave sample={picture.cloth} fault={picture.fault}/>
+    <Thread draft={picture.cloth.draft} fault={picture.fault}/>
   </svg>
 }

@@ -1,9 +1,11 @@
-// The pictures of the causes, in everyone's first roll. `mark` counts from 0, and a Picture from 1.
+// The pictures of the causes, in everyone's first roll. `mark` counts threads from 0, and a
+// DrawnPicture from 1.
 import test_tabs { BrowserTab, css, open_tab, wait }
 import ./fixtures { rows_of }
 import ./loom { Fault }
 import ./page_fixtures {
-  Picture, diagnose, drawn_rows, hand_in, mark, open_small_exam, pictures, play, yarns_in,
+  DrawnPicture, diagnose, drawn_rows, hand_in, mark, open_small_exam, drawn_pictures, play,
+  yarns_in,
 }
 import ./patterns { Pattern }
 import ./trainee { Trainee }
@@ -16,7 +18,7 @@ fn open_sample(number: Int) -> BrowserTab {
   tab
 }
 
-fn is_indigo_twill(shown: [Picture]) -> Bool {
+fn is_indigo_twill(shown: [DrawnPicture]) -> Bool {
   shown.all(picture => picture.yarns.starts_with("rgb(39 67 127) rgb(244 236 216)"))
     and covers(shown, (9, 17), (5, 11))
     and shown.map(picture => picture.outline) == ["end 13", "pick 8", "end 13"]
@@ -24,23 +26,23 @@ fn is_indigo_twill(shown: [Picture]) -> Bool {
     and shown.map(middle_end) == ["-------", "--||--|", "||--||-"]
 }
 
-fn covers(shown: [Picture], ends: (Int, Int), picks: (Int, Int)) -> Bool {
+fn covers(shown: [DrawnPicture], ends: (Int, Int), picks: (Int, Int)) -> Bool {
   shown.all(picture => picture.ends == ends and picture.picks == picks)
 }
 
-fn middle_end(picture: Picture) -> Text { picture.rows.map(row => row[4..5]).join("") }
+fn middle_end(picture: DrawnPicture) -> Text { picture.rows.map(row => row[4..5]).join("") }
 
 // The part of the cloth with this id that the picture covers.
-fn same_part(tab: BrowserTab, id: Str, picture: Picture) -> List<Text> {
+fn same_part(tab: BrowserTab, id: Str, picture: DrawnPicture) -> List<Text> {
   rows = drawn_rows(tab, id)[picture.picks.0 - 1..picture.picks.1]
   rows.map(row => row[picture.ends.0 - 1..picture.ends.1])
 }
 
 test "a mark turns the twill into each diagnosis, as her answer will be woven" {
   tab = open_sample(4)
-  expect tab.is_visible("Twill in madder, 25 threads wide") and is_indigo_twill(pictures(tab))
+  expect tab.is_visible("Twill in madder, 25 threads wide") and is_indigo_twill(drawn_pictures(tab))
   mark(tab, 12, 7)
-  shown = pictures(tab)
+  shown = drawn_pictures(tab)
   expect shown.all(picture => picture.yarns == yarns_in(tab, "#sample"))
   expect covers(shown, (9, 17), (5, 11))
   expect shown.map(picture => picture.outline) == ["end 13", "pick 8", "end 13"]
@@ -57,13 +59,13 @@ test "they follow the mark, but not the cause or the zoom, and nothing is saved"
   saved = tab.stored(:unsent, "trainee")
   mark(tab, 12, 7)
   if each(true, false) { tab.press("right") } else { tab.click("Move the mark right") }
-  shown = pictures(tab)
+  shown = drawn_pictures(tab)
   expect covers(shown, (10, 18), (5, 11))
   expect shown.map(picture => picture.outline) == ["end 14", "pick 8", "end 14"]
   for control in ["Broken end", "Missed pick", "Misdrawn end", "Zoom in"] {
     tab.click(control)
     wait(1s)
-    expect pictures(tab) == shown
+    expect drawn_pictures(tab) == shown
   }
 
   expect saved is not none and tab.stored(:unsent, "trainee") == saved
@@ -73,17 +75,17 @@ test "at a corner they shift inward, so that they're all border" {
   tab = open_sample(2)
   expect tab.is_visible("Chevron in henna, 25 threads wide")
   mark(tab, 0, 0)
-  expect covers(pictures(tab), (1, 9), (1, 7))
-  expect pictures(tab).map(picture => picture.outline) == ["end 1", "pick 1", "end 1"]
+  expect covers(drawn_pictures(tab), (1, 9), (1, 7))
+  expect drawn_pictures(tab).map(picture => picture.outline) == ["end 1", "pick 1", "end 1"]
   mark(tab, 24, 14)
-  expect covers(pictures(tab), (17, 25), (9, 15))
-  expect pictures(tab).map(picture => picture.outline) == ["end 25", "pick 15", "end 25"]
+  expect covers(drawn_pictures(tab), (17, 25), (9, 15))
+  expect drawn_pictures(tab).map(picture => picture.outline) == ["end 25", "pick 15", "end 25"]
 }
 
 test "the sample's missed pick is only in the picture of a missed pick" {
   tab = open_sample(5)
   mark(tab, 12, 10)
-  shown = pictures(tab)
+  shown = drawn_pictures(tab)
   expect covers(shown, (9, 17), (8, 14)) and shown[1].rows[3] == "|||||||||"
   for picture in [shown[0], shown[2]] {
     expect [9, 12, 17].all(end => picture.rows[3][end - 9] == '-')
@@ -94,7 +96,7 @@ test "in a roll, the right cause's picture has the sample's own break or shaft" 
   (number, end, at) = each((1, 18, 0), (3, 5, 2), (6, 6, 0))
   tab = open_sample(number)
   mark(tab, end, 3)
-  shown = pictures(tab)
+  shown = drawn_pictures(tab)
   expect shown.filter(picture => picture.rows == same_part(tab, "sample", picture)) == [shown[at]]
   for key in ["{at + 1}", "t"] { tab.press(key) }
   expect same_part(tab, "woven", shown[at]) == shown[at].rows
@@ -105,7 +107,7 @@ fn end_of(rows: [Text], at: Int) -> Text { rows.map(row => row[at..at + 1]).join
 test "a misdrawn end's picture isn't flawless, though the first shaft only shows in the bands" {
   tab = open_sample(3)
   mark(tab, 0, 7)
-  shown = pictures(tab)[2]
+  shown = drawn_pictures(tab)[2]
   sample = same_part(tab, "sample", shown)
   expect covers([shown], (1, 9), (5, 11)) and end_of(shown.rows, 0).has('|')
   for at in 0..9 {
@@ -128,7 +130,7 @@ test "on the wrong end of that basket, her answer's shaft depends on the pick th
 test "her right diagnosis of that basket still matches it, wherever on the end she marks" {
   tab = open_sample(3)
   mark(tab, 5, each(1, 7))
-  shown = pictures(tab)[2]
+  shown = drawn_pictures(tab)[2]
   expect shown.rows == same_part(tab, "sample", shown)
   for key in ["3", "t"] { tab.press(key) }
   expect tab.is_visible("Well read")
@@ -139,7 +141,7 @@ test "in a test, the picture of that basket's misdrawn end isn't flawless" {
   expect basket.fault is some(:misdraw(5, _))
   tab = open_small_exam(shift: 3, first: basket)
   mark(tab, 5, 7)
-  shown = pictures(tab)[2]
+  shown = drawn_pictures(tab)[2]
   flawless = rows_of(basket.draft, none)[4..11]
   expect covers([shown], (2, 10), (5, 11)) and end_of(shown.rows, 4) != end_of(flawless, 5)
 }
@@ -147,19 +149,19 @@ test "in a test, the picture of that basket's misdrawn end isn't flawless" {
 test "the practice loom keeps the twill, and so does the next sample until she marks it" {
   tab = open_sample(1)
   mark(tab, 18, 7)
-  marked = pictures(tab)
+  marked = drawn_pictures(tab)
   tab.click("Practice loom")
   for end in ["1", "19"] {
     tab.type("End", end)
-    expect is_indigo_twill(pictures(tab))
+    expect is_indigo_twill(drawn_pictures(tab))
   }
 
   tab.click("Inspect")
-  expect pictures(tab) == marked and not is_indigo_twill(marked)
+  expect drawn_pictures(tab) == marked and not is_indigo_twill(marked)
   for control in ["Broken end", "Tell the loom fixer", "Next sample"] { tab.click(control) }
-  expect is_indigo_twill(pictures(tab))
+  expect is_indigo_twill(drawn_pictures(tab))
   tab.press("left")
-  expect pictures(tab).all(picture => picture.yarns == yarns_in(tab, "#sample"))
+  expect drawn_pictures(tab).all(picture => picture.yarns == yarns_in(tab, "#sample"))
 }
 
 const only_examples =

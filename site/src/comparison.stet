@@ -6,6 +6,7 @@ import ./cloth { Towel }
 import ./frame { Frame }
 import ./grades { finest_grade }
 import ./loom { Crossing, Fault }
+import ./pictures
 import ./sample { Sample }
 import ./verdict { Answer, Outcome, judge, possible_causes }
 import ./wording
@@ -22,7 +23,12 @@ pub view Comparison(
   var zoom = Zoom()
 
   live outcome = judge(sample, answer)
-  live woven: Fault? = if answer is :reject(diagnosis) { diagnosis.woven(sample) } else { none }
+  live woven: Fault? = if answer is :reject(diagnosis) {
+    pictures.woven(diagnosis, sample)
+  } else {
+    none
+  }
+
   live differences = sample.draft.differences(sample.fault, @woven)
 
   <div class="comparison" class.bare={not @shows_chalk} style.--zoom={@zoom.scale}>

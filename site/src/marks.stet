@@ -1,5 +1,4 @@
-// Where a mark goes when she points at the cloth, or moves it by a thread, and which threads
-// around it are in a picture of a cause.
+// Where a mark goes when she points at the cloth, or moves it by a thread.
 import ./loom { Crossing, Draft }
 
 pub table Direction | ends: Int | picks: Int {
@@ -32,23 +31,4 @@ pub fn moved(draft: Draft, mark: Crossing?, direction: Direction) -> Crossing {
     end: (from.end + direction.ends).clamp(0, draft.ends() - 1),
     pick: (from.pick + direction.picks).clamp(0, draft.picks() - 1),
   }
-}
-
-const ends_shown = 9
-const picks_shown = 7
-
-pub data Threads { first: Size, count: Size }
-
-pub fn ends_around(draft: Draft, mark: Crossing) -> Threads {
-  threads_around(mark.end, ends_shown, draft.ends())
-}
-
-pub fn picks_around(draft: Draft, mark: Crossing) -> Threads {
-  threads_around(mark.pick, picks_shown, draft.picks())
-}
-
-// They shift inward at an edge of the cloth, which has `threads` in all.
-fn threads_around(middle: Size, wanted: Size, threads: Size) -> Threads {
-  count = min(wanted, threads)
-  Threads { first: (middle - count / 2).clamp(0, threads - count), count }
 }

@@ -72,7 +72,7 @@ pub fn rows_in(tab: BrowserTab, place: Str) -> List<Text> {
 }
 
 // What's in view in the picture of a cause. Its ends and picks count from 1, as on the page.
-pub data Picture {
+pub data DrawnPicture {
   ends: (Int, Int),
   picks: (Int, Int),
   rows: List<Text>,
@@ -81,13 +81,13 @@ pub data Picture {
 }
 
 // The pictures of a broken end, a missed pick and a misdrawn end.
-pub fn pictures(tab: BrowserTab) -> List<Picture> {
+pub fn drawn_pictures(tab: BrowserTab) -> List<DrawnPicture> {
   [1, 2, 3].map(at => {
     place = ".causes button:nth-child({at}) svg"
     view_box = tab.attribute(css(place), "viewBox") else ""
     expect not view_box.has('-')
     [left, top, ends, picks] = numbers_in(view_box).map(units => units / 10) else panic("no view")
-    Picture {
+    DrawnPicture {
       ends: (left + 1, left + ends),
       picks: (top + 1, top + picks),
       rows: rows_in(tab, place)[top..top + picks].map(row => row[left..left + ends]),

@@ -6,7 +6,7 @@ import ./exam_fixtures { Blunder, answers_with, open_exam, sit }
 import ./fixtures { reject, right_answer, rows_of }
 import ./loom { Cause }
 import ./page_fixtures {
-  drawn_rows, enter, expect_numbered_samples, hand_in, mark, open_saved, pictures, saved_in,
+  drawn_rows, enter, expect_numbered_samples, hand_in, mark, open_saved, drawn_pictures, saved_in,
   start_exam, tallies, yarns_in,
 }
 import ./sample { Sample }
@@ -220,14 +220,14 @@ test "a tag brings back the pictures at her mark, and the result is numbered and
   at = samples.find_where(sample => sample.fault is none) else panic("none is flawless")
   tab.click("Sample {at + 1}: unanswered")
   mark(tab, 27, 13)
-  shown = pictures(tab)
+  shown = drawn_pictures(tab)
   expect shown.all(picture => picture.yarns == yarns_in(tab, "#sample"))
   expect shown[1].rows
     == rows_of(samples[at].draft, :missed_pick(13))[10..17].map(row => copy row[23..32])
   for key in ["1", "t"] { tab.press(key) }
-  expect pictures(tab) != shown
+  expect drawn_pictures(tab) != shown
   tab.click("Sample {at + 1}: rejected")
-  expect pictures(tab) == shown
+  expect drawn_pictures(tab) == shown
 
   hand_in(tab)
   expect_numbered_samples(tab, 20)

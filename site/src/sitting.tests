@@ -4,8 +4,8 @@ import ./exam_fixtures { open_exam }
 import ./fixtures { reject, right_answer, rows_of }
 import ./loom { Fault }
 import ./page_fixtures {
-  diagnose, double_tap, drawn_mark, drawn_rows, enter, hand_in, mark, open_small_exam, saved_in,
-  pictures, start_exam,
+  diagnose, double_tap, drawn_mark, drawn_pictures, drawn_rows, enter, hand_in, mark,
+  open_small_exam, saved_in, start_exam,
 }
 
 with test_tabs
@@ -59,7 +59,7 @@ test "the pictures of the causes are the same whatever the sample's fault, even 
   shown = List.filled_by(4, at => {
     tab.click("Sample {at + 1}: unanswered")
     mark(tab, end, pick)
-    pictures(tab)
+    drawn_pictures(tab)
   })
 
   expect shown.all(these => these == shown[0]) and shown[0][0].outline == "end {end + 1}"

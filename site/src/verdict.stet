@@ -1,8 +1,7 @@
 // Judges an answer by weaving it. A diagnosis is right if it gives the sample's own cloth, whatever
 // was really planted.
 import json { Json }
-import ./loom { Cause, Crossing, Draft, Fault, Shaft, are_alike }
-import ./marks { Threads, picks_around }
+import ./loom { Cause, Crossing, Draft, Fault, are_alike }
 import ./sample { Sample }
 
 // The mark picks out a thread: its end for a broken or a misdrawn end, and otherwise its pick.
@@ -41,7 +40,7 @@ pub fn Outcome.brings_back(self, cause: Cause) -> Bool {
   }
 }
 
-spec fn can_mean(diagnosis: Diagnosis, draft: Draft, fault: Fault) -> Bool {
+pub spec fn can_mean(diagnosis: Diagnosis, draft: Draft, fault: Fault) -> Bool {
   fault.cause() == diagnosis.cause and fault.runs_through(diagnosis.mark) and draft.allows(fault)
 }
 
@@ -99,62 +98,6 @@ pub fn Diagnosis.explanation(self, sample: Sample) -> Fault? {
 
 fn Diagnosis.explains(self, sample: Sample) -> Bool {
   sample.fault is not none and @explanation(sample) is not none
-}
-
-// The fault to weave beside the sample. It's the one that matches, if the diagnosis can mean that.
-pub fn Diagnosis.woven(self, sample: Sample) -> Fault {
-  claim can_mean(self, sample.draft, result)
-  claim if sample.fault is not none {
-    are_alike(sample.draft, result, sample.fault) == is_explained(sample, self)
-  }
-
-  // She sees what her diagnosis would have done, unless no such fault could be seen there.
-  claim every fault in @meanings(sample.draft) {
-    are_alike(sample.draft, fault, none) or not are_alike(sample.draft, result, none)
-  }
-
-  if sample.fault is not none and @explanation(sample) is some(fault) { return fault }
-  if @cause == :misdraw and shaft_that_shows(sample.draft, @mark) is some(shaft) {
-    return :misdraw(@mark.end, shaft)
-  }
-
-  meanings = @meanings(sample.draft)
-  meanings.first_where(fault => sample.draft.shows(fault)) else meanings[0]
-}
-
-// In these picks the end has a changed crossing, and still comes up, as a broken one wouldn't.
-pub spec fn looks_misdrawn(draft: Draft, fault: Fault, end: Size, picks: Threads) -> Bool {
-  (any pick in picks.first..picks.first + picks.count {
-    draft.face(fault, end, pick) != draft.face(none, end, pick)
-  })
-    and any pick in picks.first..picks.first + picks.count { draft.face(fault, end, pick) == :warp }
-}
-
-// The first shaft on which the marked end would look misdrawn, in the picks that are pictured.
-fn shaft_that_shows(draft: Draft, mark: Crossing) -> Shaft? {
-  spec pictured = picks_around(draft, mark)
-  claim match result {
-    some(shaft) => shaft < draft.shafts
-      and mark.end < draft.ends()
-      and looks_misdrawn(draft, Fault.misdraw(mark.end, shaft), mark.end, pictured)
-    none => mark.end >= draft.ends() or every shaft in 0..draft.shafts {
-      not looks_misdrawn(draft, Fault.misdraw(mark.end, shaft), mark.end, pictured)
-    }
-  }
-
-  own = try draft.threading.get(mark.end)
-  picks = picks_around(draft, mark)
-  for shaft in 0..draft.shafts {
-    var rises = false, differs = false
-    for pick in picks.first..picks.first + picks.count {
-      if draft.is_lifted(shaft, pick) { rises = true }
-      if draft.is_lifted(shaft, pick) != draft.is_lifted(own, pick) { differs = true }
-    }
-
-    if rises and differs { return shaft }
-  }
-
-  none
 }
 
 // Every cause that could have woven this sample. There's none for a flawless one.

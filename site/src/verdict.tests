@@ -29,13 +29,6 @@ test "one changed crossing can be a missed pick or a misdraw" {
   expect judge(sample, reject(:misdraw, 1, 1)) == :caught(:missed_pick)
 }
 
-test "a wrong diagnosis is woven so that it shows" {
-  sample = sample_of(twill(), each(none, some(Fault.missed_pick(0))))
-  mark = Crossing { end: 0, pick: 2 }
-  expect Diagnosis { cause: :misdraw, mark }.woven(sample) == :misdraw(0, 1)
-  expect Diagnosis { cause: :broken_end, mark }.woven(sample) == :broken_end(0, 0)
-}
-
 // Every fault that fits a draft of three ends, three picks and three shafts.
 fn small_faults() -> List<Fault> {
   var faults = List<Fault>()
