@@ -1,100 +1,13 @@
-// Deals each roll and exam, and brings the causes that she has missed or misread back in finer
-// cloth.
-import random { Rng }
-import ./dyes { Dye }
+// Deals each roll and each exam, by saying what its samples are to have.
+import random
+import ./batch { Order, flawless, random_order, unmistakable, weave_batch }
 import ./exam { Exam, exam_size, least_flawless, least_of_each_cause }
 import ./grades { Grade, Level, contrast_percent, finest_grade }
 import ./loom { Cause }
-import ./patterns { Pattern }
-import ./planting { weave }
 import ./roll { Roll, is_mixed }
 import ./sample { Sample, is_true_to_grade }
-import ./verdict { Outcome, count_unmistakable, is_explained, is_unmistakable }
-
-// A second look is a sample in finer cloth than her level's.
-pub fn is_second_look(roll: Roll, sample: Sample) -> Bool { sample.grade > roll.level }
-
-// The cause of every slip comes back, and so does a wrong one that she named. Each keeps coming
-// back until she catches it in finer cloth.
-pub spec fn is_due(roll: Roll, cause: Cause) -> Bool {
-  any at, sample in roll.samples {
-    outcome = roll.outcomes().get(at)
-    (outcome is some(:wrong_cause(planted, named)) and (cause == planted or cause == named))
-      or outcome == :missed(cause)
-      or outcome == :wrong_thread(cause)
-      or (sample.grade > roll.level and sample.cause() == cause and outcome != :caught(cause))
-  }
-}
-
-// `from_exam` has the causes that an exam brought back while this roll waited.
-pub fn causes_due(roll: Roll, from_exam: [Cause] = []) -> List<Cause> {
-  claim every outcome in roll.outcomes() {
-    if outcome is :wrong_cause(planted, named) { result.has(planted) and result.has(named) }
-  }
-
-  claim every cause: Cause {
-    result.has(cause) == (is_due(roll, cause) or from_exam.has(cause))
-  }
-
-  outcomes = roll.outcomes()
-  Cause.all.filter(cause => {
-    from_exam.has(cause)
-      or outcomes.any(outcome => outcome.brings_back(cause))
-      or is_still_owed(roll, outcomes, cause)
-  })
-}
-
-fn is_still_owed(roll: Roll, outcomes: [Outcome], cause: Cause) -> Bool {
-  for at, sample in roll.samples {
-    is_caught = outcomes.get(at) is some(:caught(_))
-    if is_second_look(roll, sample) and sample.cause() == cause and not is_caught { return true }
-  }
-
-  false
-}
-
-// The next roll's second looks are a step finer than her level, and than any cloth that confused
-// her in this roll. They share one grade, so that a grade doesn't say which cause it's for.
-fn second_look_grade(roll: Roll) -> Grade {
-  claim result > roll.level_reached()
-  claim every at, outcome in roll.outcomes() {
-    if outcome is :wrong_cause(_, _) { result > roll.samples[at].grade or result == finest_grade }
-  }
-
-  // They're never finer than that, so the cloth eases once she stops mixing causes up.
-  claim result == roll.level_reached() + 1 or any at, outcome in roll.outcomes() {
-    outcome is :wrong_cause(_, _) and result <= roll.samples[at].grade + 1
-  }
-
-  var finest_seen: Grade = roll.level_reached()
-  for at, outcome in roll.outcomes() {
-    if outcome is :wrong_cause(_, _) { finest_seen = max(finest_seen, roll.samples[at].grade) }
-  }
-
-  min(finest_seen + 1, finest_grade)
-}
-
-pub spec fn has_sample(samples: [Sample], grade: Int, cause: Cause?) -> Bool {
-  any sample in samples { sample.grade == grade and sample.cause() == cause }
-}
-
-pub spec fn has_unmistakable(samples: [Sample], grade: Int, cause: Cause) -> Bool {
-  any sample in samples {
-    sample.grade == grade and sample.cause() == cause and is_unmistakable(sample)
-  }
-}
-
-// What a sample is to have. A look-alike is one that another cause could have woven too.
-data Order { cause: Cause?, may_look_alike: Bool = true }
-
-const flawless = Order { cause: none }
-
-fn unmistakable(cause: Cause) -> Order { Order { cause, may_look_alike: false } }
-
-// Each cause is as likely as a flawless sample.
-fn random_order(edit rng: Rng) -> Order {
-  Order { cause: Cause.all.get(rng.below(Cause.all.size + 1)) }
-}
+import ./second_looks { causes_due, is_due, is_second_look, second_look_grade }
+import ./verdict { is_unmistakable }
 
 // Seven samples at her level, and then a second look at each cause that's due, in the `finer`
 // grade. Both parts have flawless samples, so the fineness of a cloth doesn't give its answer away.
@@ -124,10 +37,10 @@ pub fn deal(level: Level, due: [Cause], finer: Grade, seed: Int) -> Roll {
   prove is_mixed(samples)
 
   if not due.is_empty() {
-    var second_looks = due.map(cause => Order { cause, may_look_alike: false })
-    second_looks.push(flawless)
-    if rng.chance(0.5) { second_looks.push(flawless) }
-    samples.append(weave_batch(level, finer, second_looks, edit rng))
+    var finer_orders = due.map(cause => Order { cause, may_look_alike: false })
+    finer_orders.push(flawless)
+    if rng.chance(0.5) { finer_orders.push(flawless) }
+    samples.append(weave_batch(level, finer, finer_orders, edit rng))
   }
 
   Roll(level, samples)
@@ -183,51 +96,14 @@ pub fn deal_after(roll: Roll, seed: Int, from_exam: [Cause] = []) -> Roll {
   deal(roll.level_reached(), causes_due(roll, from_exam: from_exam), second_look_grade(roll), seed)
 }
 
-// Whether she rightly named this cause, on cloth that no other could have woven.
-spec fn has_read(roll: Roll, cause: Cause) -> Bool {
-  any at, answer in roll.answers {
-    answer is :reject(diagnosis)
-      and diagnosis.cause == cause
-      and is_explained(roll.samples[at], diagnosis)
-      and roll.samples[at].cause() == cause
-      and is_unmistakable(roll.samples[at])
-  }
+spec fn has_sample(samples: [Sample], grade: Int, cause: Cause?) -> Bool {
+  any sample in samples { sample.grade == grade and sample.cause() == cause }
 }
 
-// `played` is the roll that was dealt after `last`, with any answers at all.
-pub proof fn she_cannot_climb_past_a_cause(
-  last: Roll,
-  from_exam: [Cause],
-  seed: Int,
-  played: Roll,
-  cause: Cause,
-) {
-  require played.samples == deal_after(last, seed, from_exam: from_exam).samples
-    and played.level == last.level_reached()
-  require any sample in played.samples {
-    is_second_look(played, sample) and sample.cause() == cause
+pub spec fn has_unmistakable(samples: [Sample], grade: Int, cause: Cause) -> Bool {
+  any sample in samples {
+    sample.grade == grade and sample.cause() == cause and is_unmistakable(sample)
   }
-
-  claim if played.is_cleared() { has_read(played, cause) }
-
-  if not played.is_cleared() { return }
-  dealt = deal_after(last, seed, from_exam: from_exam)
-  second = dealt.samples.find_where(
-    sample => is_second_look(dealt, sample) and sample.cause() == cause
-  ) else return
-  prove is_unmistakable(dealt.samples[second])
-    and has_unmistakable(dealt.samples[..7], dealt.level, cause)
-  first = dealt.samples[..7].find_where(
-    sample => sample.grade == dealt.level and sample.cause() == cause and is_unmistakable(sample)
-  ) else return
-  one_of_two_is_right(played, first, second)
-}
-
-// Only one slip is forgiven.
-proof fn one_of_two_is_right(roll: Roll, first: Size, second: Size) {
-  require roll.is_cleared() and first != second
-  require first < roll.samples.size and second < roll.samples.size
-  claim roll.outcomes()[first].is_right() or roll.outcomes()[second].is_right()
 }
 
 spec fn has_finer(samples: [Sample], than: Sample, cause: Cause?) -> Bool {
@@ -259,87 +135,4 @@ pub fn deal_exam(level: Level, seed: Int) -> Exam {
   }
 
   Exam(level, weave_batch(level, level, orders, edit rng))
-}
-
-// Weaves a sample for each order, and shuffles them.
-fn weave_batch(
-  level: Level,
-  grade: Grade,
-  take orders: List<Order>,
-  edit rng: Rng,
-) -> List<Sample> {
-  claim is_permutation(result.map(sample => sample.cause()), orders.map(order => order.cause))
-  claim every sample in result { sample.grade == grade and is_true_to_grade(sample) }
-  claim every order in orders {
-    any sample in result { fills(sample, order) }
-  }
-
-  claim every sample in result {
-    any order in orders { fills(sample, order) }
-  }
-
-  claim result.size == orders.size
-  claim result.count(sample => sample.fault is none) >= orders.count_of(flawless)
-  claim every cause: Cause {
-    count_unmistakable(result, cause) >= orders.count_of(unmistakable(cause))
-  }
-
-  // A sample's pattern and dye say nothing of its cause, since what chooses them is never told it.
-  claim choose_styles.calls.size == 1
-  claim any choose_styles returned styles {
-    result.map(sample => Style { pattern: sample.pattern, dye: sample.dye }) == styles
-  }
-
-  var shuffled = orders
-  rng.shuffle(edit shuffled)
-  styles = choose_styles(level, shuffled.size, edit rng)
-
-  var samples = List<Sample>()
-  for at, order in shuffled {
-    invariant samples.size == at and every done in 0..at { fills(samples[done], shuffled[done]) }
-
-    Style { pattern, dye } = styles[at]
-    samples.push(
-      weave(pattern, dye, grade, order.cause, edit rng, may_look_alike: order.may_look_alike)
-    )
-  }
-
-  prove samples.map(sample => sample.cause()) == shuffled.map(order => order.cause)
-  proof permutation_map(shuffled, old orders, order => order.cause)
-  proof each_order_is_counted(samples, shuffled, :misdraw)
-  prove every cause: Cause {
-    count_unmistakable(samples, cause) >= shuffled.count_of(unmistakable(cause))
-  } by {
-    each_order_is_counted(samples, shuffled, cause)
-  }
-
-  samples
-}
-
-proof fn each_order_is_counted(samples: [Sample], orders: [Order], cause: Cause) {
-  require samples.size == orders.size and every at, order in orders { fills(samples[at], order) }
-  claim samples.count(sample => sample.fault is none) >= orders.count_of(flawless)
-  claim count_unmistakable(samples, cause) >= orders.count_of(unmistakable(cause))
-
-  if samples.size > 0 { each_order_is_counted(samples[1..], orders[1..], cause) }
-}
-
-spec fn fills(sample: Sample, order: Order) -> Bool {
-  sample.cause() == order.cause
-    and (order.may_look_alike or order.cause is none or is_unmistakable(sample))
-}
-
-data Style { pattern: Pattern, dye: Dye }
-
-fn choose_styles(level: Level, count: Size, edit rng: Rng) -> List<Style> {
-  claim result.size == count
-
-  var patterns = Pattern.all.filter(pattern => pattern.from_level <= level)
-  var dyes = Dye.all.map(dye => dye)
-  rng.shuffle(edit patterns)
-  rng.shuffle(edit dyes)
-  List.filled_by(count, at => Style {
-    pattern: patterns[at % patterns.size],
-    dye: dyes[at % dyes.size],
-  })
 }

@@ -1,9 +1,9 @@
 // The drill itself, which shows each sample, the verdict on it, and then the report on the roll.
 import ./bench { Bench }
 import ./comparison { Comparison }
-import ./dealing { is_second_look }
 import ./header { Header, Heading, SampleHeading, Tags, VerdictTag }
 import ./report { Report }
+import ./second_looks { is_second_look }
 import ./session
 
 pub view Drill() {

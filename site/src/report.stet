@@ -3,7 +3,6 @@
 import icons { Icon }
 import ./chalk { Thread }
 import ./cloth { Towel }
-import ./dealing { causes_due }
 import ./exam {
   Exam, Score, Shortfall, exam_size, exam_slips_allowed, false_alarms_allowed, misses_allowed,
 }
@@ -12,6 +11,7 @@ import ./loom { Cause }
 import ./record { Record }
 import ./roll { Roll, roll_slips_allowed }
 import ./sample { Sample }
+import ./second_looks { causes_due }
 import ./tallies { Tallies }
 import ./verdict { Outcome }
 import ./wording

@@ -1,11 +1,12 @@
 // All that's saved about a trainee. Her level isn't stored, since it follows from her roll.
 import json { Json }
-import ./dealing { deal, deal_after, deal_exam, is_second_look }
+import ./dealing { deal, deal_after, deal_exam }
 import ./exam { Exam, exam_size }
 import ./grades { Level, top_level }
 import ./record { Record }
 import ./roll { Roll, meets_the_bar }
 import ./sample { is_true_to_grade }
+import ./second_looks { is_second_look }
 import ./standing { Result, Standing }
 import ./verdict { Answer, Outcome, judge }
 
