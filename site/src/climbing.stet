@@ -1,5 +1,5 @@
 // The proof that she can't move up past a cause that she can't read.
-import ./dealing { deal_after, has_unmistakable }
+import ./dealing { deal_after, has_unmistakable, ordinary_count }
 import ./loom { Cause }
 import ./roll { Roll }
 import ./second_looks { is_second_look }
@@ -38,8 +38,8 @@ pub proof fn she_cannot_climb_past_a_cause(
     sample => is_second_look(dealt, sample) and sample.cause() == cause
   ) else return
   prove is_unmistakable(dealt.samples[second])
-    and has_unmistakable(dealt.samples[..7], dealt.level, cause)
-  first = dealt.samples[..7].find_where(
+    and has_unmistakable(dealt.samples[..ordinary_count], dealt.level, cause)
+  first = dealt.samples[..ordinary_count].find_where(
     sample => sample.grade == dealt.level and sample.cause() == cause and is_unmistakable(sample)
   ) else return
   one_of_two_is_right(played, first, second)

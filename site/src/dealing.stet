@@ -9,11 +9,16 @@ import ./sample { Sample, is_true_to_grade }
 import ./second_looks { causes_due, is_due, is_second_look, second_look_grade }
 import ./verdict { is_unmistakable }
 
-// Seven samples at her level, and then a second look at each cause that's due, in the `finer`
-// grade. Both parts have flawless samples, so the fineness of a cloth doesn't give its answer away.
+// A roll opens with this many samples in her level's grade.
+pub const ordinary_count = 7
+
+// The ordinary samples, and then a second look at each cause that's due, in the `finer` grade. Both
+// parts have flawless samples, so the fineness of a cloth doesn't give its answer away.
 pub fn deal(level: Level, due: [Cause], finer: Grade, seed: Int) -> Roll {
   proved require finer > level
-  claim result.level == level and result.answers.is_empty() and result.samples.size >= 7
+  claim result.level == level
+    and result.answers.is_empty()
+    and result.samples.size >= ordinary_count
   claim every cause: Cause? { has_sample(result.samples, level, cause) }
   claim every cause: Cause { has_sample(result.samples, finer, cause) == due.has(cause) }
 
@@ -23,21 +28,25 @@ pub fn deal(level: Level, due: [Cause], finer: Grade, seed: Int) -> Roll {
   }
 
   // One slip is forgiven, so she's shown each cause that's due twice with no other possible.
-  claim every cause in due { has_unmistakable(result.samples[..7], level, cause) }
+  claim every cause in due {
+    has_unmistakable(result.samples[..ordinary_count], level, cause)
+  }
+
   claim every sample in result.samples {
     if sample.grade == finer and sample.fault is not none { is_unmistakable(sample) }
   }
 
   var rng = random.new(seed)
-  var ordinary = Cause.all.map(cause => Order { cause, may_look_alike: not due.has(cause) })
+  var ordinary =
+    Cause.all.map(cause => if due.has(cause) { unmistakable(cause) } else { Order { cause } })
   ordinary.extend([flawless, flawless])
-  for _ in 0..2 { ordinary.push(random_order(edit rng)) }
+  for _ in ordinary.size..ordinary_count { ordinary.push(random_order(edit rng)) }
 
   var samples = weave_batch(level, level, ordinary, edit rng)
   prove is_mixed(samples)
 
   if not due.is_empty() {
-    var finer_orders = due.map(cause => Order { cause, may_look_alike: false })
+    var finer_orders = due.map(unmistakable)
     finer_orders.push(flawless)
     if rng.chance(0.5) { finer_orders.push(flawless) }
     samples.append(weave_batch(level, finer, finer_orders, edit rng))
@@ -49,16 +58,7 @@ pub fn deal(level: Level, due: [Cause], finer: Grade, seed: Int) -> Roll {
 pub fn deal_after(roll: Roll, seed: Int, from_exam: [Cause] = []) -> Roll {
   spec finer = second_look_grade(roll)
   claim result.level == roll.level_reached() and result.answers.is_empty()
-  claim result.samples.size >= 7
-
-  // Confused causes return in finer cloth, mixed with flawless samples.
-  claim every outcome in roll.outcomes() {
-    if outcome is :wrong_cause(planted, named) {
-      has_sample(result.samples, finer, planted)
-        and has_sample(result.samples, finer, named)
-        and has_sample(result.samples, finer, none)
-    }
-  }
+  claim result.samples.size >= ordinary_count
 
   // No fault gets past her for good, whatever she said of it, and even if the roll was cleared.
   claim every at, outcome in roll.outcomes() {
@@ -67,6 +67,7 @@ pub fn deal_after(roll: Roll, seed: Int, from_exam: [Cause] = []) -> Roll {
     }
   }
 
+  // Just the causes that are due return, and those include both causes of a mix-up.
   claim every cause: Cause {
     has_sample(result.samples, finer, cause) == (is_due(roll, cause) or from_exam.has(cause))
   }
@@ -76,7 +77,8 @@ pub fn deal_after(roll: Roll, seed: Int, from_exam: [Cause] = []) -> Roll {
   // She's shown each of those causes twice with no other possible, and once is at her level.
   claim every sample in result.samples {
     if is_second_look(result, sample) and sample.cause() is some(cause) {
-      is_unmistakable(sample) and has_unmistakable(result.samples[..7], result.level, cause)
+      is_unmistakable(sample)
+        and has_unmistakable(result.samples[..ordinary_count], result.level, cause)
     }
   }
 

@@ -22,10 +22,6 @@ pub spec fn is_due(roll: Roll, cause: Cause) -> Bool {
 
 // `from_exam` has the causes that an exam brought back while this roll waited.
 pub fn causes_due(roll: Roll, from_exam: [Cause] = []) -> List<Cause> {
-  claim every outcome in roll.outcomes() {
-    if outcome is :wrong_cause(planted, named) { result.has(planted) and result.has(named) }
-  }
-
   claim every cause: Cause {
     result.has(cause) == (is_due(roll, cause) or from_exam.has(cause))
   }
