@@ -6,6 +6,7 @@ import { createServer } from "node:http";
 import { tmpdir } from "node:os";
 import { extname, join } from "node:path";
 import { setTimeout as sleep } from "node:timers/promises";
+import { contrast, readPicture, timesLighter } from "./pixels.mjs";
 
 const timeLimit = 180_000;
 
@@ -92,6 +93,8 @@ async function find(selector) {
   throw new Error(`nothing matches ${selector}`);
 }
 
+const pageHelpers = [find, readPicture, timesLighter, contrast].map((helper) => `const ${helper.name} = ${helper};`).join(" ");
+
 async function openPage(chromium, address) {
   const browser = connect(chromium);
   const { targetId } = await browser.send("Target.createTarget", { url: "about:blank" });
@@ -102,9 +105,9 @@ async function openPage(chromium, address) {
     await Promise.all([browser.next("Page.loadEventFired"), send("Page.navigate", { url: address })]);
   }
 
-  // Runs a function in the page, where it can call `find`.
+  // Runs a function in the page, where it can call the `pageHelpers`.
   async function run(code, ...args) {
-    const expression = `{ const find = ${find}; (${code})(...${JSON.stringify(args)}) }`;
+    const expression = `{ ${pageHelpers} (${code})(...${JSON.stringify(args)}) }`;
     const reply = await send("Runtime.evaluate", { expression, awaitPromise: true, returnByValue: true });
     if (reply.exceptionDetails) throw new Error(reply.result.description);
     return reply.result.value;

@@ -3,6 +3,7 @@
 // each crossing from the pixels. A page test can't see what a style sheet does to the drawing.
 import assert from "node:assert/strict";
 import { openSite } from "./browser.mjs";
+import { crossingLights, timesLighter } from "./pixels.mjs";
 import { dyes, openExam, openRoll, sampleOf } from "./samples.mjs";
 
 const grades = [1, 2, 3, 4, 5, 6, 7];
@@ -19,47 +20,22 @@ function isWarpOnTop({ draft, fault }, end, pick) {
   return (draft.lifts[pick] >> shaft) % 2 === 1;
 }
 
-// This runs in the page. It gives the luminance of the middle of each crossing, row by row.
-async function luminances(png, box, ends, picks) {
-  const bytes = Uint8Array.from(atob(png), (letter) => letter.charCodeAt(0));
-  const picture = await createImageBitmap(new Blob([bytes]));
-  const canvas = new OffscreenCanvas(picture.width, picture.height);
-  const context = canvas.getContext("2d", { willReadFrequently: true });
-  context.drawImage(picture, 0, 0);
-
-  const cell = (box.width / ends) * devicePixelRatio;
-  const linear = (channel) => ((channel / 255 + 0.055) / 1.055) ** 2.4;
-  const middle = (start, thread) => Math.round(start * devicePixelRatio + (thread + 0.3) * cell);
-  const side = Math.round(0.4 * cell);
-  return Array.from({ length: picks }, (_, pick) =>
-    Array.from({ length: ends }, (_, end) => {
-      const { data } = context.getImageData(middle(box.x, end), middle(box.y, pick), side, side);
-      let sum = 0;
-      for (let at = 0; at < data.length; at += 4) {
-        sum += 0.2126 * linear(data[at]) + 0.7152 * linear(data[at + 1]) + 0.0722 * linear(data[at + 2]);
-      }
-      return sum / side ** 2;
-    }),
-  );
-}
-
 // Checks that each crossing of the cloth with this id shows the right thread, and returns the
 // contrast between its two yarns.
 async function look(page, id, sample, where) {
   const box = await page.bringIntoView(`#${id} .weave > rect`);
   const { threading, lifts } = sample.draft;
-  const rows = await page.run(luminances, await page.picture(), box, threading.length, lifts.length);
+  const rows = await page.run(crossingLights, await page.picture(), box, threading.length, lifts.length);
   const [warp, weft] = [[], []];
   rows.forEach((row, pick) =>
     row.forEach((light, end) => (isWarpOnTop(sample, end, pick) ? warp : weft).push(light)),
   );
 
-  const contrast = (light, dark) => (light + 0.05) / (dark + 0.05);
   const mean = (lights) => lights.reduce((sum, light) => sum + light) / lights.length;
-  const least = contrast(Math.min(...weft), Math.max(...warp));
+  const least = timesLighter(Math.min(...weft), Math.max(...warp));
   const name = `#${id} in ${sample.dye}, grade ${sample.grade}, ${where}`;
   assert(least >= leastContrast, `${name}: some crossings have a contrast of only ${least.toFixed(2)}`);
-  return contrast(mean(weft), mean(warp));
+  return timesLighter(mean(weft), mean(warp));
 }
 
 // This runs in the page. It gives all of its markup, apart from the sample's yarn and the random ids.
@@ -136,7 +112,7 @@ async function checkRingsHideNothing(page) {
         const box = await page.run((id) => document.getElementById(id).getBoundingClientRect().toJSON(), id);
         assert.equal(Math.round(box.width), 336 * scale);
         pictures.push(await page.picture());
-        lights.push(await page.run(luminances, pictures.at(-1), box, 50, 30));
+        lights.push(await page.run(crossingLights, pictures.at(-1), box, 50, 30));
         await page.click(".comparison [role=switch]");
       }
 

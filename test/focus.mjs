@@ -6,25 +6,9 @@ import { openSite } from "./browser.mjs";
 
 // This runs in the page. It counts the pixels whose lightness differs by a contrast of 2 or more.
 async function changedPixels(...pngs) {
-  const [one, other] = await Promise.all(
-    pngs.map(async (png) => {
-      const bytes = Uint8Array.from(atob(png), (letter) => letter.charCodeAt(0));
-      const picture = await createImageBitmap(new Blob([bytes]));
-      const context = new OffscreenCanvas(picture.width, picture.height).getContext("2d");
-      context.drawImage(picture, 0, 0);
-      return context.getImageData(0, 0, picture.width, picture.height).data;
-    }),
-  );
-
-  const linear = (channel) => ((channel / 255 + 0.055) / 1.055) ** 2.4;
-  const light = (data, at) =>
-    0.05 + 0.2126 * linear(data[at]) + 0.7152 * linear(data[at + 1]) + 0.0722 * linear(data[at + 2]);
-  let changed = 0;
-  for (let at = 0; at < one.length; at += 4) {
-    const ratio = light(one, at) / light(other, at);
-    if (ratio >= 2 || ratio <= 1 / 2) changed++;
-  }
-  return changed;
+  const pictures = await Promise.all(pngs.map(readPicture));
+  const [one, other] = pictures.map((picture) => picture.lightsIn(0, 0, picture.width, picture.height));
+  return one.filter((light, at) => contrast(light, other[at]) >= 2).length;
 }
 
 // This runs in the page. It names the focused element, unless the focus has been all the way round.

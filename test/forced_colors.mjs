@@ -2,6 +2,7 @@
 // Checks in Chromium's pictures that the page can be read in high-contrast mode.
 import assert from "node:assert/strict";
 import { openSite } from "./browser.mjs";
+import { contrast } from "./pixels.mjs";
 import { openExam, openRoll, sampleOf } from "./samples.mjs";
 
 const leastContrast = 4.5;
@@ -9,11 +10,7 @@ const leastContrast = 4.5;
 // This runs in the page. For each piece of text inside the selector, it gives the contrast between
 // the commonest color in its box, which is what's behind it, and the color that's farthest from that.
 async function contrasts(png, selector) {
-  const picture = await createImageBitmap(new Blob([Uint8Array.from(atob(png), (letter) => letter.charCodeAt(0))]));
-  const context = new OffscreenCanvas(picture.width, picture.height).getContext("2d", { willReadFrequently: true });
-  context.drawImage(picture, 0, 0);
-
-  const linear = (channel) => ((channel / 255 + 0.055) / 1.055) ** 2.4;
+  const picture = await readPicture(png);
   const found = [];
   const texts = document.createTreeWalker(await find(selector), NodeFilter.SHOW_TEXT);
   while (texts.nextNode()) {
@@ -23,14 +20,11 @@ async function contrasts(png, selector) {
     const box = range.getClientRects()[0];
     if (!words || !box || !parent.checkVisibility() || parent.closest(":disabled, [aria-disabled=true], .sr-only")) continue;
 
-    const { data } = context.getImageData(...[box.x, box.y, box.width, box.height].map((pixels) => pixels * devicePixelRatio));
+    const lights = picture.lightsIn(...[box.x, box.y, box.width, box.height].map((pixels) => pixels * devicePixelRatio));
     const counts = new Map();
-    for (let at = 0; at < data.length; at += 4) {
-      const light = 0.05 + 0.2126 * linear(data[at]) + 0.7152 * linear(data[at + 1]) + 0.0722 * linear(data[at + 2]);
-      counts.set(light, (counts.get(light) ?? 0) + 1);
-    }
+    for (const light of lights) counts.set(light, (counts.get(light) ?? 0) + 1);
     const [[behind]] = [...counts].sort((one, other) => other[1] - one[1]);
-    found.push({ words, contrast: Math.max(...[...counts.keys()].flatMap((light) => [light / behind, behind / light])) });
+    found.push({ words, contrast: Math.max(...[...counts.keys()].map((light) => contrast(light, behind))) });
   }
   return found;
 }
@@ -38,21 +32,17 @@ async function contrasts(png, selector) {
 async function checkReadable(page, selector, where) {
   await page.bringIntoView(selector);
   const found = await page.run(contrasts, await page.picture(), selector);
-  const faint = found.filter(({ contrast }) => contrast < leastContrast);
+  const faint = found.filter((text) => text.contrast < leastContrast);
   assert(found.length > 0, `there's no text ${where}`);
-  assert(faint.length === 0, `${where}: ${faint.map(({ words, contrast }) => `"${words}" has ${contrast.toFixed(2)}`).join(", ")}`);
+  assert(faint.length === 0, `${where}: ${faint.map((text) => `"${text.words}" has ${text.contrast.toFixed(2)}`).join(", ")}`);
 }
 
 // This runs in the page. It gives the lightness of the pixel just inside each cause's right edge.
 async function edgeLights(png) {
-  const picture = await createImageBitmap(new Blob([Uint8Array.from(atob(png), (letter) => letter.charCodeAt(0))]));
-  const context = new OffscreenCanvas(picture.width, picture.height).getContext("2d");
-  context.drawImage(picture, 0, 0);
-  const linear = (channel) => ((channel / 255 + 0.055) / 1.055) ** 2.4;
+  const picture = await readPicture(png);
   return [...document.querySelectorAll(".causes button")].map((button) => {
     const { right, y, height } = button.getBoundingClientRect();
-    const [red, green, blue] = context.getImageData((right - 3) * devicePixelRatio, (y + height / 2) * devicePixelRatio, 1, 1).data;
-    return 0.05 + 0.2126 * linear(red) + 0.7152 * linear(green) + 0.0722 * linear(blue);
+    return picture.lightAt((right - 3) * devicePixelRatio, (y + height / 2) * devicePixelRatio);
   });
 }
 
@@ -61,7 +51,7 @@ async function checkCauses(page, where) {
     await page.click(`.causes button:nth-child(${picked + 1})`);
     await checkReadable(page, ".causes", where);
     const lights = await page.run(edgeLights, await page.picture());
-    const unlike = lights.filter((light) => Math.max(light / lights[picked], lights[picked] / light) >= 3);
+    const unlike = lights.filter((light) => contrast(light, lights[picked]) >= 3);
     assert.equal(unlike.length, 2, `${where}, cause ${picked + 1} doesn't look picked`);
   }
 }

@@ -8,21 +8,8 @@ import { dyes, openRoll, sampleOf } from "./samples.mjs";
 // most that any pixel on the way contrasts with the yarn in that middle, among those that the marks
 // changed. It gives the least of those contrasts.
 async function faintestRing(id, ...pngs) {
-  const [marked, bare] = await Promise.all(
-    pngs.map(async (png) => {
-      const picture = await createImageBitmap(new Blob([Uint8Array.from(atob(png), (letter) => letter.charCodeAt(0))]));
-      const context = new OffscreenCanvas(picture.width, picture.height).getContext("2d");
-      context.drawImage(picture, 0, 0);
-      return context.getImageData(0, 0, picture.width, picture.height);
-    }),
-  );
-
-  const linear = (channel) => ((channel / 255 + 0.055) / 1.055) ** 2.4;
-  function light({ data, width }, x, y) {
-    const at = 4 * (Math.floor(y * devicePixelRatio) * width + Math.floor(x * devicePixelRatio));
-    return 0.05 + 0.2126 * linear(data[at]) + 0.7152 * linear(data[at + 1]) + 0.0722 * linear(data[at + 2]);
-  }
-
+  const [marked, bare] = await Promise.all(pngs.map(readPicture));
+  const light = (picture, x, y) => picture.lightAt(x * devicePixelRatio, y * devicePixelRatio);
   const contrasts = [...document.querySelectorAll(`#${id} .rings circle`)].flatMap((ring) => {
     const { x, y, width } = ring.getBoundingClientRect();
     const yarn = light(bare, x + width / 2, y + width / 2);
@@ -32,7 +19,7 @@ async function faintestRing(id, ...pngs) {
         const angle = (turn * Math.PI) / 4;
         const place = [x + width / 2 + out * Math.cos(angle), y + width / 2 + out * Math.sin(angle)];
         const mark = light(marked, ...place);
-        if (mark !== light(bare, ...place)) most = Math.max(most, mark / yarn, yarn / mark);
+        if (mark !== light(bare, ...place)) most = Math.max(most, contrast(mark, yarn));
       }
       return most;
     });
