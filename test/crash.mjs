@@ -4,6 +4,7 @@
 import assert from "node:assert/strict";
 import { setTimeout as sleep } from "node:timers/promises";
 import { openSite } from "./browser.mjs";
+import { leaveVerdict, passTheCloth } from "./controls.mjs";
 
 // This runs in the page. What a crash took comes back a moment after the page opens.
 async function headingOnceItIs(expected) {
@@ -18,8 +19,8 @@ const fourthSample = "Sample 4 of 7";
 await openSite(
   async (page) => {
     for (let answered = 0; answered < 3; answered++) {
-      await page.click(".ticket > button:last-child");
-      await page.click(".verdict button");
+      await page.click(passTheCloth);
+      await page.click(leaveVerdict);
     }
     assert.equal(await page.run(headingOnceItIs, fourthSample), fourthSample);
     await sleep(3000);

@@ -4,32 +4,40 @@
 import assert from "node:assert/strict";
 import { setTimeout as sleep } from "node:timers/promises";
 import { openSite } from "./browser.mjs";
-import { openRoll, sampleOf, saveKey } from "./samples.mjs";
-
-const [pass, tell] = [".ticket > button:last-child", ".ticket > .primary"];
-const [leaveVerdict, leaveReport, reviewSample] = [".verdict button", ".summary button", ".samples button"];
-const [startOver, startTest, handIn] = [".history footer button", ".next button", ".hand-in button"];
-const [decline, agree] = ["dialog button:first-of-type", "dialog button:last-of-type"];
-const tab = (number) => `[role=tab]:nth-of-type(${number})`;
+import {
+  agree,
+  decline,
+  handIn,
+  leaveReport,
+  leaveVerdict,
+  passTheCloth,
+  reviewSample,
+  startOver,
+  startTest,
+  tab,
+  tellTheFixer,
+  verdictTag,
+} from "./controls.mjs";
+import { brokenSample, flawlessSample, missedSample, openRoll, saveKey } from "./samples.mjs";
 
 // The button that she taps, one that then comes under her finger, and what she should be left with.
 const walk = [
-  [pass, leaveVerdict, "A fault got past you"],
-  [leaveVerdict, pass, "Sample 3 of 3"],
-  [tell, ".progress button", "See the report"],
+  [passTheCloth, leaveVerdict, "A fault got past you"],
+  [leaveVerdict, passTheCloth, "Sample 3 of 3"],
+  [tellTheFixer, verdictTag, "See the report"],
   [leaveVerdict, leaveReport, "The end of the roll"],
   [reviewSample, leaveVerdict, "Sample 1 of 3"],
   [leaveVerdict, reviewSample, "The end of the roll"],
-  [leaveReport, pass, "Mark the flaw"],
+  [leaveReport, passTheCloth, "Mark the flaw"],
   [tab(3), startOver, "Your level"],
   [startOver, agree, "Start over?"],
   [decline, startOver, "Your level"],
   [tab(4), startTest, "You aren't signed off yet"],
   [startTest, agree, "Start a test?"],
-  [agree, pass, "0 of 20 answered"],
-  [tell, pass, "1 of 20 answered"],
+  [agree, passTheCloth, "0 of 20 answered"],
+  [tellTheFixer, passTheCloth, "1 of 20 answered"],
   [handIn, decline, "Hand in your test?"],
-  [decline, pass, "1 of 20 answered"],
+  [decline, passTheCloth, "1 of 20 answered"],
   [handIn, agree, "Hand in your test?"],
   [agree, reviewSample, "Your latest test"],
 ];
@@ -67,10 +75,10 @@ function collect() {
 await openSite(async (page) => {
   await page.setDevice({ width: 1180, height: 1300, pixelRatio: 1, scheme: "light" });
   await page.addTouchScreen();
-  await openRoll(page, [2, 1, 3].map((grade) => sampleOf("indigo", grade)), 1);
+  await openRoll(page, [flawlessSample, brokenSample, missedSample], 1);
 
   for (const [at, [first, second, expected]] of walk.entries()) {
-    if (first === tell) for (const key of ["ArrowLeft", "1"]) await page.press(key);
+    if (first === tellTheFixer) for (const key of ["ArrowLeft", "1"]) await page.press(key);
     await page.bringIntoView("h1");
     await sleep(600);
 

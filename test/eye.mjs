@@ -3,10 +3,31 @@
 // each crossing from the pixels. A page test can't see what a style sheet does to the drawing.
 import assert from "node:assert/strict";
 import { openSite } from "./browser.mjs";
+import { answerTag, handIn, passTheCloth, showTheMarks, verdictTag } from "./controls.mjs";
 import { crossingLights, timesLighter } from "./pixels.mjs";
-import { dyes, openExam, openRoll, sampleOf } from "./samples.mjs";
+import {
+  brokenSample,
+  dyes,
+  fourFaults,
+  missedSample,
+  openExam,
+  openRoll,
+  rejection,
+  sampleOf,
+  samplesByTurns,
+} from "./samples.mjs";
 
-const grades = [1, 2, 3, 4, 5, 6, 7];
+// The fault to look at in each grade. The breaks and the misdraws reach the binding, and one missed
+// pick is in it.
+const faultsByGrade = [
+  { broken_end: [0, 0] },
+  null,
+  { missed_pick: 20 },
+  { misdraw: [39, 1] },
+  { missed_pick: 7 },
+  { broken_end: [49, 5] },
+  { misdraw: [9, 0] },
+];
 
 // The darkest crossing with weft on top has to be this much lighter than the lightest with warp on
 // top, by WCAG's measure, where 1 means that they're equally light.
@@ -48,11 +69,9 @@ async function allButTheYarn() {
 
 // Moving the faults along the roll changes nothing but the yarn, for this sample or those to come.
 async function checkNothingTells(page) {
-  const flawless = sampleOf("indigo", 2);
-  const faults = [null, { broken_end: [3, 0] }, { missed_pick: 7 }, { misdraw: [9, 0] }];
   const pages = new Set();
-  for (const turn of faults.keys()) {
-    await openRoll(page, faults.map((_, at) => ({ ...flawless, grade: 1, fault: faults[(at + turn) % 4] })), 0);
+  for (const turn of fourFaults.keys()) {
+    await openRoll(page, samplesByTurns(4, 1, fourFaults, turn), 0);
     await page.bringIntoView("#sample");
     pages.add(await page.run(allButTheYarn));
   }
@@ -62,17 +81,14 @@ async function checkNothingTells(page) {
 // The same goes for a test, though moving the faults makes her answers right or wrong, and changes
 // how many samples are flawless. Her mark is on end 4 at pick 8, so the causes are pictured there.
 async function checkTestIsBlind(page, faults) {
-  const flawless = sampleOf("indigo", 1);
-  const broken = { reject: { cause: "broken_end", mark: { end: 3, pick: 7 } } };
   const sittings = new Set();
   for (const turn of faults.keys()) {
-    const samples = Array.from({ length: 20 }, (_, at) => ({ ...flawless, fault: faults[(at + turn) % 4] }));
+    const samples = samplesByTurns(20, 1, faults, turn);
     samples[19].fault = null;
-    await openExam(page, samples, ["pass", broken]);
+    await openExam(page, samples, ["pass", rejection("broken_end", 3, 7)]);
 
     const pages = [];
-    const tag = (number) => `.tags li:nth-child(${number}) button`;
-    for (const control of [tag(1), tag(2), tag(3), ".ticket > button:last-child", ".hand-in button"]) {
+    for (const control of [answerTag(1), answerTag(2), answerTag(3), passTheCloth, handIn]) {
       await page.click(control);
       await page.bringIntoView("#sample");
       pages.push(await page.run(allButTheYarn));
@@ -97,11 +113,11 @@ function ringsInView(id) {
 
 // Once she zooms in on a phone, the marks leave the middle of each ringed crossing as it was woven.
 async function checkRingsHideNothing(page) {
-  const flawless = { ...sampleOf("indigo", 6), fault: null };
-  const answer = { reject: { cause: "misdraw", mark: { end: 20, pick: 0 } } };
+  const flawless = sampleOf("indigo", 6, null);
+  const answer = rejection("misdraw", 20, 0);
   await page.setDevice({ width: 360, height: 640, pixelRatio: 2, scheme: "light" });
-  await openRoll(page, [flawless, sampleOf("indigo", 1), sampleOf("indigo", 3)], 1, answer);
-  await page.click(".progress button");
+  await openRoll(page, [flawless, brokenSample, missedSample], 1, answer);
+  await page.click(verdictTag);
 
   for (const scale of [2, 4]) {
     await page.click("[aria-label='Zoom in']");
@@ -113,7 +129,7 @@ async function checkRingsHideNothing(page) {
         assert.equal(Math.round(box.width), 336 * scale);
         pictures.push(await page.picture());
         lights.push(await page.run(crossingLights, pictures.at(-1), box, 50, 30));
-        await page.click(".comparison [role=switch]");
+        await page.click(showTheMarks);
       }
 
       const [marked, bare] = lights;
@@ -129,13 +145,13 @@ async function checkRingsHideNothing(page) {
 
 await openSite(async (page) => {
   await checkNothingTells(page);
-  await checkTestIsBlind(page, [null, { broken_end: [3, 0] }, { missed_pick: 7 }, { misdraw: [9, 0] }]);
+  await checkTestIsBlind(page, fourFaults);
   // A picture only has this break or this shaft if it has looked at the sample's fault.
   await checkTestIsBlind(page, [null, { broken_end: [3, 7] }, { missed_pick: 7 }, { misdraw: [3, 2] }]);
   await checkRingsHideNothing(page);
 
   for (const dye of dyes) {
-    const samples = grades.map((grade) => sampleOf(dye, grade));
+    const samples = faultsByGrade.map((fault, at) => sampleOf(dye, at + 1, fault));
 
     await page.setDevice({ width: 1280, height: 800, pixelRatio: 1, scheme: "light" });
     let coarser = Infinity;
@@ -151,8 +167,8 @@ await openSite(async (page) => {
     await page.setDevice({ width: 360, height: 640, pixelRatio: 2, scheme: "dark" });
     await openRoll(page, samples, samples.length - 1);
     await look(page, "sample", finest, "on a phone");
-    await page.click(".ticket > button:last-child");
-    await page.click(".comparison [role=switch]");
+    await page.click(passTheCloth);
+    await page.click(showTheMarks);
     await look(page, "actual", finest, "on a phone");
     await look(page, "woven", { ...finest, fault: null }, "on a phone");
   }

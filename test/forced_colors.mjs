@@ -2,8 +2,27 @@
 // Checks in Chromium's pictures that the page can be read in high-contrast mode.
 import assert from "node:assert/strict";
 import { openSite } from "./browser.mjs";
+import {
+  agree,
+  answerTag,
+  cause,
+  handIn,
+  leaveVerdict,
+  passTheCloth,
+  startOver,
+  tab,
+  tellTheFixer,
+} from "./controls.mjs";
 import { contrast } from "./pixels.mjs";
-import { openExam, openRoll, sampleOf } from "./samples.mjs";
+import {
+  brokenSample,
+  flawlessSample,
+  missedSample,
+  openExam,
+  openRoll,
+  rejection,
+  samplesByTurns,
+} from "./samples.mjs";
 
 const leastContrast = 4.5;
 
@@ -48,7 +67,7 @@ async function edgeLights(png) {
 
 async function checkCauses(page, where) {
   for (const picked of [0, 1, 2]) {
-    await page.click(`.causes button:nth-child(${picked + 1})`);
+    await page.click(cause(picked + 1));
     await checkReadable(page, ".causes", where);
     const lights = await page.run(edgeLights, await page.picture());
     const unlike = lights.filter((light) => contrast(light, lights[picked]) >= 3);
@@ -58,42 +77,38 @@ async function checkCauses(page, where) {
 
 // Every word that she can come to, with each kind of tag, verdict and warning among them.
 async function checkEveryScreen(page, scheme) {
-  const [pass, tell] = [".ticket > button:last-child", ".ticket > .primary"];
-  const cause = ".causes button:nth-child(3)";
-  const broken = { reject: { cause: "broken_end", mark: { end: 3, pick: 7 } } };
   async function checkAfter(...controls) {
     for (const control of controls) await page.click(control);
     const isAsking = await page.run(() => document.querySelector("dialog[open]") !== null);
     await checkReadable(page, isAsking ? "dialog" : "body", `in the ${scheme} theme, after "${controls.at(-1)}"`);
   }
 
-  await openRoll(page, [1, 2, 3].map((grade) => sampleOf("indigo", grade)), 1);
-  await checkAfter(pass);
-  await checkAfter(".verdict button", "summary");
+  await openRoll(page, [brokenSample, flawlessSample, missedSample], 1);
+  await checkAfter(passTheCloth);
+  await checkAfter(leaveVerdict, "summary");
   await page.press("ArrowLeft");
-  await checkAfter(cause);
-  await checkAfter(tell);
-  await checkAfter(".verdict button");
-  for (const number of [2, 4, 3]) await checkAfter(`[role=tab]:nth-of-type(${number})`);
-  await checkAfter(".history footer button");
+  await checkAfter(cause(3));
+  await checkAfter(tellTheFixer);
+  await checkAfter(leaveVerdict);
+  for (const number of [2, 4, 3]) await checkAfter(tab(number));
+  await checkAfter(startOver);
 
-  const faults = [null, { broken_end: [3, 0] }, { missed_pick: 7 }, { misdraw: [9, 0] }];
-  const samples = Array.from({ length: 20 }, (_, at) => ({ ...sampleOf("indigo", 1), fault: faults[at % 4] }));
-  await openExam(page, samples, ["pass", broken, broken]);
-  await checkAfter(".tags li:nth-child(2) button", cause);
-  await checkAfter(".hand-in button");
-  await checkAfter("dialog button:last-of-type");
+  const broken = rejection("broken_end", 3, 7);
+  await openExam(page, samplesByTurns(20, 1), ["pass", broken, broken]);
+  await checkAfter(answerTag(2), cause(3));
+  await checkAfter(handIn);
+  await checkAfter(agree);
 }
 
 for (const scheme of ["light", "dark"]) {
   await openSite(async (page) => {
     await page.setDevice({ width: 1000, height: 1600, pixelRatio: 2, scheme, forcedColors: "active" });
     await checkEveryScreen(page, scheme);
-    await openRoll(page, [1, 2, 3].map((grade) => sampleOf("indigo", grade)), 0);
+    await openRoll(page, [brokenSample, flawlessSample, missedSample], 0);
     await page.bringIntoView("#sample");
     await page.press("ArrowLeft");
     await checkCauses(page, `on the ${scheme} bench`);
-    await page.click("[role=tab]:nth-of-type(2)");
+    await page.click(tab(2));
     await checkCauses(page, `on the ${scheme} practice loom`);
   });
 }

@@ -2,7 +2,8 @@
 // Checks in Chromium's pictures that a verdict's rings stand out on each yarn of each dye.
 import assert from "node:assert/strict";
 import { openSite } from "./browser.mjs";
-import { dyes, openRoll, sampleOf } from "./samples.mjs";
+import { showTheMarks, verdictTag } from "./controls.mjs";
+import { brokenSample, dyes, flawlessSample, openRoll, rejection, sampleOf } from "./samples.mjs";
 
 // This runs in the page. It goes out from the middle of each ring in eight directions, and finds the
 // most that any pixel on the way contrasts with the yarn in that middle, among those that the marks
@@ -30,11 +31,11 @@ async function faintestRing(id, ...pngs) {
 // She has put a pick that was missed in the band down to one in the pattern. So her cloth has rings
 // on the band's weft and on the warp, and the sample has them on the pattern's weft.
 async function checkRingsStandOut(page, dye, grade) {
-  const sample = { ...sampleOf(dye, grade), fault: { missed_pick: 1 } };
-  const answer = { reject: { cause: "missed_pick", mark: { end: 0, pick: 6 } } };
+  const sample = sampleOf(dye, grade, { missed_pick: 1 });
+  const answer = rejection("missed_pick", 0, 6);
   await page.setDevice({ width: 1000, height: 700, pixelRatio: 2, scheme: "light" });
-  await openRoll(page, [sample, sampleOf(dye, 1), sampleOf(dye, 2)], 1, answer);
-  await page.click(".progress button");
+  await openRoll(page, [sample, brokenSample, flawlessSample], 1, answer);
+  await page.click(verdictTag);
   await page.bringIntoView("#actual");
   await page.run(() => document.querySelectorAll(".pick-outline").forEach((outline) => outline.remove()));
 
@@ -42,7 +43,7 @@ async function checkRingsStandOut(page, dye, grade) {
   for (let turn = 0; turn < 2; turn++) {
     await page.bringIntoView("#actual");
     pictures.push(await page.picture());
-    await page.click(".comparison [role=switch]");
+    await page.click(showTheMarks);
   }
 
   for (const id of ["actual", "woven"]) {

@@ -4,12 +4,10 @@
 import assert from "node:assert/strict";
 import { setTimeout as sleep } from "node:timers/promises";
 import { openSite } from "./browser.mjs";
-import { openExam, openRoll, sampleOf } from "./samples.mjs";
+import { cause, leaveVerdict, passTheCloth } from "./controls.mjs";
+import { openExam, openRoll, samplesByTurns } from "./samples.mjs";
 
-const faults = [null, { broken_end: [3, 0] }, { missed_pick: 7 }, { misdraw: [9, 0] }];
-const samples = Array.from({ length: 20 }, (_, at) => ({ ...sampleOf("indigo", 6), fault: faults[at % 4] }));
-
-const passTheCloth = ".ticket > button:last-child";
+const samples = samplesByTurns(20, 6);
 
 const textOf = (page, selector) => page.run(async (selector) => (await find(selector)).textContent, selector);
 
@@ -38,7 +36,7 @@ async function checkDoubleTapCountsOnce(page, slowness) {
 
   await openRoll(page, samples.slice(0, 7), 6, "pass", 6);
   await page.click(passTheCloth);
-  await tapQuickly(page, ".verdict button", { times: 2, slowness });
+  await tapQuickly(page, leaveVerdict, { times: 2, slowness });
   assert.equal(await textOf(page, "h2"), "The end of the roll", `at 1/${slowness} speed`);
 }
 
@@ -63,9 +61,8 @@ async function checkOtherTapsCount(page, slowness) {
 }
 
 async function checkFarTapCounts(page) {
-  const brokenEnd = ".causes [aria-label='Broken end']";
   await openExam(page, samples, [], 6);
-  const [first, second] = [await middleOf(page, passTheCloth), await middleOf(page, brokenEnd)];
+  const [first, second] = [await middleOf(page, passTheCloth), await middleOf(page, cause(1))];
   assert(Math.hypot(first.x - second.x, first.y - second.y) > 100);
   await page.tap([first, second], 200);
   await settle(page);
