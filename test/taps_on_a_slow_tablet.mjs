@@ -1,6 +1,6 @@
 #!/usr/bin/env node
-// Taps the built page as a finger does, on a tablet that may be too slow to keep up. A page test
-// can't do that, since it waits for the page after each step.
+// Checks which of a finger's taps count, at full speed and on a tablet that's too slow to keep up. A
+// page test can't do that, since it waits for the page after each step.
 import assert from "node:assert/strict";
 import { setTimeout as sleep } from "node:timers/promises";
 import { openSite } from "./browser.mjs";
