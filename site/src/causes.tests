@@ -12,9 +12,10 @@ import ./trainee { Trainee }
 
 with test_tabs
 
-fn open_sample(number: Int) -> BrowserTab {
+// She has passed the samples before this one, which counts from 1 as the page does.
+fn open_first_roll_at(number: Int) -> BrowserTab {
   tab = open_tab("/")
-  for _ in 1..number { play(tab, [none]) }
+  for _ in 1..number { play(tab, [:pass]) }
   tab
 }
 
@@ -23,14 +24,14 @@ fn is_indigo_twill(shown: [DrawnPicture]) -> Bool {
     and covers(shown, (9, 17), (5, 11))
     and shown.map(picture => picture.outline) == ["end 13", "pick 8", "end 13"]
     and shown.map(picture => picture.rows[3]) == ["||---|--|", "|||||||||", "||---|--|"]
-    and shown.map(middle_end) == ["-------", "--||--|", "||--||-"]
+    and shown.map(picture => end_of(picture.rows, 4)) == ["-------", "--||--|", "||--||-"]
 }
 
 fn covers(shown: [DrawnPicture], ends: (Int, Int), picks: (Int, Int)) -> Bool {
   shown.all(picture => picture.ends == ends and picture.picks == picks)
 }
 
-fn middle_end(picture: DrawnPicture) -> Text { picture.rows.map(row => row[4..5]).join("") }
+fn end_of(rows: [Text], at: Int) -> Text { rows.map(row => row[at..at + 1]).join("") }
 
 // The part of the cloth with this id that the picture covers.
 fn same_part(tab: BrowserTab, id: Str, picture: DrawnPicture) -> List<Text> {
@@ -39,15 +40,15 @@ fn same_part(tab: BrowserTab, id: Str, picture: DrawnPicture) -> List<Text> {
 }
 
 test "a mark turns the twill into each diagnosis, as her answer will be woven" {
-  tab = open_sample(4)
+  tab = open_first_roll_at(4)
   expect tab.is_visible("Twill in madder, 25 threads wide") and is_indigo_twill(drawn_pictures(tab))
   mark(tab, 12, 7)
   shown = drawn_pictures(tab)
   expect shown.all(picture => picture.yarns == yarns_in(tab, "#sample"))
   expect covers(shown, (9, 17), (5, 11))
   expect shown.map(picture => picture.outline) == ["end 13", "pick 8", "end 13"]
-  expect middle_end(shown[0]) == "-------" and shown[1].rows[3] == "|||||||||"
-  expect middle_end(shown[2]) == "|--||--"
+  expect end_of(shown[0].rows, 4) == "-------" and shown[1].rows[3] == "|||||||||"
+  expect end_of(shown[2].rows, 4) == "|--||--"
 
   at = each(0..3)
   for key in ["{at + 1}", "t"] { tab.press(key) }
@@ -55,7 +56,7 @@ test "a mark turns the twill into each diagnosis, as her answer will be woven" {
 }
 
 test "they follow the mark, but not the cause or the zoom, and nothing is saved" {
-  tab = open_sample(4)
+  tab = open_first_roll_at(4)
   saved = tab.stored(:unsent, "trainee")
   mark(tab, 12, 7)
   if each(true, false) { tab.press("right") } else { tab.click("Move the mark right") }
@@ -72,7 +73,7 @@ test "they follow the mark, but not the cause or the zoom, and nothing is saved"
 }
 
 test "at a corner they shift inward, so that they're all border" {
-  tab = open_sample(2)
+  tab = open_first_roll_at(2)
   expect tab.is_visible("Chevron in henna, 25 threads wide")
   mark(tab, 0, 0)
   expect covers(drawn_pictures(tab), (1, 9), (1, 7))
@@ -83,7 +84,7 @@ test "at a corner they shift inward, so that they're all border" {
 }
 
 test "the sample's missed pick is only in the picture of a missed pick" {
-  tab = open_sample(5)
+  tab = open_first_roll_at(5)
   mark(tab, 12, 10)
   shown = drawn_pictures(tab)
   expect covers(shown, (9, 17), (8, 14)) and shown[1].rows[3] == "|||||||||"
@@ -94,7 +95,7 @@ test "the sample's missed pick is only in the picture of a missed pick" {
 
 test "in a roll, the right cause's picture has the sample's own break or shaft" {
   (number, end, at) = each((1, 18, 0), (3, 5, 2), (6, 6, 0))
-  tab = open_sample(number)
+  tab = open_first_roll_at(number)
   mark(tab, end, 3)
   shown = drawn_pictures(tab)
   expect shown.filter(picture => picture.rows == same_part(tab, "sample", picture)) == [shown[at]]
@@ -102,10 +103,8 @@ test "in a roll, the right cause's picture has the sample's own break or shaft" 
   expect same_part(tab, "woven", shown[at]) == shown[at].rows
 }
 
-fn end_of(rows: [Text], at: Int) -> Text { rows.map(row => row[at..at + 1]).join("") }
-
 test "a misdrawn end's picture isn't flawless, though the first shaft only shows in the bands" {
-  tab = open_sample(3)
+  tab = open_first_roll_at(3)
   mark(tab, 0, 7)
   shown = drawn_pictures(tab)[2]
   sample = same_part(tab, "sample", shown)
@@ -120,7 +119,7 @@ test "a misdrawn end's picture isn't flawless, though the first shaft only shows
 
 test "on the wrong end of that basket, her answer's shaft depends on the pick that she marks" {
   (pick, shaft, rings) = each((7, 2, 15), (1, 1, 8))
-  tab = open_sample(3)
+  tab = open_first_roll_at(3)
   diagnose(tab, "Misdrawn end", 0, pick)
   expect tab.texts(css("#verdict h3")) == ["Right cause, wrong thread"]
   expect drawn_rows(tab, "woven") == rows_of(Pattern.basket.border(1), Fault.misdraw(0, shaft))
@@ -128,7 +127,7 @@ test "on the wrong end of that basket, her answer's shaft depends on the pick th
 }
 
 test "her right diagnosis of that basket still matches it, wherever on the end she marks" {
-  tab = open_sample(3)
+  tab = open_first_roll_at(3)
   mark(tab, 5, each(1, 7))
   shown = drawn_pictures(tab)[2]
   expect shown.rows == same_part(tab, "sample", shown)
@@ -147,7 +146,7 @@ test "in a test, the picture of that basket's misdrawn end isn't flawless" {
 }
 
 test "the practice loom keeps the twill, and so does the next sample until she marks it" {
-  tab = open_sample(1)
+  tab = open_first_roll_at(1)
   mark(tab, 18, 7)
   marked = drawn_pictures(tab)
   tab.click("Practice loom")

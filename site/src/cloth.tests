@@ -33,7 +33,7 @@ test "every pattern is drawn crossing for crossing, in every grade" {
   tab = open_roll(samples)
   for sample in samples[..7] {
     expect drawn_rows(tab, "sample") == rows_of(sample.draft, sample.fault)
-    play(tab, [none])
+    play(tab, [:pass])
   }
 }
 

@@ -7,8 +7,10 @@ with test_tabs
 
 const flawless_rows: List<Text> = ["||--||", "-||--|", "--||--", "|--||-"]
 
-// Opens the page with one of the small samples on the bench.
-fn open_sample(at: Int) -> BrowserTab { open_roll([small_samples()[at]] + small_samples()) }
+// Opens the page with one of the small samples on the bench, which count from 1.
+fn open_small_sample(number: Int) -> BrowserTab {
+  open_roll([small_samples()[number - 1]] + small_samples())
+}
 
 fn rings(tab: BrowserTab, id: Str) -> List<Text> {
   List.filled_by(tab.count(css("#{id} .rings circle")), at => {
@@ -18,7 +20,7 @@ fn rings(tab: BrowserTab, id: Str) -> List<Text> {
 }
 
 test "a right diagnosis weaves the same cloth, wherever on the thread she marks" {
-  tab = open_sample(0)
+  tab = open_small_sample(1)
   diagnose(tab, "Broken end", 1, 3)
   expect tab.texts(css("#verdict h3")) == ["Well read"]
   expect drawn_rows(tab, "actual") == ["||--||", "--|--|", "--||--", "|--||-"]
@@ -29,7 +31,7 @@ test "a right diagnosis weaves the same cloth, wherever on the thread she marks"
 }
 
 test "a wrong cause is woven as she gave it, and the differences are ringed on both cloths" {
-  tab = open_sample(0)
+  tab = open_small_sample(1)
   diagnose(tab, "Missed pick", 1, 0)
   expect tab.texts(css("#verdict h3")) == ["Wrong cause"]
   expect tab.has_text(css("#verdict"), "It was a broken end. A dark thread stops coming up")
@@ -43,14 +45,14 @@ test "a wrong cause is woven as she gave it, and the differences are ringed on b
 }
 
 test "the right cause on the next thread isn't accepted" {
-  tab = open_sample(2)
+  tab = open_small_sample(3)
   diagnose(tab, "Missed pick", 0, 1)
   expect tab.texts(css("#verdict h3")) == ["Right cause, wrong thread"]
   expect tab.texts(css("figcaption span")) == ["Pick 3 was missed.", "“Pick 2 was missed.”"]
 }
 
 test "either of two causes that weave identical cloth is accepted, and she's told so" {
-  tab = open_sample(3)
+  tab = open_small_sample(4)
   diagnose(tab, each("Broken end", "Misdrawn end"), 2, 0)
   expect tab.texts(css("#verdict h3")) == ["Well read"]
   expect tab.is_visible("End 3 was threaded on shaft 5 instead of shaft 3.")
@@ -59,7 +61,7 @@ test "either of two causes that weave identical cloth is accepted, and she's tol
 }
 
 test "a fault that she passes is shown beside flawless cloth" {
-  tab = open_sample(0)
+  tab = open_small_sample(1)
   tab.click("Pass the cloth")
   expect tab.texts(css("#verdict h3")) == ["A fault got past you"]
   expect drawn_rows(tab, "woven") == flawless_rows
@@ -70,7 +72,7 @@ test "a fault that she passes is shown beside flawless cloth" {
 }
 
 test "a false alarm shows the fault that she imagined" {
-  tab = open_sample(1)
+  tab = open_small_sample(2)
   diagnose(tab, "Broken end", 0, 2)
   expect tab.texts(css("#verdict h3")) == ["False alarm"]
   expect drawn_rows(tab, "actual") == flawless_rows
@@ -90,13 +92,13 @@ test "she's taught the signs that are in the cloth, so a misdraw that looks brok
 }
 
 test "she's told that the planted cause of a miss or a wrong thread comes back" {
-  tab = open_sample(3)  // This misdraw looks like a break.
+  tab = open_small_sample(4)  // This misdraw looks like a break.
   if each(true, false) { tab.press("p") } else { diagnose(tab, "Broken end", 0, 0) }
   expect tab.has_text(css("#verdict"), "gap. You'll see a misdrawn end again in the next roll.")
 }
 
 test "she isn't told that anything comes back after a right answer or a false alarm" {
-  tab = open_sample(each(0, 1))
+  tab = open_small_sample(each(1, 2))
   diagnose(tab, "Broken end", 1, 0)
   expect tab.is_visible(css("#verdict")) and not tab.has_text(css("#verdict"), "next roll")
 }

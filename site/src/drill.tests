@@ -1,15 +1,16 @@
 import test_tabs { BrowserTab, css, open_tab }
-import ./fixtures { sample_of, twill }
+import ./fixtures { reject, sample_of, twill }
 import ./loom { Fault }
 import ./page_fixtures {
   expect_numbered_samples, diagnose, double_tap, drawn_mark, drawn_rows, mark, numbers_in,
   open_roll, play, rows_in, small_samples, tallies,
 }
+import ./verdict { Answer }
 
 with test_tabs
 
 fn play_perfectly(tab: BrowserTab) {
-  play(tab, [("Broken end", 1, 0), none, ("Missed pick", 0, 2), ("Misdrawn end", 2, 0)])
+  play(tab, [reject(:broken_end, 1, 0), :pass, reject(:missed_pick, 0, 2), reject(:misdraw, 2, 0)])
 }
 
 fn heading(tab: BrowserTab) -> Text { tab.texts(css("h2")).join("") }
@@ -36,7 +37,8 @@ test "the top level can be cleared, and played again" {
 test "rejecting every sample doesn't raise her level, though she catches every fault" {
   tab = open_roll()
   play(tab, [
-    ("Broken end", 1, 0), ("Broken end", 1, 0), ("Missed pick", 0, 2), ("Broken end", 2, 0),
+    reject(:broken_end, 1, 0), reject(:broken_end, 1, 0), reject(:missed_pick, 0, 2),
+    reject(:broken_end, 2, 0),
   ])
   expect tab.is_visible("You stay at level 1") and level(tab) == "Level 1 of 6"
   expect tab.has_text(css("#summary"), "You raised 1 false alarm, and missed or misread 0 faults.")
@@ -45,7 +47,7 @@ test "rejecting every sample doesn't raise her level, though she catches every f
 
 test "the report lists each sample, and counts misses apart from misreadings" {
   tab = open_roll()
-  play(tab, [none, none, ("Missed pick", 0, 3), none])
+  play(tab, [:pass, :pass, reject(:missed_pick, 0, 3), :pass])
   expect tallies(tab) == [0, 1, 2, 1, 0]
   expect tab.texts(css(".tallies h3")) == ["3 flawed samples", "1 flawless sample"]
   expect tab.has_text(css("#summary"), "You raised 0 false alarms, and missed or misread 3 faults.")
@@ -63,13 +65,13 @@ test "the report lists each sample, and counts misses apart from misreadings" {
 
 test "the report numbers its samples" {
   tab = open_tab("/")
-  for _ in 0..7 { play(tab, [none]) }
+  for _ in 0..7 { play(tab, [:pass]) }
   expect_numbered_samples(tab, 7)
 }
 
 test "confused causes return in finer, fainter cloth, with flawless samples among them" {
   tab = open_roll()
-  play(tab, [("Missed pick", 1, 0), none, none, ("Misdrawn end", 2, 0)])
+  play(tab, [reject(:missed_pick, 1, 0), :pass, :pass, reject(:misdraw, 2, 0)])
   expect tab.texts(css(".due"))
     == ["The next roll ends with a second look at a broken end and a missed pick, in finer cloth."]
 
@@ -78,13 +80,13 @@ test "confused causes return in finer, fainter cloth, with flawless samples amon
   for _ in 0..7 {
     expect not tab.is_visible(second_look) and drawn_rows(tab, "sample")[0].size == 25
     expect brightest_channel(tab) > 235
-    play(tab, [none])
+    play(tab, [:pass])
   }
 
   while heading(tab) != "The end of the roll" {
     expect tab.is_visible(second_look) and drawn_rows(tab, "sample")[0].size == 30
     expect brightest_channel(tab) < 225
-    play(tab, [none])
+    play(tab, [:pass])
   }
 
   expect Set.of(tab.texts(css(".samples b"))[7..])
@@ -96,9 +98,9 @@ test "causes that she confuses in a second look return in cloth that's finer sti
   diagnose(tab, "Misdrawn end", 1, 0)
   expect tab.has_text(css("#verdict"), "again in the next roll, in finer cloth.")
   tab.press("n")
-  play(tab, [none, none, none, none])
+  play(tab, [:pass, :pass, :pass, :pass])
   tab.click("Start the next roll")
-  play(tab, List.filled(7, none))
+  play(tab, [Answer.pass; 7])
   expect level(tab) == "Level 1 of 6" and drawn_rows(tab, "sample")[0].size == 35
 }
 
@@ -114,7 +116,7 @@ fn brightest_channel(tab: BrowserTab) -> Int {
 
 test "she can look back at a verdict without losing her mark, or answering twice" {
   tab = open_roll()
-  play(tab, [none])
+  play(tab, [:pass])
   mark(tab, 4, 1)
   tab.click("Sample 1: A fault got past you")
   tab.press("p")
@@ -142,7 +144,7 @@ test "an answer in another tab clears the mark that was made for that sample" {
 
 test "holding a key down doesn't skip the report" {
   tab = open_roll()
-  play(tab, [none, none, none])
+  play(tab, [:pass, :pass, :pass])
   tab.press("p")
   key = each("n", "enter")
   tab.key_down(key)
@@ -152,7 +154,7 @@ test "holding a key down doesn't skip the report" {
 
 test "holding N down with Caps Lock on doesn't skip the report" {
   tab = open_roll()
-  play(tab, [none, none, none])
+  play(tab, [:pass, :pass, :pass])
   tab.press("p")
   tab.key_down("N")
   expect heading(tab) == "The end of the roll"
@@ -162,7 +164,7 @@ test "holding N down with Caps Lock on doesn't skip the report" {
 
 test "a double click doesn't skip the report" {
   tab = open_roll()
-  play(tab, [none, none, none])
+  play(tab, [:pass, :pass, :pass])
   tab.press("p")
   _ = tab.bounding_box("See the report")  // Where the second click lands depends on the layout.
   tab.double_click("See the report")
@@ -171,7 +173,9 @@ test "a double click doesn't skip the report" {
 
 test "a false alarm on a second look isn't a miss, in the report or on her record" {
   tab = open_roll()
-  play(tab, [("Missed pick", 1, 0), none, ("Missed pick", 0, 2), ("Broken end", 2, 0)])
+  play(tab, [
+    reject(:missed_pick, 1, 0), :pass, reject(:missed_pick, 0, 2), reject(:broken_end, 2, 0),
+  ])
   tab.click("Start the next roll")
   while heading(tab) != "The end of the roll" {
     for key in ["left", "2", "t", "n"] { tab.press(key) }
@@ -190,7 +194,7 @@ fn saved(tab: BrowserTab) -> Text {
 }
 
 // What would be saved after these answers to the small roll.
-fn saved_after(answers: [(Str, Int, Int)?], starts_next_roll: Bool = false) -> Text {
+fn saved_after(answers: [Answer], starts_next_roll: Bool = false) -> Text {
   tab = open_roll()
   play(tab, answers)
   if starts_next_roll { tab.click("Start the next roll") }
@@ -200,7 +204,7 @@ fn saved_after(answers: [(Str, Int, Int)?], starts_next_roll: Bool = false) -> T
 }
 
 test "a tab that hasn't heard of another's answer doesn't answer the next sample unseen" {
-  elsewhere = saved_after([("Broken end", 1, 0)])
+  elsewhere = saved_after([reject(:broken_end, 1, 0)])
   tab = open_roll()
   tab.store(:unsent, "trainee", elsewhere, is_heard: false)
   diagnose(tab, "Missed pick", 1, 0)
@@ -210,7 +214,7 @@ test "a tab that hasn't heard of another's answer doesn't answer the next sample
 }
 
 test "a tab that hasn't heard of another's answer doesn't show that one's verdict as hers" {
-  elsewhere = saved_after([("Broken end", 1, 0)])
+  elsewhere = saved_after([reject(:broken_end, 1, 0)])
   tab = open_roll()
   tab.store(:unsent, "trainee", elsewhere, is_heard: false)
   diagnose(tab, "Missed pick", 1, 0)
@@ -219,7 +223,10 @@ test "a tab that hasn't heard of another's answer doesn't show that one's verdic
 
 test "a tab that hasn't heard of another's new roll doesn't deal over it" {
   elsewhere = saved_after(
-    [("Broken end", 1, 0), ("Broken end", 1, 0), ("Missed pick", 0, 2), ("Broken end", 2, 0)],
+    [
+      reject(:broken_end, 1, 0), reject(:broken_end, 1, 0), reject(:missed_pick, 0, 2),
+      reject(:broken_end, 2, 0),
+    ],
     starts_next_roll: true,
   )
   tab = open_roll()
@@ -232,7 +239,7 @@ test "a tab that hasn't heard of another's new roll doesn't deal over it" {
 
 test "a double tap that makes a tab catch up doesn't pass the sample or report that it shows" {
   is_at_report = each(true, false)
-  elsewhere = saved_after([none, none, none, none], starts_next_roll: not is_at_report)
+  elsewhere = saved_after([:pass, :pass, :pass, :pass], starts_next_roll: not is_at_report)
   tab = open_roll()
   if is_at_report { play_perfectly(tab) }
   tab.store(:unsent, "trainee", elsewhere, is_heard: false)
@@ -242,7 +249,7 @@ test "a double tap that makes a tab catch up doesn't pass the sample or report t
 
 test "her record is kept when the next roll starts, and looking around changes nothing" {
   tab = open_roll()
-  play(tab, [none, ("Broken end", 1, 0), ("Missed pick", 0, 2), none])
+  play(tab, [:pass, reject(:broken_end, 1, 0), reject(:missed_pick, 0, 2), :pass])
   tab.click("Start the next roll")
   before = saved(tab)
   mark(tab, 3, 3)
@@ -252,11 +259,11 @@ test "her record is kept when the next roll starts, and looking around changes n
 
 test "a fault that she passes in the first roll gets a second look, though she moves up" {
   tab = open_tab("/")
-  play(tab, [("Broken end", 18, 7), none])
+  play(tab, [reject(:broken_end, 18, 7), :pass])
   tab.press("p")
   expect tab.has_text(css("#verdict"), "You'll see a misdrawn end again in the next roll.")
   tab.press("n")
-  play(tab, [none, ("Missed pick", 12, 10), ("Broken end", 6, 7), none])
+  play(tab, [:pass, reject(:missed_pick, 12, 10), reject(:broken_end, 6, 7), :pass])
   expect tab.is_visible("You move up to level 2")
   expect tab.texts(css(".due"))
     == ["The next roll ends with a second look at a misdrawn end, in finer cloth."]
@@ -265,7 +272,7 @@ test "a fault that she passes in the first roll gets a second look, though she m
   var widths = List<Int>()
   while heading(tab) != "The end of the roll" {
     widths.push(drawn_rows(tab, "sample")[0].size)
-    play(tab, [none])
+    play(tab, [:pass])
   }
 
   expect widths[..7] == [30; 7] and widths[7..].all(width => width == 35)

@@ -32,7 +32,8 @@ pub fn answers_with(exam: Exam, blunders: [Blunder]) -> List<Answer?> {
   answers
 }
 
-pub fn open_exam(trainee: Trainee) -> Exam {
+// The exam that she's sitting.
+pub fn current_exam(trainee: Trainee) -> Exam {
   :sitting(exam) = trainee.standing else panic("she isn't sitting an exam")
   exam
 }
@@ -40,7 +41,7 @@ pub fn open_exam(trainee: Trainee) -> Exam {
 // She starts an exam, makes just these blunders, and hands it in.
 pub fn sit(edit trainee: Trainee, blunders: [Blunder] = [], seed: Int = 0) {
   trainee.start_exam(seed)
-  for at, answer in answers_with(open_exam(trainee), blunders) {
+  for at, answer in answers_with(current_exam(trainee), blunders) {
     trainee.answer_exam(at, answer else continue)
   }
 

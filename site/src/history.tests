@@ -1,15 +1,12 @@
 import json
 import test_tabs { BrowserTab, css, open_tab }
+import ./fixtures { reject }
 import ./page_fixtures {
-  hand_in, open_roll, play, rows_in, saved_in, small_samples, start_exam, tallies,
+  hand_in, open_roll, play, rows_in, saved_in, small_samples, start_exam, table_rows, tallies,
 }
 import ./sample { Sample }
 
 with test_tabs
-
-fn rows(tab: BrowserTab) -> List<Text> {
-  tab.texts(css("tbody td, tbody th")).chunks(6).map(cells => cells.join(" | "))
-}
 
 test "a newcomer's record is empty" {
   tab = open_tab("/")
@@ -24,15 +21,16 @@ test "a newcomer's record is empty" {
 
 test "the record shows how each cause has been read, and lasts through a reload" {
   tab = open_roll(small_samples() + small_samples() + small_samples(), level: 3)
-  play(tab, [("Missed pick", 1, 0), ("Misdrawn end", 0, 0), ("Missed pick", 0, 2), none])
+  play(tab, [reject(:missed_pick, 1, 0), reject(:misdraw, 0, 0), reject(:missed_pick, 0, 2), :pass])
   play(tab, [
-    ("Missed pick", 1, 0), ("Misdrawn end", 0, 0), ("Missed pick", 0, 1), ("Broken end", 2, 0),
+    reject(:missed_pick, 1, 0), reject(:misdraw, 0, 0), reject(:missed_pick, 0, 1),
+    reject(:broken_end, 2, 0),
   ])
-  play(tab, [("Misdrawn end", 1, 0), none, ("Missed pick", 0, 2)])
+  play(tab, [reject(:misdraw, 1, 0), :pass, reject(:missed_pick, 0, 2)])
   tab.reload()
   tab.click("Record")
   expect tallies(tab) == [3, 4, 1, 1, 2]
-  expect rows(tab) == [
+  expect table_rows(tab) == [
     "Broken end | Missed pick ×2, Misdrawn end ×1 | 0 | 0 | 0 | 0",
     "Missed pick | Nothing | 2 | 1 | 0 | 0",
     "Misdrawn end | Nothing | 1 | 0 | 1 | 2",

@@ -8,7 +8,7 @@ type Place = bench | verdict | report
 
 fn open_at(place: Place) -> BrowserTab {
   tab = open_roll()
-  play(tab, [none, none, none])
+  play(tab, [:pass, :pass, :pass])
   for key in ["left", "1"] { tab.press(key) }
   if place != :bench { tab.press("t") }
   if place == :report { tab.press("n") }

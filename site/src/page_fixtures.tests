@@ -4,7 +4,7 @@ import test_tabs { BrowserTab, TabStorageArea, css, open_tab, wait }
 import ./exam { Exam }
 import ./fixtures { sample_of, twill, twill_with_resting_shaft }
 import ./grades { Level }
-import ./loom { Fault }
+import ./loom { Cause, Fault }
 import ./roll { Roll }
 import ./sample { Sample }
 import ./trainee { Trainee }
@@ -152,6 +152,25 @@ pub fn saved_in(tab: BrowserTab) -> Trainee {
   json.try_decode<Trainee>(tab.stored(:unsent, "trainee") else "") else panic("nothing was saved")
 }
 
+table button_for(cause: Cause) -> Str {
+  :broken_end  => "Broken end"
+  :missed_pick => "Missed pick"
+  :misdraw     => "Misdrawn end"
+}
+
+// Answers each sample in turn by the ticket's buttons, and leaves its verdict.
+pub fn play(tab: BrowserTab, answers: [Answer]) {
+  for answer in answers {
+    match answer {
+      :pass => tab.click("Pass the cloth")
+      :reject(given) => diagnose(tab, button_for(given.cause), given.mark.end, given.mark.pick)
+    }
+
+    tab.click(css(".verdict button"))
+  }
+}
+
+// Answers the sample on the bench by the keys alone.
 pub fn enter(tab: BrowserTab, answer: Answer) {
   :reject(given) = answer else return tab.press("p")
   mark(tab, given.mark.end, given.mark.pick)
@@ -181,21 +200,13 @@ pub fn tallies(tab: BrowserTab) -> List<Int> {
   tab.texts(css(".tallies dd")).filter_map(figure => figure.to_int())
 }
 
-pub fn expect_numbered_samples(tab: BrowserTab, count: Int) {
-  expect tab.texts(css(".samples .number")) == List.filled_by(count, at => "Sample {at + 1}")
+// The rows of the table under Record or Sign-off, each of which has six columns.
+pub fn table_rows(tab: BrowserTab) -> List<Text> {
+  tab.texts(css("tbody td, tbody th")).chunks(6).map(cells => cells.join(" | "))
 }
 
-// Answers each sample in turn, and leaves its verdict. None stands for a pass.
-pub fn play(tab: BrowserTab, answers: [(Str, Int, Int)?]) {
-  for answer in answers {
-    if answer is some((cause, end, pick)) {
-      diagnose(tab, cause, end, pick)
-    } else {
-      tab.click("Pass the cloth")
-    }
-
-    tab.click(css(".verdict button"))
-  }
+pub fn expect_numbered_samples(tab: BrowserTab, count: Int) {
+  expect tab.texts(css(".samples .number")) == List.filled_by(count, at => "Sample {at + 1}")
 }
 
 // The column and the row of each dot in one of a plan's grids, such as "#card .threading".

@@ -1,6 +1,7 @@
 // She has one place in her roll and another in her test, and neither disturbs the other.
 import test_tabs { BrowserTab, css, open_tab }
 import ./page_fixtures { drawn_mark, hand_in, mark, play, start_exam }
+import ./verdict { Answer }
 
 with test_tabs
 
@@ -11,7 +12,7 @@ fn is_at_verdict(tab: BrowserTab, heading: Str) -> Bool {
 // She has passed two samples of her roll, and five of a test that she has handed in.
 fn open_result() -> BrowserTab {
   tab = open_tab("/")
-  play(tab, [none, none])
+  play(tab, [:pass, :pass])
   start_exam(tab)
   for _ in 0..5 { tab.press("p") }
   hand_in(tab)
@@ -56,7 +57,7 @@ test "a test's verdict can stay open at a sample that her roll doesn't reach" {
 
 test "N only deals the next roll at the report" {
   tab = open_tab("/")
-  play(tab, List.filled(7, none))
+  play(tab, [Answer.pass; 7])
   at_report = tab.stored(:unsent, "trainee")
   for screen in ["Sign-off", "Record", "Practice loom"] {
     tab.click(screen)

@@ -2,13 +2,14 @@ import json
 import test_tabs { BrowserTab, css, open_blank_tab, open_tab, wait }
 import time
 import ./dealing { deal }
-import ./exam_fixtures { Blunder, answers_with, open_exam, sit }
+import ./exam_fixtures { Blunder, answers_with, current_exam, sit }
 import ./fixtures { reject, right_answer, rows_of }
 import ./loom { Cause }
 import ./page_fixtures {
   drawn_rows, enter, expect_numbered_samples, hand_in, mark, open_saved, drawn_pictures, saved_in,
-  start_exam, tallies, yarns_in,
+  start_exam, table_rows, tallies, yarns_in,
 }
+import ./roll_fixtures { earn_try }
 import ./sample { Sample }
 import ./trainee { Trainee }
 import ./verdict { is_unmistakable_as }
@@ -19,12 +20,12 @@ fn headline(tab: BrowserTab) -> Text { tab.texts(css("#summary h3")).join("") }
 
 fn begin(tab: BrowserTab) -> List<Sample> {
   start_exam(tab)
-  open_exam(saved_in(tab)).samples()
+  current_exam(saved_in(tab)).samples()
 }
 
 fn take_exam(tab: BrowserTab, blunders: [Blunder]) -> List<Sample> {
   samples = begin(tab)
-  for at, answer in answers_with(open_exam(saved_in(tab)), blunders) {
+  for at, answer in answers_with(current_exam(saved_in(tab)), blunders) {
     if answer is some(given) { enter(tab, given) } else { tab.click("Sample {at + 2}: unanswered") }
   }
 
@@ -184,7 +185,7 @@ test "starting asks first, and nothing is locked or saved until she agrees" {
 
   for control in ["Start a test", "Start the test"] { tab.click(control) }
   expect tab.is_visible("Sample 1 of 20") and tab.is_disabled("Inspect")
-  expect open_exam(saved_in(tab)).level == 6
+  expect current_exam(saved_in(tab)).level == 6
 }
 
 test "neither a double click nor a held key agrees to start a test" {
@@ -234,17 +235,6 @@ test "a tag brings back the pictures at her mark, and the result is numbered and
   expect not tab.overflows_horizontally(css("html"))
 }
 
-fn listed(tab: BrowserTab) -> List<Text> {
-  tab.texts(css("tbody td, tbody th")).chunks(6).map(cells => cells.join(" | "))
-}
-
-fn earn_try(edit trainee: Trainee) {
-  for seed in 0..2 {
-    for sample in copy trainee.roll.samples { trainee.answer(right_answer(sample)) }
-    trainee.start_next_roll(seed)
-  }
-}
-
 test "a blank test is listed above her pass, takes nothing away and brings nothing back" {
   var trainee = Trainee(101)
   sit(edit trainee, blunders: [:wrong_thread, :wrong_cause, :false_alarm])
@@ -254,7 +244,7 @@ test "a blank test is listed above her pass, takes nothing away and brings nothi
   start_exam(tab)
   hand_in(tab)
 
-  rows = listed(tab).map(row => row.cut_text(" | "))
+  rows = table_rows(tab).map(row => row.cut_text(" | "))
   expect rows.filter_map(row => row.1)
     == ["3 | Not signed off | 0 | 0 | 0", "1 | Signed off | 0 | 2 | 1"]
   expect rows[0].0 != rows[1].0
@@ -278,7 +268,7 @@ test "every test of a long list can be reached, under the date that it had where
   tab.visit("/")
   tab.store(:unsent, "trainee", json.encode(trainee))
   tab.click("Sign-off")
-  expect listed(tab).size == 25 and listed(tab)[0].starts_with("Jan 28, 2027 | 6")
+  expect table_rows(tab).size == 25 and table_rows(tab)[0].starts_with("Jan 28, 2027 | 6")
   tab.click("Next page")
-  expect listed(tab).map(row => row.first_bytes(15)) == ["Jan 3, 2027 | 3", "Jan 2, 2027 | 1"]
+  expect table_rows(tab).map(row => row.first_bytes(15)) == ["Jan 3, 2027 | 3", "Jan 2, 2027 | 1"]
 }

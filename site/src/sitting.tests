@@ -1,6 +1,6 @@
 import json
 import test_tabs { BrowserTab, css, open_tab, wait }
-import ./exam_fixtures { open_exam }
+import ./exam_fixtures { current_exam }
 import ./fixtures { reject, right_answer, rows_of }
 import ./loom { Fault }
 import ./page_fixtures {
@@ -46,7 +46,7 @@ test "a tag opens its sample with her answer, which stands until she gives anoth
 
   tab.click("Sample 1: rejected")
   for key in ["left", "t"] { tab.press(key) }
-  expect open_exam(saved_in(tab)).questions[0].answer == reject(:misdraw, 3, 1)
+  expect current_exam(saved_in(tab)).questions[0].answer == reject(:misdraw, 3, 1)
   tab.click("Sample 1: rejected")
   tab.press("p")
   tab.click("Sample 1: passed")
@@ -67,7 +67,7 @@ test "the pictures of the causes are the same whatever the sample's fault, even 
 
 test "a reload resumes the same test with her answers, and the other tabs stay locked" {
   tab = open_new_exam()
-  samples = open_exam(saved_in(tab)).samples()
+  samples = current_exam(saved_in(tab)).samples()
   for sample in samples[..7] { enter(tab, right_answer(sample)) }
   shown = tab.screen()
   tab.reload()
@@ -90,7 +90,7 @@ test "each test is dealt afresh" {
   for _ in 0..5 {
     tab.store(:unsent, "trainee", untested)
     start_exam(tab)
-    dealt.add(open_exam(saved_in(tab)).samples().map(sample => sample.fault))
+    dealt.add(current_exam(saved_in(tab)).samples().map(sample => sample.fault))
   }
 
   expect dealt.size == 5

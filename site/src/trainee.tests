@@ -1,15 +1,11 @@
-import ./exam_fixtures { open_exam, sit }
+import ./exam_fixtures { current_exam, sit }
 import ./fixtures { another_thread, reject, right_answer }
 import ./grades { top_level }
 import ./loom { Cause, Crossing }
+import ./roll_fixtures { earn_try, play_roll }
 import ./sample { Sample }
 import ./standing { highest_sign_off }
 import ./verdict { Diagnosis, possible_causes }
-
-fn play_roll(edit trainee: Trainee, seed: Int, choose: fn(Sample) -> Answer) {
-  for sample in copy trainee.roll.samples { trainee.answer(choose(sample)) }
-  trainee.start_next_roll(seed)
-}
 
 test "a trainee who reads every sample climbs a level with each roll" {
   var trainee = Trainee(1)
@@ -172,7 +168,7 @@ test "her roll waits for an exam, which changes neither her level nor her totals
   for sample in copy trainee.roll.samples[..each(2, 7)] { trainee.answer(right_answer(sample)) }
   before = copy trainee
   trainee.start_exam(0)
-  expect open_exam(trainee).level == before.level()
+  expect current_exam(trainee).level == before.level()
   trainee.answer(:pass)
   trainee.start_next_roll(0)
   sit(edit trainee, blunders: [:miss, :false_alarm])
@@ -212,7 +208,7 @@ test "a later failure doesn't take a sign-off away" {
   for fails_it in [true, false, true, false] {
     if fails_it { sit(edit trainee, blunders: [:blank]) } else { sit(edit trainee) }
     highest.push(highest_sign_off(trainee.results))
-    for seed in 0..2 { play_roll(edit trainee, seed, right_answer) }
+    earn_try(edit trainee)
   }
 
   expect highest == [none, some(3), some(3), some(6)]
@@ -222,7 +218,7 @@ test "an exam's slips come back in the next roll, with the waiting roll's, and o
   seed = each(0..8)
   var trainee = Trainee(101)
   trainee.start_exam(seed)
-  samples = open_exam(trainee).samples()
+  samples = current_exam(trainee).samples()
   for at, sample in samples {
     if sample.cause() == Cause.missed_pick { trainee.answer_exam(at, :pass) }
     if sample.fault is none { trainee.answer_exam(at, reject(:broken_end, 0, 0)) }

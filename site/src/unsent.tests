@@ -1,7 +1,7 @@
 // What a test says about her saved answer, and about a change that she hasn't sent.
 import random
 import test_tabs { BrowserTab, css, open_tab }
-import ./exam_fixtures { open_exam }
+import ./exam_fixtures { current_exam }
 import ./fixtures { reject }
 import ./page_fixtures {
   diagnose, drawn_mark, mark, numbers_in, open_small_exam, saved_in, start_exam,
@@ -93,7 +93,7 @@ fn take_step(tab: BrowserTab, step: Step) {
 // This returns whether it does.
 fn expect_no_surprise(tab: BrowserTab) -> Bool {
   number = numbers_in(tab.texts(css("h2"))[0])[0]
-  saved = open_exam(saved_in(tab)).questions[number - 1].answer
+  saved = current_exam(saved_in(tab)).questions[number - 1].answer
   words: Text = match saved {
     none => "The other tabs are locked"
     some(:pass) => "You passed this one."
