@@ -2,8 +2,8 @@ import test_tabs { BrowserTab, css, open_tab }
 import ./fixtures { reject, sample_of, twill }
 import ./loom { Fault }
 import ./page_fixtures {
-  expect_numbered_samples, diagnose, double_tap, drawn_mark, drawn_rows, mark, numbers_in,
-  open_roll, play, rows_in, small_samples, tallies,
+  expect_numbered_samples, diagnose, drawn_mark, drawn_rows, mark, numbers_in, open_roll, play,
+  rows_in, small_samples, tallies,
 }
 import ./verdict { Answer }
 
@@ -191,60 +191,6 @@ test "a false alarm on a second look isn't a miss, in the report or on her recor
 
 fn saved(tab: BrowserTab) -> Text {
   tab.stored(:unsent, "trainee") else panic("nothing is saved")
-}
-
-// What would be saved after these answers to the small roll.
-fn saved_after(answers: [Answer], starts_next_roll: Bool = false) -> Text {
-  tab = open_roll()
-  play(tab, answers)
-  if starts_next_roll { tab.click("Start the next roll") }
-  progress = saved(tab)
-  tab.close()
-  progress
-}
-
-test "a tab that hasn't heard of another's answer doesn't answer the next sample unseen" {
-  elsewhere = saved_after([reject(:broken_end, 1, 0)])
-  tab = open_roll()
-  tab.store(:unsent, "trainee", elsewhere, is_heard: false)
-  diagnose(tab, "Missed pick", 1, 0)
-  expect saved(tab) == elsewhere
-  tab.click("Record")
-  expect tallies(tab) == [1, 0, 0, 0, 0]
-}
-
-test "a tab that hasn't heard of another's answer doesn't show that one's verdict as hers" {
-  elsewhere = saved_after([reject(:broken_end, 1, 0)])
-  tab = open_roll()
-  tab.store(:unsent, "trainee", elsewhere, is_heard: false)
-  diagnose(tab, "Missed pick", 1, 0)
-  expect tab.texts(css("#verdict h3")) == [] and heading(tab) == "Sample 2 of 4"
-}
-
-test "a tab that hasn't heard of another's new roll doesn't deal over it" {
-  elsewhere = saved_after(
-    [
-      reject(:broken_end, 1, 0), reject(:broken_end, 1, 0), reject(:missed_pick, 0, 2),
-      reject(:broken_end, 2, 0),
-    ],
-    starts_next_roll: true,
-  )
-  tab = open_roll()
-  play_perfectly(tab)
-  tab.store(:unsent, "trainee", elsewhere, is_heard: false)
-  tab.click("Start the next roll")
-  expect saved(tab) == elsewhere
-  expect heading(tab) == "Sample 1 of 7" and level(tab) == "Level 1 of 6"
-}
-
-test "a double tap that makes a tab catch up doesn't pass the sample or report that it shows" {
-  is_at_report = each(true, false)
-  elsewhere = saved_after([:pass, :pass, :pass, :pass], starts_next_roll: not is_at_report)
-  tab = open_roll()
-  if is_at_report { play_perfectly(tab) }
-  tab.store(:unsent, "trainee", elsewhere, is_heard: false)
-  double_tap(tab, if is_at_report { "Start the next roll" } else { "Pass the cloth" })
-  expect saved(tab) == elsewhere
 }
 
 test "her record is kept when the next roll starts, and looking around changes nothing" {

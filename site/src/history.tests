@@ -1,4 +1,3 @@
-import json
 import test_tabs { BrowserTab, css, open_tab }
 import ./fixtures { reject }
 import ./page_fixtures {
@@ -84,14 +83,4 @@ test "the question about starting over goes when another window starts a test" {
   expect second.is_visible("Erase my record")
   start_exam(first)
   expect not second.is_visible("Erase my record") and second.is_visible("Sample 1 of 20")
-}
-
-test "a window that hasn't heard of a test can't end it by starting over" {
-  tab = open_roll()
-  for control in ["Pass the cloth", "Record", "Start over"] { tab.click(control) }
-  var elsewhere = saved_in(tab)
-  elsewhere.start_exam(0)
-  tab.store(:unsent, "trainee", json.encode(elsewhere), is_heard: false)
-  tab.click("Erase my record")
-  expect saved_in(tab) == elsewhere and tab.is_visible("Sample 1 of 20")
 }

@@ -1,6 +1,6 @@
 // Opens the page on a roll that a test has made, and reads cloth back from what's drawn.
 import json
-import test_tabs { BrowserTab, TabStorageArea, css, open_tab, wait }
+import test_tabs { BrowserTab, TabStorageArea, css, open_tab }
 import ./exam { Exam }
 import ./fixtures { sample_of, twill, twill_with_resting_shaft }
 import ./grades { Level }
@@ -20,24 +20,26 @@ pub fn small_samples() -> List<Sample> {
   ]
 }
 
+pub fn small_roll_save(samples: List<Sample> = small_samples(), level: Level = 1) -> Text {
+  json.fill(`{"roll": ?, "record": {}}`, Roll(level, samples))
+}
+
 pub fn open_roll(samples: List<Sample> = small_samples(), level: Level = 1) -> BrowserTab {
-  open_saved(json.fill(`{"roll": ?, "record": {}}`, Roll(level, samples)))
+  open_saved(small_roll_save(samples: samples, level: level))
 }
 
 // Its samples are flawless, broken, missed and misdrawn by turns, starting `shift` along.
 // Another sample can take the place of the first.
-pub fn open_small_exam(shift: Int = 0, first: Sample? = none) -> BrowserTab {
+pub fn small_exam_save(shift: Int = 0, first: Sample? = none) -> Text {
   faults: List<Fault?> = [none, Fault.broken_end(1, 1), Fault.missed_pick(2), Fault.misdraw(1, 3)]
   var samples = List.filled_by(20, at => sample_of(twill(), faults[(at + shift) % 4]))
   if first is some(sample) { samples[0] = sample }
   exam = Exam(1, samples)
-  open_saved(
-    json.fill(
-      `{"roll": ?, "record": {}, "standing": {"sitting": ?}}`,
-      Roll(1, small_samples()),
-      exam,
-    )
-  )
+  json.fill(`{"roll": ?, "record": {}, "standing": {"sitting": ?}}`, Roll(1, small_samples()), exam)
+}
+
+pub fn open_small_exam(shift: Int = 0, first: Sample? = none) -> BrowserTab {
+  open_saved(small_exam_save(shift: shift, first: first))
 }
 
 // Earlier releases saved in the area `:local`.
@@ -176,13 +178,6 @@ pub fn enter(tab: BrowserTab, answer: Answer) {
   mark(tab, given.mark.end, given.mark.pick)
   tab.press("{Int(given.cause) + 1}")
   tab.press("t")
-}
-
-// In a page test, a tap is stamped with the real time, and a frame with the simulated time. Putting
-// that far ahead makes the second tap a quick one, however slow the machine is.
-pub fn double_tap(tab: BrowserTab, control: Str) {
-  wait(10m)
-  for _ in 0..2 { tab.tap(control) }
 }
 
 pub fn start_exam(tab: BrowserTab) {

@@ -33,3 +33,20 @@ pub fn play_roll(edit trainee: Trainee, seed: Int, choose: fn(Sample) -> Answer)
 pub fn earn_try(edit trainee: Trainee) {
   for seed in 0..2 { play_roll(edit trainee, seed, right_answer) }
 }
+
+// A newcomer who reads every sample right, at the start, in the middle and at the end of each of
+// her first two rolls.
+pub fn moments() -> List<Trainee> {
+  var trainee = Trainee(101), found = List<Trainee>()
+  for seed in 0..2 {
+    found.push(trainee)
+    for at, sample in copy trainee.roll.samples {
+      trainee.answer(right_answer(sample))
+      if at == 2 or trainee.roll.is_finished() { found.push(trainee) }
+    }
+
+    trainee.start_next_roll(seed)
+  }
+
+  found
+}

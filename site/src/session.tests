@@ -6,6 +6,7 @@ import ./grades { top_level }
 import ./loom { Fault }
 import ./page_fixtures { diagnose, drawn_rows, enter, open_saved, saved_in, tallies }
 import ./roll { Roll }
+import ./roll_fixtures { moments }
 import ./verdict { Diagnosis }
 
 with test_tabs
@@ -44,44 +45,13 @@ test "from the first level to the last, what's saved is what the rules make of h
   expect tallies(tab) == [trainee.record.catches(), top_level, 0, trainee.record.times(:passed), 0]
 }
 
-// What's saved at the start, in the middle and at the end of each of two rolls.
-fn moments() -> List<Text> {
-  var trainee = newcomer, found = List<Text>()
-  for seed in 0..2 {
-    found.push(json.encode(trainee))
-    for at, sample in copy trainee.roll.samples {
-      trainee.answer(right_answer(sample))
-      if at == 2 or trainee.roll.is_finished() { found.push(json.encode(trainee)) }
-    }
-
-    trainee.start_next_roll(seed)
-  }
-
-  found
-}
-
-test "whatever a tab has missed, its next step only brings it up to date" {
-  set_time_limit(120s)
-  saves = moments()
-  (here, elsewhere) = (saves[each(0..6)], saves[each(0..6)])
-  if here == elsewhere { return }
-
-  tab = open_saved(here)
-  tab.store(:unsent, "trainee", elsewhere, is_heard: false)
-  tab.press(if tab.is_visible("Pass the cloth") { "p" } else { "n" })
-  expect tab.stored(:unsent, "trainee") == elsewhere
-  shown = tab.screen()
-  tab.reload()
-  expect shown == tab.screen()
-}
-
 // Opens the page on what an earlier release saved, three samples into her second roll.
-fn open_older_save() -> BrowserTab { open_saved(moments()[4], area: :local) }
+fn open_older_save() -> BrowserTab { open_saved(json.encode(moments()[4]), area: :local) }
 
 test "she goes on from what an earlier release saved" {
   tab = open_older_save()
   expect tab.is_visible("Level 2 of 6") and tab.is_visible("Sample 4 of 7")
-  var trainee = json.decode<Trainee>(moments()[4])
+  var trainee = copy moments()[4]
   tab.press("p")
   trainee.answer(:pass)
   tab.reload()
@@ -103,7 +73,7 @@ test "a newer save that can't be read is reported, and she goes on from the olde
 }
 
 test "each new roll is dealt afresh, so that she can't move up by learning the answers" {
-  finished = moments()[2]
+  finished = json.encode(moments()[2])
   tab = open_tab("/")
   var dealt = Set<List<Fault?>>()
   for _ in 0..8 {

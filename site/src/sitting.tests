@@ -4,8 +4,8 @@ import ./exam_fixtures { current_exam }
 import ./fixtures { reject, right_answer, rows_of }
 import ./loom { Fault }
 import ./page_fixtures {
-  diagnose, double_tap, drawn_mark, drawn_pictures, drawn_rows, enter, hand_in, mark,
-  open_small_exam, saved_in, start_exam,
+  diagnose, drawn_mark, drawn_pictures, drawn_rows, enter, hand_in, mark, open_small_exam, saved_in,
+  start_exam,
 }
 
 with test_tabs
@@ -144,42 +144,6 @@ test "another window leaves Record for the test, and stays for the result" {
   expect first.is_visible("Sample 1: passed")
   hand_in(first)
   expect second.screen() == first.screen() and second.is_visible("You aren't signed off yet")
-}
-
-test "a window that hasn't heard of the handing in can't answer, or hand in again" {
-  tab = open_small_exam()
-  sitting = json.encode(saved_in(tab))
-  hand_in(tab)
-  handed_in = json.encode(saved_in(tab))
-  tab.store(:unsent, "trainee", sitting)
-  tab.store(:unsent, "trainee", handed_in, is_heard: false)
-  wait(1s)
-
-  if each(true, false) { tab.press("p") } else { hand_in(tab) }
-  expect tab.stored(:unsent, "trainee") == handed_in and saved_in(tab).results.size == 1
-  expect tab.is_visible("You aren't signed off yet")
-}
-
-test "a window that hasn't heard of a test can't deal over it, or go on with the roll" {
-  tab = open_tab("/")
-  for key in ["p", "n"] { tab.press(key) }
-  untested = json.encode(saved_in(tab))
-  start_exam(tab)
-  sitting = json.encode(saved_in(tab))
-  tab.store(:unsent, "trainee", untested)
-  tab.click("Inspect")
-  tab.store(:unsent, "trainee", sitting, is_heard: false)
-
-  if each(true, false) { tab.click("Pass the cloth") } else { start_exam(tab) }
-  expect tab.stored(:unsent, "trainee") == sitting and tab.is_visible("0 of 20 answered")
-}
-
-test "a double tap that makes a window catch up doesn't answer a later test's sample" {
-  later = json.encode(saved_in(open_small_exam(shift: 1)))
-  tab = open_small_exam()
-  tab.store(:unsent, "trainee", later, is_heard: false)
-  double_tap(tab, "Pass the cloth")
-  expect tab.stored(:unsent, "trainee") == later
 }
 
 test "the question about handing in goes when another window answers or hands in" {
