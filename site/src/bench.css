@@ -9,11 +9,16 @@
 .beside { grid-row: span 2; display: grid; gap: 0.5rem; }
 details { padding-inline: 1rem; border: 0; }
 
-.ticket { display: grid; gap: 0.6rem; }
+/* --tightness is 1 where the ticket has to save room, and 0 elsewhere. The pick glass reads it too. */
+.ticket {
+  --tightness: 0;
+  display: grid;
+  gap: calc(0.6rem - 0.15rem * var(--tightness));
+  padding-block: calc(1rem - 0.25rem * var(--tightness));
+}
 
 /* A test's ticket has more to say, and its buttons should still be in view on a tablet. */
-.tight { gap: 0.45rem; padding-block: 0.75rem; }
-.tight :global(.glass) { height: 8rem; }
+.ticket.tight { --tightness: 1; }
 
 h3 { display: flex; align-items: center; gap: 0.5rem; margin: 0; font-size: 1.05rem; }
 
@@ -51,6 +56,6 @@ h3 { display: flex; align-items: center; gap: 0.5rem; margin: 0; font-size: 1.05
 }
 
 @media (max-width: 52rem), (max-height: 46rem) {
-  .ticket { gap: 0.45rem; padding: 0.75rem; }
+  .ticket { --tightness: 1; padding-inline: 0.75rem; }
   .or { display: none; }
 }

@@ -1,7 +1,7 @@
 // The drill itself, which shows each sample, the verdict on it, and then the report on the roll.
 import ./bench { Bench }
 import ./comparison { Comparison }
-import ./header { Header, Heading, SampleHeading, Tags, VerdictTag }
+import ./header { Header, Heading, SampleHeading, VerdictTags, VerdictTag }
 import ./report { Report }
 import ./second_looks { is_second_look }
 import ./session
@@ -38,7 +38,7 @@ pub view Drill() {
       } else {
         <Heading title="The end of the roll"/>
       }
-      <Tags aria-label="This roll">
+      <VerdictTags aria-label="This roll">
         for at, sample in @roll.samples key at {
           <VerdictTag
             at={at}
@@ -48,9 +48,10 @@ pub view Drill() {
             on.review={session.open(at)}
           />
         }
-      </Tags>
+      </VerdictTags>
     </Header>
-    // A new key makes new buttons, which is how `taps` knows that she hasn't seen them.
+    // A new key makes new buttons, which is how `taps` knows that she hasn't seen them. A window
+    // that catches up may come to the same place in another roll, so the place isn't enough.
     match session.stage {
       :inspecting(at) => <Bench key={(at, @roll.samples[at])} sample={@roll.samples[at]}/>
       :comparing(at) => <Comparison

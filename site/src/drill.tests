@@ -54,8 +54,8 @@ test "the report lists each sample, and counts misses apart from misreadings" {
   expect tab.texts(css(".samples b")) == ["Broken end", "Flawless", "Missed pick", "Misdrawn end"]
   expect tab.texts(css(".samples .right small")) == ["Rightly passed"]
   expect rows_in(tab, ".samples li:nth-child(3)") == ["||--||", "-||--|", "||||||", "|--||-"]
-  expect tab.count(css(".progress .right")) == 1
-  expect tab.attribute(css(".progress .right"), "aria-label") == "Sample 2: Rightly passed"
+  expect tab.count(css(".verdict-tags .right")) == 1
+  expect tab.attribute(css(".verdict-tags .right"), "aria-label") == "Sample 2: Rightly passed"
 
   tab.click(css(".samples li:nth-child(3) button"))
   expect heading(tab) == "Sample 3 of 4" and tab.is_visible("“Pick 4 was missed.”")

@@ -1,7 +1,7 @@
 .glass {
   position: relative;
   display: grid;
-  height: 10.5rem;
+  height: calc(10.5rem - 2.5rem * var(--tightness, 0)); /* The ticket sets that, in bench.css. */
   overflow: hidden;
   border: 4px solid #b8934a;
   border-radius: 12px;
@@ -44,7 +44,3 @@ p :global(svg) { width: 1.75rem; height: 1.75rem; }
 .to-down { margin-bottom: 0; rotate: 180deg; }
 .to-left { margin-left: 0; rotate: -90deg; }
 .to-right { margin-right: 0; rotate: 90deg; }
-
-@media (max-width: 52rem), (max-height: 46rem) {
-  .glass { height: 8rem; }
-}

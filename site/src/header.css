@@ -3,7 +3,7 @@ hgroup { display: flex; flex-wrap: wrap; align-items: baseline; gap: 0 0.75rem; 
 h2 { margin: 0; font: 700 1.25rem var(--font-heading); }
 p { margin: 0; color: var(--muted-foreground); }
 
-.progress { display: flex; flex-wrap: wrap; gap: 0.3rem; margin: 0; padding: 0; list-style: none; }
+.verdict-tags { display: flex; flex-wrap: wrap; gap: 0.3rem; margin: 0; padding: 0; list-style: none; }
 
 li {
   display: grid;

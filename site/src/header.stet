@@ -31,7 +31,7 @@ pub view SampleHeading(sample: Sample, at: Int, count: Int, is_second_look: Bool
   </hgroup>
 }
 
-pub view Tags(children: view(), ...ol) {<ol class="progress" ...>children()</ol>}
+pub view VerdictTags(children: view(), ...ol) {<ol class="verdict-tags" ...>children()</ol>}
 
 // The tag of a sample that she has answered opens its verdict.
 pub view VerdictTag(at: Int, outcome: Outcome?, is_shown: Bool, on.review, is_finer: Bool = false) {

@@ -5,7 +5,7 @@ import extra/data_table
 import widgets/dialog
 import ./comparison { Comparison }
 import ./exam { Exam, exam_size, false_alarms_allowed, misses_allowed, exam_slips_allowed }
-import ./header { Header, Heading, SampleHeading, Tags, VerdictTag }
+import ./header { Header, Heading, SampleHeading, VerdictTags, VerdictTag }
 import ./report { ExamReport }
 import ./session
 import ./sitting { Sitting }
@@ -49,7 +49,7 @@ view Review(exam: Exam, at: Int) {
   <div class="sign-off">
     <Header stage={session.stage}>
       <SampleHeading sample={@question.sample} at={at} count={exam_size}/>
-      <Tags aria-label="This test">
+      <VerdictTags aria-label="This test">
         for place, outcome in exam.outcomes() key place {
           <VerdictTag
             at={place}
@@ -58,7 +58,7 @@ view Review(exam: Exam, at: Int) {
             on.review={session.open(place)}
           />
         }
-      </Tags>
+      </VerdictTags>
     </Header>
     if @question.answer is some(answer) {
       <Comparison

@@ -98,8 +98,9 @@ test "each answered sample opens its verdict, even after a reload and another ro
   expect tab.texts(css("#verdict h3")) == ["A fault got past you"]
   expect drawn_rows(tab, "actual") == rows_of(samples[missed].draft, samples[missed].fault)
   expect tab.has_text(css("#verdict"), "next roll")
-  expect (tab.count(css(".progress button")), tab.count(css(".progress .right"))) == (19, 18)
-  tab.click(css(".progress li:last-child button"))
+  expect (tab.count(css(".verdict-tags button")), tab.count(css(".verdict-tags .right")))
+    == (19, 18)
+  tab.click(css(".verdict-tags li:last-child button"))
   expect tab.is_visible("Sample 20 of 20")
   expect drawn_rows(tab, "woven") == rows_of(samples[19].draft, samples[19].fault)
   tab.press("n")

@@ -3,7 +3,7 @@
 .answers, .hand-in { display: flex; flex-wrap: wrap; align-items: center; justify-content: space-between; gap: 0.5rem 0.75rem; }
 .hand-in span, p { margin: 0; color: var(--muted-foreground); }
 
-.tags { flex: 0 1 44rem; display: grid; grid-template-columns: repeat(20, minmax(0, 1fr)); gap: 0.3rem; margin: 0; padding: 0; list-style: none; }
+.answer-tags { flex: 0 1 44rem; display: grid; grid-template-columns: repeat(20, minmax(0, 1fr)); gap: 0.3rem; margin: 0; padding: 0; list-style: none; }
 li { margin: 0; border-radius: 7px; }
 li[aria-current] { outline: 2px solid var(--foreground); outline-offset: 1px; }
 
@@ -30,6 +30,6 @@ li .passed { border-color: var(--primary-text); background: color-mix(in srgb, v
 li .rejected { border-color: var(--primary-text); background: var(--primary-text); color: var(--sheet); }
 
 @media (max-width: 44rem) {
-  .tags { grid-template-columns: repeat(10, minmax(0, 1fr)); }
+  .answer-tags { grid-template-columns: repeat(10, minmax(0, 1fr)); }
   .hand-in { flex: 1 0 100%; }
 }

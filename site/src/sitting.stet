@@ -22,6 +22,8 @@ pub view Sitting(exam: Exam, at: Int) {
       <AnswerTags answers={@answers} shown={at}/>
       <p id="given" role="status">{reminder(@question.answer)}</p>
     </div>
+    // A new key makes new buttons, which is how `taps` knows that she hasn't seen them. It has the
+    // sample too, since a window that catches up may come to the same place in another exam.
     <Bench key={(at, @question.sample)} sample={@question.sample}/>
   </div>
 }
@@ -41,7 +43,7 @@ fn reminder(answer: Answer?) -> Text {
 }
 
 view AnswerTags(answers: [Answer?], shown: Int) {
-  <ol class="tags" aria-label="This test">
+  <ol class="answer-tags" aria-label="This test">
     for at, answer in answers key at {
       <li aria-current={if shown == at { "step" }}>
         <button

@@ -162,13 +162,15 @@ test "on a phone the four tabs, her level and the 20 tags all fit, and so does t
   tab.press("p")
   tab.reload()
   tabs = List.filled_by(4, at => "[role=tab]:nth-of-type({at + 1})")
-  tags = List.filled_by(20, at => ".tags li:nth-child({at + 1}) button")
+  tags = List.filled_by(20, at => ".answer-tags li:nth-child({at + 1}) button")
   for part in tabs + tags + ["#level"] {
     box = tab.bounding_box(css(part))
     expect box.x >= 0.0 and box.x + box.width <= F64(width) and box.width >= 24.0
   }
 
-  expect ["html", "[role=tablist]", ".tags"].all(part => not tab.overflows_horizontally(css(part)))
+  expect ["html", "[role=tablist]", ".answer-tags"].all(
+    part => not tab.overflows_horizontally(css(part))
+  )
   hand_in(tab)
   expect not tab.overflows_horizontally(css("html"))
   tab.click(css(".samples li:first-child button"))

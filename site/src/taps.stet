@@ -1,5 +1,9 @@
 // Drops the second half of a double tap, before any control hears it. Stet does that too, but for a
 // finger it goes by when the page gets round to the tap, which on a slow tablet is too late.
+//
+// It knows that she hasn't seen a button by its being another element than the one that she tapped.
+// So a view that goes on to another sample or report needs a `key` that changes, or Stet would keep
+// its buttons. drill.stet and sitting.stet have those keys.
 import browser
 
 // In milliseconds, and in CSS pixels.

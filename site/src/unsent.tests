@@ -84,8 +84,8 @@ fn take_step(tab: BrowserTab, step: Step) {
     :misdrawn => tab.press("3")
     :tell => tab.press("t")
     :pass => tab.press("p")
-    :first => tab.click(css(".tags li:nth-child(1) button"))
-    :second => tab.click(css(".tags li:nth-child(2) button"))
+    :first => tab.click(css(".answer-tags li:nth-child(1) button"))
+    :second => tab.click(css(".answer-tags li:nth-child(2) button"))
   }
 }
 
