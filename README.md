@@ -1,281 +1,265 @@
 # Reading Faults in Cloth
 
-A drill for towel mill inspectors. The page weaves a border from a lifting pattern, and usually
-plants a fault in it: a broken end (a lengthwise thread), a missed pick (a crosswise one), or an end
-that's threaded on the wrong shaft. The trainee says where it is, and what caused it.
+This web page trains a towel mill's inspectors to tell the loom fixer what went wrong. It weaves a
+towel's border, usually with a fault in it, and the trainee says where that is and what caused it.
+It has no server. It's written in Stet, whose pages are experimental, and has only been tried in
+Chromium.
 
-- **Inspect.** Tap the flaw, pick its cause and tell the loom fixer, or else pass the cloth. Your
-  answer is then woven beside the sample, with each difference ringed, and the two cloths zoom and
-  move together. The arrow keys move the mark, 1 to 3 pick a cause, T tells the fixer, P passes and N
-  goes on.
-- **Practice loom.** Plant a fault of your own in any of eleven patterns, and see what it does.
-- **Record.** See your level, your misses and false alarms, and which causes you mix up.
-- **Sign-off.** Take a test of 20 samples that tells you nothing until you hand it in, and see how
-  each of your tests went.
+## The words
 
-It has no server, and keeps your progress in the browser. It's written in Stet, whose pages are
-experimental, and it has only been tried in Chromium.
+An **end** is a lengthwise thread, and a **pick** is a crosswise one. The ends are dark and make the
+warp, and the picks are light and make the weft. Each end is threaded on a **shaft**, a frame that
+lifts it over some of the picks. A shaft that never rises is **resting**. All that counts is which
+thread is on top at each **crossing**, so the gap that a real break would leave isn't drawn.
 
-    stet run --watch    # serves it at http://127.0.0.1:8080 (needs Node 22.15 or later)
-    stet test --scripts # the scripts need chromium on the PATH, or in CHROME_PATH
-    stet prove
-    stet release        # writes the site to site/dist
+A fault has one of three **causes**. A **broken end** has snapped, a **missed pick** was left out,
+and a **misdrawn end** is on the wrong shaft.
 
-## The owner's rules
+The page has words of its own too.
 
-1. **Every slip brings its cause back.** When she passes a flawed sample, or names the right cause on
-   the wrong thread, the cause that was planted gets a second look in the next roll, even if this
-   one is cleared. The verdict and the report say so. A wrong cause brings back both causes, and a
-   false alarm brings back nothing. A cause returns until she catches it in a second look.
-2. **A second look has one possible cause.** No other cause could have woven a flawed second look.
-   For each cause that's due, one of the roll's first seven samples also has that cause, with no
-   other possible. So she can't clear the roll without reading it. Look-alikes still come up among
-   the rest, and each of their causes is accepted.
-3. **She may count.** She can work out what the last samples hold, since she still has to find the
-   thread.
-4. **Second looks go on getting finer** while she confuses causes, up to the finest grade, and they
-   count toward moving up. Only a wrong cause pushes them beyond one grade above her level, and all
-   of a roll's second looks share one grade.
-5. **The thread is enough of a location,** since that's what the fixer needs. The mark can be
-   anywhere along it, even above a break.
+- A **sample** is a piece of border to inspect, and a **roll** is a run of samples.
+- At the **bench** she passes a sample, or rejects it with a **ticket** that has her mark and a
+  cause. A **verdict** follows each answer, and a **report** ends the roll.
+- A **false alarm** is rejecting a flawless sample. A **slip** is a **miss**, which passes a fault,
+  or a **misreading**, which gives it the wrong thread or the wrong cause.
+- A **grade** says how fine and faint the cloth is, from 1 to 7. Her **level**, from 1 to 6, is the
+  grade that she usually works on.
+- A **second look** is an extra sample in a finer grade, which she gets after a slip.
+- A **look-alike** is a sample that two causes could have woven, as when an end on a resting shaft
+  looks broken. Any other flawed sample is **unmistakable**.
 
-A roll that's already saved is finished as it was dealt, and the next one is dealt by these rules.
+## Try it
 
-## The pictures of the causes
+You need Stet, and Node 22.15 or later.
 
-1. **Once she has placed a mark on the bench,** each picture under "Pick its cause" shows her diagnosis
-   of that cause at that mark, as "Your answer, woven" would. It has the sample's pattern, dye and
-   grade, with the thread outlined and no rings. So it only shows cloth that its own cause could
-   weave, on the thread that she has marked.
-2. **It covers nine ends by seven picks** with her mark in the middle, and shifts inward at an edge.
-3. **The pictures follow the mark,** whichever cause she has picked. With no mark, and on the practice
-   loom, they're an indigo twill. Moving the mark saves nothing.
-4. **In a test, they're woven as if the sample were flawless,** so that they give nothing away. Even
-   the right cause's picture may then differ from the sample. A line under them says so, in the same
-   words for every sample, and only in a test.
-5. **A misdrawn end's picture has a changed crossing in it.** The end is put on the lowest-numbered
-   shaft that changes one in the picture's seven picks, and that rises in at least one of them. So
-   it's never a resting shaft, which would look like a break. "Your answer, woven" uses the same one.
-   The exception is her right diagnosis in a roll, which has the shaft that weaves the sample.
+    stet run --watch
 
-## The sign-off test
+Open http://127.0.0.1:8080 in a browser that has nothing saved.
 
-1. **The cloth.** A test has 20 samples in her level's grade, dealt afresh and shuffled: four of each
-   cause with no other possible, five flawless, and three drawn at random, which may be flawless or
-   look-alikes. Pattern, dye and place give no answer away.
-2. **It's blind.** Until she hands it in, nothing on the page but the cloth tells her whether a sample
-   is flawed, or an answer right. A tag shows only whether she has passed or rejected its sample, and
-   opens it so that she can change her answer. The other three tabs are locked in every window, and
-   her roll waits.
-3. **Starting asks first,** and nothing is dealt or saved until she agrees. **It ends only by being
-   handed in,** which asks too. Even a blank test then costs her a try and stays on her list,
-   unchanged, unless she starts over. Its result and its verdicts can be read until she starts
-   another. The result numbers every sample, as a roll's report does, and shows what an unanswered one
-   held.
-4. **The bar.** She's signed off at the test's level if she answered all 20, with at most one false
-   alarm, at most one miss, and at most two faults missed or misread in all. An unanswered sample is
-   neither a slip nor a false alarm. So she's never signed off without passing four flawless samples,
-   and rightly naming each cause twice on cloth that no other cause could have woven. A later failure
-   takes no sign-off away.
-5. **A test changes neither her level nor the drill's totals.** Its slips bring causes back as a
-   roll's do, in the next roll that's dealt, along with any that the waiting roll brings back.
-6. **She earns each test after the first,** by clearing a roll that was dealt after the last one. She
-   keeps that try until she uses it, but tries don't add up.
-7. **An answered sample states her saved answer,** which stands until she passes that sample or tells
-   the fixer again. While its ticket has a mark and a cause that would tell him something else, the
-   ticket says that the change isn't sent. The question about handing in then names the sample, and
-   says that the change won't count. Opening another sample drops the change.
+1. Press the right arrow seven times. The ticket reads "End 19, pick 8. Now pick a cause."
+2. Press 1 for "Broken end", and T to tell the fixer. The verdict is "Well read", and the sample's
+   caption is "End 19 broke at pick 4."
+3. Press N for the next sample. It's flawless, so press P to pass it.
 
-## Double taps
+You can also tap the cloth and the buttons, and the keys 2 and 3 pick the other causes.
 
-**When a tap takes its own button from under her finger, that spot ignores taps until the next screen
-has shown for half a second.** The spot reaches 100 pixels each way. This goes by when she tapped, and
-not by when the page got round to it, so it holds however slow the device is. Quick taps on a button
-that stays put all count, as on the pick glass's arrows, and so do keys. Stet itself drops the rest of
-a mouse's double click.
+That tab is **Inspect**. **Practice loom** plants a fault of your own in any of eleven patterns, and
+**Record** shows your level, your mistakes and the causes that you mix up. **Sign-off** gives a
+test, and lists how each one went.
 
-The page can't tell what she meant, so the rule has a limit both ways. A second tap that comes later
-than that, or lands farther off, counts. A deliberate one that comes sooner has to be made again.
+## The rules
 
-## The rules, and how they're checked
+Each subject gives its rules, and then how they're checked. Nothing on the screen is proved.
 
-The proofs that her level, her record and her tests are kept leave out starting over, which erases
-them, and the browser's storage, which is only tested.
+### Faults and verdicts
 
-**Every planted fault changes at least one visible crossing.**
-- Proved: no sample can hold a fault that leaves the same thread on top everywhere. A saved sample
-  is checked for this each time that it's read.
-- Tested: planting always finds such a fault, for every pattern, cause and grade. It would stop with
-  an error if it didn't. Every pattern is drawn crossing for crossing, in every grade.
-- Tested on pictures from Chromium: in each dye and grade, every crossing with weft on top is lighter
-  than every one with warp on top, by a contrast of at least 1.2. The pictures are of a twill, on a
-  laptop, and in the finest grade on a phone in dark mode too. Nobody has tried that limit on people.
+Every planted fault changes at least one visible crossing. Her diagnosis is right just when some
+fault of that cause, on the marked thread, weaves the same cloth, so each cause of a look-alike is
+accepted. Her mark can be anywhere on the thread, even above a break, and she isn't asked where an
+end broke or which shaft it's on.
 
-**Causes that would produce identical cloth are all accepted.**
-- Proved: a diagnosis of a flawed sample is right exactly when some fault of that cause, on the
-  marked thread, weaves the same cloth. So the true answer is never refused, and a mark is never
-  accepted unless its thread runs through every changed crossing. Look-alikes really come up: some
-  looms have a shaft that rests during the border, and an end that's threaded on it looks broken.
-- Proved: her diagnosis of a flawed sample, once it's woven, matches the sample just when she's right.
-  It shows a flaw somewhere, if that cause could show one on that thread. The crossings listed as
-  different are just those that differ. Ringing them is only tested.
+The verdict weaves her answer beside the sample, and rings the differences. Her answer shows a flaw
+if its cause could show one on that thread. The two cloths open whole, and zoom and move together.
 
-**A picture of a cause shows only what that cause could weave, on the thread that she has marked.**
-- Proved: the fault chosen for it has that cause, is on that thread, and is one that the loom allows.
-  Every other thread is woven flawless, in the sample's pattern, dye and grade. The part that's shown
-  is nine ends by seven picks of border, and has her mark in the middle unless an edge is in the way.
-- Proved: a misdrawn end has a changed crossing in that part, and still comes up in it, if any shaft
-  would give both. Tested: one does, at every mark in every pattern and grade.
-- That leaves out her right diagnosis in a roll. It matches the sample, and so looks flawless where
-  the sample does: well above a break, or in a basket whose misdrawn end only shows in the plain bands.
-- Proved: there are two kinds of picture. A roll's kind has the fault that "Your answer, woven" would
-  have. A test's kind is the same whatever fault the sample has, or none.
-- Tested: the bench draws the right kind for her mark, whichever cause she has picked, and shows the
-  twill when there's no mark. Each sample of a test says that its pictures are only examples.
+- It's proved that a fault is visible, that judging follows this rule, that her woven answer shows a
+  flaw if it can and matches a flawed sample just when she's right, and that the differences are
+  listed exactly. A saved sample's fault is checked each time that it's read.
+- It's only tested that planting finds a visible fault, and an unmistakable one, in every pattern,
+  cause and grade. It checks each as it goes, and would stop with an error if none passed.
 
-**False alarms are tracked apart from misses.**
-- Proved: an answer in the drill goes into her roll, adds one to the count of its own outcome, and
-  changes no other count. Her false alarms go up just when she rejects a flawless sample there, and
-  her misses just when she passes a flawed one.
-- Tested: the other totals, and the figures that the report and the record show.
+### Rolls and levels
 
-**Rejecting every sample never raises her level.**
-- Proved: below the top level, an answer moves her up exactly when it finishes a roll in which she
-  passed every flawless sample, and missed or misread at most one fault. Every roll has a flawless
-  sample and two flawed ones, so neither rejecting nor passing them all will do.
-- Proved of every step that she can take: her level moves in no other way, no answer is taken back
-  while its roll lasts, and no count goes down.
+A roll has seven ordinary samples at her level, with each cause at least once and at least two
+flawless. Look-alikes can be among them. She may count to work out what the last ones hold, since
+she still has to find the thread. Everyone's first roll is the same one, but starting over deals a
+fresh one, as every later roll is. A saved roll is finished as it was dealt.
 
-**Missed and confused causes return in finer, lower-contrast cloth, mixed with flawless samples.**
-- Proved: when she misses or misreads a fault, the next roll has a second look at its cause, and a
-  flawless one. If she named a wrong cause for it, that returns too. A cause keeps returning until she
-  catches it in a second look, and no other cause gets one, apart from those that a test brings back.
-- Proved: second looks are one grade finer than her level. If she named a wrong cause in finer cloth
-  than her level's in the last roll, they're one grade finer than the finest such cloth. They stop at
-  grade 7, the finest.
-- Proved: every sample that's dealt has its grade's number of threads. So after a wrong cause, both
-  causes and a flawless sample come with more threads both ways than the sample that confused her,
-  and in a grade that keeps less of the weft's color, unless that sample was in the finest grade. A
-  saved sample's threads aren't checked against its grade, so that old records stay readable if the
-  grades change.
-- Tested: what the verdict and the report say will come back.
-- Tested: each grade has less measured contrast than the last, in its yarns, in the drawing and in
-  Chromium's pictures.
+She **clears** a roll by finishing it with no false alarm and at most one slip. That moves her up a
+level, as far as 6, and nothing else moves her level. So neither rejecting nor passing every sample
+can raise it. No answer is taken back while its roll lasts. Each adds one to the count of its own
+outcome, so false alarms are tracked apart from misses, and no count goes down.
 
-**Pattern, dye and place give no answer away, in a roll or in a test.**
-- Only tested: over 2,000 rolls and 2,000 tests, none of the three says much about a sample's cause,
-  or whether it has one. It's proved that what chooses the patterns and dyes isn't told the causes,
-  but the rule also needs a fair shuffle, which isn't proved.
-- Tested: each roll and each test is dealt afresh. Nothing on the bench but the yarn depends on the
-  faults, though in a roll that includes the yarn in the pictures of the causes.
+In a roll or a test, a sample's pattern, dye and place give no answer away, and nothing on the bench
+but the yarn depends on the faults.
 
-**She can't climb past a cause that she can't read.**
-- Proved: whatever she answers, she can't clear a newly dealt roll that has a second look at a cause
-  unless she rightly names that cause in it, on cloth that no other cause could have woven. Each
-  flawed second look is such cloth, and so is a sample of its cause among the first seven. A roll
-  that an earlier release saved may have neither.
-- Each of those samples is checked for a second possible cause as it's planted, and the check is
-  proved right. Planting would stop with an error if no fault passed it. Tested: one passes for every
-  pattern, cause and grade.
-- Tested: look-alikes still come up among the first seven at every level. One slip is forgiven, so a
-  trainee who can't read a misdrawn end can move up once before it returns. She then stays at level 2
-  for thirty rolls.
+- The rules for her level, her answers and those counts are proved of every step that she can take,
+  apart from starting over. It's proved that a roll has each cause and a flawless sample.
+- The rest is only tested, as are the other totals. Pattern, dye and place are tried on 2,000 rolls
+  and 2,000 tests. It's proved that what chooses patterns and dyes isn't told the causes, but not
+  that the shuffle is fair.
 
-**A test tells her nothing until she hands it in.**
-- Tested in Chromium: when the faults are moved, so that her answers turn right or wrong, all of the
-  page's markup but the sample's yarn stays the same, up to the question about handing in. Page tests
-  try the locked tabs, after a reload and in a second window.
-- Its pictures of the causes, and its patterns, dyes and order, are covered above.
+### Second looks
 
-**She's never judged on an answer that she didn't give.**
-- Proved: a filled-in ticket that doesn't count as a change would be judged just as her saved answer
-  is. What the page says about it is only tested.
-- Tested on random steps in a test: the page states the answer that's saved, and the ticket and the
-  question warn her just when the ticket's words differ from it.
-- Tested in Chromium: a double tap counts once on every screen, with the page stalled between its
-  halves and another button moved under her finger. It does on a test's bench and before a report
-  with the processor slowed 20 times, where a later tap and quick taps on an arrow still count. No
-  real tablet was tried.
+Every slip brings the planted cause back in the next roll, even if this one is cleared. A wrong
+cause also brings back the one that she named, and a false alarm brings back nothing. A cause
+returns until she catches it in a second look. The verdict and the report say what will come back.
+For a look-alike, the verdict names the planted cause, even where it teaches the other's signs.
 
-**A test ends only by being handed in, and then stays on her list.**
-- Proved of every step that she can take: a test keeps its samples until it ends, it ends only by
-  going on her list with its level and score, and the list changes in no other way. Her roll and her
-  record don't change meanwhile. The rule for starting over does nothing during a test.
-- Proved: the page only starts a test, or hands one in, after a yes in a dialog. Tested: either
-  question goes when another window saves.
-- Tested: starting over follows that rule, and a window that hasn't caught up can't answer, hand in,
-  deal over a test or erase it. The list on the screen and its dates are only tested.
+Second looks follow the ordinary samples, have flawless ones among them, and count like any other.
+They share one grade, which is one above her level. If she named a wrong cause in finer cloth than
+that level's in the last roll, it's one above the finest such cloth, as far as grade 7.
 
-**She's never signed off without passing four flawless samples and reading each cause twice.**
-- Proved: every test has at least five flawless samples and four of each cause with no other
-  possible, and a saved one is checked for this each time that it's read. The answers that a test
-  holds sign her off exactly when they meet the bar. They then pass four flawless samples, and rightly
-  name each cause twice on cloth that no other could have woven. Her highest sign-off is the highest
-  such test on her list.
-- Only tested: a test holds each answer as she gave it, for the sample that she gave it for.
-- Tested: dealing always finds such samples, and what the result says and totals.
+A flawed second look is unmistakable, and so is an ordinary sample of its cause in that roll. So she
+can't clear the roll without reading that cause rightly once. A roll that an earlier release saved
+may have neither.
 
-**A test's causes come back, and the next test has to be earned.**
-- Proved: the next roll that's dealt has a second look at each cause that she missed, misread or
-  wrongly named for a fault in the test. She gets another try exactly when she clears that roll or a
-  later one, and keeps that one try until she starts a test.
-- Tested: the result and the waiting roll's report name those causes.
+- It's proved which causes return, in which grade, with a flawless sample, and that she can't clear
+  a newly dealt roll without reading them.
+- It's proved that a higher grade has more threads both ways and keeps less of the weft's color, and
+  that a dealt sample has its grade's threads. A saved one's aren't checked, so that old records
+  stay readable if the grades change.
+- What the page says will come back is only tested. So is a trainee who can't read a misdrawn end,
+  who moves up once and then stays at level 2 for thirty rolls.
 
-**Only her answers change her level and her record, unless she chooses to start over.**
-- Checked by the compiler, for every handler: the page saves only to give an answer, to start the
-  next roll, to start or hand in a test, or to start over. Only the bench and the keys can ask
-  `session` to give an answer.
-- Proved: it only starts over after a yes in a dialog.
-- Tested: the few lines in `session` that save hand the rules her answer as she gave it, and do
-  nothing else. One test compares every saved answer with the rules, from the first level to the
-  last. A tab that has missed another's save drops her step, and catches up. The browser has no
-  lock, so if two tabs save within a few milliseconds, one answer may be lost.
-- Tested: her answers outlast a browser that's killed three seconds later. The first releases saved in
-  another place, which is read until she next saves, and they can't see what this one saves. If a save
-  can't be read, she's told so, and goes on from that older one or else starts again.
-- Not guarded against: if the site is put back to the last release from before the sign-off test, her
-  next answer erases her tests and sign-offs, with no warning.
+### The pictures of the causes
 
-**Where the proofs stop.** They share one definition of which thread is on top (`Draft.face`). What
-each fault does to it is proved, and it's tested against cloth worked out by hand. The claims about
-dealing take it that dealing ends without an error, which is tested. The claims about when the page
-saves rest on Stet's experimental model of a page.
+Once she has placed a mark, each picture under "Pick its cause" shows that cause at her mark, as
+"Your answer, woven" would. It has the sample's pattern, dye and grade, with the thread outlined, no
+rings, and every other thread flawless. It covers nine ends by seven picks around the mark, and
+shifts inward at an edge. The pictures follow the mark whichever cause she has picked, and moving it
+saves nothing. With no mark, and on the practice loom, they show an indigo twill.
 
-**Nothing on the screen is proved.**
-- Page tests read back the cloth, the marks, the words and the totals, and also try touch, zoom, held
-  keys, reloads, and storage that's full or damaged.
-- They measure the pile, the pattern card, the shaft numbers there and on the practice loom, and the
-  tabs and a test's tags on a phone. They check that a verdict's two cloths open whole and then move
-  as one.
-- Pictures from Chromium show that the focus can be seen at each stop on the first sample's bench.
-  Once she zooms in on a phone, no mark covers the middle of a ringed crossing. A ring or its dark
-  edge has a contrast of at least 3 with each yarn of each dye, in grades 1, 3, 5 and 7.
-- With forced colors emulated, light and dark, the words on each screen have a contrast of at least
-  4.5, apart from disabled controls. The picked cause is filled in, and the other two aren't.
+A misdrawn end goes on the lowest-numbered shaft that changes a crossing in the picture and also
+rises there, so that it doesn't look broken.
 
-## What the brief left open
+In a roll, her right diagnosis takes the sample's own break or shaft instead. So it looks flawless
+where the sample does, as it is well above a break. In a test, the pictures are woven as if the
+sample were flawless, so even the right one may not match. A line under them says so there, and only
+there, in the same words for every sample.
 
-- A roll has seven samples, with each cause at least once and at least two flawless ones. Second
-  looks come after those, and count like any other sample.
-- There are six levels, and a level is never lost. Second looks go back to one grade above her level
-  once she stops confusing causes in them.
-- A look-alike that she misses brings back the cause that was planted, and the verdict names that
-  one, even where it teaches the other's signs.
-- She isn't asked where an end broke, or which shaft it's on.
-- Only the face of the cloth counts. A real broken end would also leave a gap, which isn't drawn.
-- Everyone's first roll is the same one.
-- In a test, the next unanswered sample is the first one after hers, or else the first of all.
-- A test's date is the day that she handed it in, in her device's time zone. The list has 25 tests to
-  a page, and isn't shown during a test.
+- It's proved that a picture has its cause on her thread and no other flaw, covers those threads,
+  agrees with her woven answer in a roll, and ignores the sample's fault in a test. Apart from her
+  right diagnosis in a roll, it's proved that a misdrawn end gets such a shaft if there is one.
+- It's only tested that there's one at every mark in every pattern and grade, which one is chosen,
+  and what the bench draws and says.
+
+### The sign-off test
+
+A test has 20 samples at her level, dealt afresh and shuffled. It has four unmistakable ones of each
+cause, five flawless ones, and three drawn at random, which may be flawless or look-alikes.
+
+Starting one asks first, and nothing is dealt or saved until she agrees. Her roll then waits, and
+the other tabs are locked in every window. Until she hands it in, only the cloth tells her whether a
+sample is flawed or an answer right. An answer takes her to the next unanswered sample, or else the
+first. A sample's tag shows only whether she passed or rejected it, and opens it again.
+
+An answered sample states her saved answer, which stands until she passes it or tells the fixer
+again. While its ticket would tell him something else, the ticket says that the change isn't sent,
+and the question about handing in names the sample and says that the change won't count. Opening
+another sample drops the change.
+
+A test ends only by being handed in, which asks first too. Even a blank one then costs her a try and
+stays on her list, unchanged. The list has 25 tests to a page, dates each by the day it was handed
+in on her device, and is hidden during a test. Her latest result and its verdicts can be read until
+she starts another. The result numbers every sample, as a roll's report does, and shows what an
+unanswered one held.
+
+She's signed off at the test's level if she answered all 20, with at most one false alarm, one miss,
+and two slips in all. An unanswered sample is neither a slip nor a false alarm. So she has passed at
+least four flawless samples, and read each cause twice on unmistakable cloth. A later failure takes
+no sign-off away.
+
+A test changes neither her level nor the drill's totals. Its slips bring causes back in the next
+roll that's dealt, along with the waiting roll's. The result and the waiting roll's report name
+them. She earns another try by clearing a roll that was dealt after the test. She keeps a try until
+she uses it, but tries don't add up.
+
+- It's proved that a test has at least those flawless and unmistakable samples, and a saved one is
+  checked each time that it's read. The bar and what it implies, her highest sign-off, the causes
+  that return and the earning of tries are proved too.
+- It's proved that a test keeps its samples, leaves her roll and record alone, and ends only by
+  going on her list with its level and score. Nothing else changes that list, apart from starting
+  over.
+- It's proved that starting and handing in need a yes, and that a filled-in ticket which doesn't
+  count as a change would be judged as her saved answer is.
+- The rest is only tested, including that the page saves each answer as she gave it, for its own
+  sample. Blindness is tested in Chromium, by moving the faults and comparing the page's markup.
+
+### Saving
+
+Her progress is kept in the browser. Only an answer, the next roll, starting or handing in a test,
+and starting over save anything. Starting over asks first, does nothing during a test, and otherwise
+erases her record and tests, and puts her back at level 1.
+
+A window that has missed another's save drops her step and catches up, and can't erase a test that
+it hasn't heard of. The question about starting or handing in goes when another window saves. If a
+save can't be read, she's told so. She then goes on from what the first releases saved in another
+place, or else starts again. That older save is read until she next saves, and those releases can't
+see newer ones.
+
+- The compiler checks that nothing else saves, and that only the bench and the keys give answers.
+  It's proved that starting over needs a yes, and that its rule spares a test.
+- The browser's storage is only tested. One test compares every save with the rules from the first
+  level to the last, and another kills the browser three seconds after an answer.
+
+### Double taps
+
+When a tap takes its own button from under her finger, taps within 100 pixels are ignored until the
+next screen has shown for half a second. That goes by when she tapped, so it holds however slow the
+device is. Keys all count, and so do quick taps on a button that stays put. Stet itself drops the
+rest of a mouse's double click. The page can't tell what she meant, so a later or farther second tap
+counts, and a deliberate one that's sooner has to be made again.
+
+This is only tested in Chromium, on every screen with the page stalled, and on a test's bench and
+before a report with the processor slowed 20 times. No real tablet was tried.
+
+### What she can see
+
+Page tests read back the words, the totals and every pattern in every grade. They also try touch,
+zoom, held keys, reloads, full or damaged storage, and a phone's layout. Pictures from Chromium test
+these rules.
+
+- Each grade is fainter than the last. In every dye and grade of a twill, weft is lighter than warp
+  by a contrast of at least 1.2. That's on a laptop, and for grade 7 on a phone in dark mode too.
+  Nobody has tried that limit on people.
+- A ring or its dark edge has a contrast of at least 3 with each yarn, in grades 1, 3, 5 and 7. Once
+  she zooms in on a phone, no mark covers the middle of a ringed crossing.
+- The focus can be seen at each stop on the first sample's bench.
+- With forced colors emulated, light and dark, words have a contrast of at least 4.5, apart from
+  disabled controls. Only the picked cause is filled in.
+
+## Limits
+
+- The proofs share one definition of which thread is on top, `Draft.face`, whose faults are proved
+  and also tested against cloth worked out by hand. They take it that dealing ends without an error,
+  which is tested. Those about saving rest on Stet's experimental model of a page.
+- A browser that's killed straight after some answers can lose them. If two windows save within a
+  few milliseconds, one answer may be lost.
+- With storage full, the page says that it couldn't save but still starts a test. A reload loses
+  that test, and she keeps her try.
+- If the site is put back to a release from before the sign-off test, her next answer erases her
+  tests and sign-offs, with no warning.
+- A quarter of the basket pattern's misdraws change just four crossings, all in the plain bands at
+  the top and bottom. The pattern itself is then perfect, and in a roll so is the right picture,
+  unless it takes in a band.
+- A letter key does nothing when it's typed in Urdu, as پ for P. The buttons still work.
+- On a phone that's held sideways, a zoomed cloth fills the screen and takes her swipes.
+- The page fits a phone 340 pixels wide, but its tabs stick out at 320, or with text at 150%.
 
 ## The code
 
-It's in site/src. The rules have no vars or views, and each builds on those before it: `loom`,
-`grades`, `patterns`, `dyes`, `sample`, `marks`, `verdict`, `planting`, `roll`, `exam`, `dealing`,
-`record`, `standing` and `trainee`. `scraps` has the rules for the pictures of the causes. `session`
-has the state, `floats` and `cloth` draw the yarn, and `drill`, `practice`, `history` and `sign_off`
-are the four tabs. `taps` drops the second half of a double tap, for all of them. The code calls a
-sign-off test an exam. A step that she can take is a method of `Trainee`.
+    stet test --scripts   # The scripts need chromium on the PATH, or in CHROME_PATH.
+    stet prove
+    stet release          # This writes the site to site/dist.
 
-It uses Stet's look, icons, tabs, dialog, shortcuts, data table and zoomable frame. The pick glass is
-drawn by hand, since it follows the mark where a zoomable frame follows a gesture.
+The code is in site/src, and calls a sign-off test an exam. The rules have no vars or views.
+
+| Files | What they hold |
+|-|-|
+| `loom`, `grades`, `patterns`, `dyes`, `sample` | The cloth and its faults |
+| `verdict`, `pictures`, `marks` | Judging, the pictures of the causes, and moving a mark |
+| `roll`, `exam`, `record`, `standing` | Answers, bars and totals |
+| `planting`, `batch`, `second_looks`, `dealing` | Making samples, and choosing which to deal |
+| `climbing` | The proof that she can't move up past a cause |
+| `trainee` | All that's saved, with a method for each of her steps |
+| `place` | Where she is in a roll or an exam |
+
+`session` has the state, and `app` has the page and the claims about saving. The four tabs are
+`drill`, `practice`, `history` and `sign_off`, and `sitting` shows an exam in progress. `floats` and
+`cloth` draw the yarn, `keys` has the shortcuts, and `taps` guards against double taps.
+
+Tests are in the .tests files, and their helpers are in those named for fixtures. The scripts in
+test/ drive the built page in Chromium, and share `browser`, `controls`, `pixels` and `samples`.
+
+The page uses Stet's look, icons, tabs, dialog, shortcuts, data table and zoomable frame. The pick
+glass, which magnifies her mark, is drawn by hand, since a zoomable frame follows a gesture instead.
