@@ -43,6 +43,8 @@ pub fn deal(level: Level, due: [Cause], finer: Grade, seed: Int) -> Roll {
   for _ in ordinary.size..ordinary_count { ordinary.push(random_order(edit rng)) }
 
   var samples = weave_batch(level, level, ordinary, edit rng)
+  prove has_sample(samples, level, Cause.broken_end) and has_sample(samples, level, Cause.misdraw)
+  prove has_sample(samples, level, none)
   prove is_mixed(samples)
 
   if not due.is_empty() {
